@@ -1,11 +1,27 @@
 // The registrar's ledger of who holds which place. Only this module can change it, so its claims
 // hold whatever the other nodes send, and in whatever order their messages arrive.
+//
+// Here and in every node, a time is the Duration since the doors opened.
 
-import ./receipt { Arrival, Group, Place, Receipt, Student }
+import ./offer { Offers, ServerId }
+import ./receipt { Arrival, Group, Place, Receipt, Student, is_earlier }
 
-pub data Entry { receipt: Receipt }
+// The server that holds a student, and the number of the order that told it to, counted from 0. An
+// offer from before that order can't speak for the student, even if they were there once before.
+pub data Home { server: ServerId, order: Size }
+
+pub data Entry { receipt: Receipt, home: Home, turn: Turn? = none }
+
+// A student's number in the order of admission.
+pub type Turn = Int where it >= 1
+pub data Admission { receipt: Receipt, at: Duration }
+
+// Whether a waiting student can go in, can't yet but mustn't be passed, or may be passed.
+pub type Standing = ready | held | absent
 
 pub type Line {
+  pub readonly interval: Duration,  // the least time between two admissions
+  pub readonly admissions: List<Admission> = [],
   pub readonly entries: List<Entry> = [],  // in order of arrival
   pub readonly arrivals: Map<Student, Arrival> = Map(),
 }
@@ -16,20 +32,74 @@ pub type Line {
     arrival <= @entries.size and @entries[arrival - 1].receipt.student == student
   }
 
+  claim every at, admission in @admissions {
+    admission.receipt.place.arrival <= @entries.size
+      and @entries[admission.receipt.place.arrival - 1].receipt == admission.receipt
+      and @entries[admission.receipt.place.arrival - 1].turn == at + 1
+  }
+
   // No student holds two places.
   claim every i in 0..@entries.size {
     every j in 0..i { @entries[i].receipt.student != @entries[j].receipt.student }
   }
 
-  // No receipt is ever changed or withdrawn.
+  // No student is admitted twice.
+  claim every i in 0..@admissions.size {
+    every j in 0..i {
+      @admissions[i].receipt.student != @admissions[j].receipt.student
+    }
+  }
+
+  // Admission never runs faster than its rate.
+  claim every at in 1..@admissions.size { @admissions[at].at - @admissions[at - 1].at >= @interval }
+  claim every method { @interval == old @interval }
+
+  // No receipt or admission is ever changed or withdrawn.
   claim every method { keeps_receipts(old @entries, @entries) }
+  claim every method { keeps_admissions(old @admissions, @admissions) }
 
 spec fn keeps_receipts(before: [Entry], after: [Entry]) -> Bool {
   before.size <= after.size
     and every at in 0..before.size { after[at].receipt == before[at].receipt }
 }
 
-pub fn Line.new() -> Line { Line {} }
+spec fn keeps_admissions(before: [Admission], after: [Admission]) -> Bool {
+  before.size <= after.size and every at in 0..before.size { after[at] == before[at] }
+}
+
+// The student's own server knows that it holds them, and says that they aren't connected.
+spec fn is_reported_absent(entry: Entry, offers: Offers) -> Bool {
+  offers.get(entry.home.server) is some(offer)
+    and offer.applied > entry.home.order
+    and not offer.ready.has(entry.receipt.place)
+    and (offer.cutoff is not some(cutoff) or is_earlier(entry.receipt.place, cutoff))
+}
+
+// The student's server offers them, or they've only just knocked at it.
+spec fn is_present(entry: Entry, offers: Offers) -> Bool {
+  offers.get(entry.home.server) is some(offer)
+    and (offer.applied <= entry.home.order or offer.ready.has(entry.receipt.place))
+}
+
+pub fn Entry.standing(self, offers: Offers) -> Standing {
+  claim (result == :ready) == is_present(self, offers)
+  claim (result == :absent) == is_reported_absent(self, offers)
+
+  offer = offers.get(@home.server) else return :held
+
+  // A newcomer's request shows that they're connected. If the line waited for their server to say
+  // so too, a steady flow of high-priority arrivals would keep it from moving for anyone else.
+  if offer.applied <= @home.order { return :ready }
+  if offer.ready.has(@receipt.place) { return :ready }
+  if offer.cutoff is some(cutoff) and not @receipt.place.is_before(cutoff) { return :held }
+  :absent
+}
+
+pub fn Line.new(interval: Duration) -> Line {
+  claim result.interval == interval and result.entries.is_empty() and result.admissions.is_empty()
+
+  Line { interval }
+}
 
 pub fn Line.find(self, student: Student) -> Entry? {
   claim (result is not none) == @entries.any(entry => entry.receipt.student == student)
@@ -40,14 +110,88 @@ pub fn Line.find(self, student: Student) -> Entry? {
 }
 
 // Gives a student who has no place yet the next arrival number.
-pub fn Line.join(edit self, student: Student, group: Group) -> Receipt {
+pub fn Line.join(edit self, student: Student, group: Group, home: Home) -> Receipt {
   proved require not @arrivals.has(student)
   claim result.student == student and result.place.group == group
   claim result.place.arrival == (old @entries).size + 1
-  claim @entries == old @entries + [Entry { receipt: result }]
+  claim @entries == old @entries + [Entry { receipt: result, home }]
 
   receipt = Receipt { student, place: Place { group, arrival: @entries.size + 1 } }
-  @entries.push(Entry { receipt })
+  @entries.push(Entry { receipt, home })
   @arrivals[student] = receipt.place.arrival
+  receipt
+}
+
+spec fn keeps_turn(entry: Entry, offers: Offers) -> Bool {
+  entry.turn is none and not is_reported_absent(entry, offers)
+}
+
+spec fn is_next(entries: [Entry], next: Entry, offers: Offers) -> Bool {
+  keeps_turn(next, offers) and every other in entries {
+    if is_earlier(other.receipt.place, next.receipt.place) { not keeps_turn(other, offers) }
+  }
+}
+
+// Merges the servers' queues, and returns the index of the first student who can't be passed.
+fn find_next(entries: [Entry], offers: Offers) -> Size? {
+  claim if result is some(next) {
+    next < entries.size and is_next(entries, entries[next], offers)
+  }
+
+  claim if result is none {
+    every entry in entries { not keeps_turn(entry, offers) }
+  }
+
+  var best: Size? = none
+  for at, entry in entries {
+    invariant if best is some(next) { next < at and is_next(entries[..at], entries[next], offers) }
+    invariant if best is none {
+      every other in entries[..at] { not keeps_turn(other, offers) }
+    }
+
+    if entry.turn is not none { continue }
+    if best is some(next) and not entry.receipt.place.is_before(entries[next].receipt.place) {
+      continue
+    }
+
+    if entry.standing(offers) != :absent { best = at }
+  }
+
+  best
+}
+
+// Admits the next student, if it's time and they're there. Otherwise the whole line waits.
+pub fn Line.admit(edit self, offers: Offers, now: Duration) -> Receipt? {
+  // Nobody is passed unless their own server says that they aren't connected.
+  claim if result is some(admitted) {
+    every entry in old @entries {
+      if entry.turn is none and is_earlier(entry.receipt.place, admitted.place) {
+        is_reported_absent(entry, offers)
+      }
+    }
+  }
+
+  // When an admission is due, and the next student is there, they do go in.
+  claim every entry in old @entries {
+    if ((old @admissions).last() is not some(last) or now - last.at >= @interval)
+        and is_next(old @entries, entry, offers)
+        and is_present(entry, offers) {
+      result == entry.receipt
+    }
+  }
+
+  claim if result is some(receipt) {
+    @admissions == old @admissions + [Admission { receipt, at: now }]
+  }
+
+  claim if result is none { identical(self, old self) }
+
+  if @admissions.last() is some(last) and now - last.at < @interval { return none }
+  next = try find_next(@entries, offers)
+  if @entries[next].standing(offers) != :ready { return none }
+
+  receipt = @entries[next].receipt
+  @admissions.push(Admission { receipt, at: now })
+  @entries[next].turn = @admissions.size
   receipt
 }

@@ -1,9 +1,68 @@
+import ./offer { Offer }
+
+// Each student's number is also their arrival number.
+fn line_of(students: [(Group, ServerId)]) -> Line {
+  var line = Line(1s)
+  for at, (group, server) in students { _ = line.join(at + 1, group, Home { server, order: 0 }) }
+
+  line
+}
+
+// Up-to-date offers from servers 1 and 2, which say that all but these students are connected.
+fn Line.offers(self, without: [Student] = []) -> Offers {
+  Map.of([1, 2], server => {
+    here = @entries.filter(entry => {
+      entry.home.server == server and not without.has(entry.receipt.student)
+    })
+
+    (server, Offer { applied: 100, ready: here.map(entry => entry.receipt.place) })
+  })
+}
+
+fn Line.next_student(edit self, offers: Offers, now: Duration) -> Student? {
+  @admit(offers, now)?.student
+}
+
 test "students are numbered as they arrive, across all groups" {
-  var line = Line()
-  first = line.join(7, :junior)
-  second = line.join(3, :senior)
+  var line = Line(1s)
+  first = line.join(7, :junior, Home { server: 1, order: 0 })
+  second = line.join(3, :senior, Home { server: 2, order: 0 })
   expect first == Receipt { student: 7, place: Place { group: :junior, arrival: 1 } }
   expect second == Receipt { student: 3, place: Place { group: :senior, arrival: 2 } }
   expect line.find(7)?.receipt == first
   expect line.find(4) is none
+}
+
+test "the servers' queues merge by group and then by arrival, and nobody goes in twice" {
+  var line = line_of([(:junior, 1), (:senior, 2), (:junior, 2), (:senior, 1)])
+  offers = line.offers()
+  for at, student in [2, 4, 1, 3] { expect line.next_student(offers, at * 1s) == student }
+  expect line.admit(offers, 10s) is none
+}
+
+test "unused time doesn't add up to a burst" {
+  var line = line_of([(:senior, 1), (:senior, 1)])
+  expect line.next_student(line.offers(), 1h) == 1
+  expect line.admit(line.offers(), 1h + 999ms) is none
+  expect line.next_student(line.offers(), 1h + 1s) == 2
+}
+
+test "an absent student is passed, and is next once they're back" {
+  var line = line_of([(:senior, 1), (:senior, 2), (:senior, 2)])
+  expect line.next_student(line.offers(without: [1]), 0s) == 2
+  expect line.next_student(line.offers(), 1s) == 1
+}
+
+test "the line waits for a server that has said nothing about the next student" {
+  var line = line_of([(:senior, 1), (:senior, 2)])
+  var offers = line.offers()
+  offers[1] = Offer { applied: 1, ready: [], cutoff: Place { group: :senior, arrival: 1 } }
+  expect line.admit(offers, 0s) is none
+  _ = offers.swap_remove(1)
+  expect line.admit(offers, 0s) is none
+}
+
+test "a newcomer can go in before their server has heard of their place" {
+  var line = line_of([(:senior, 1)])
+  expect line.next_student(Map.of_pairs([(1, Offer { applied: 0, ready: [] })]), 0s) == 1
 }
