@@ -10,7 +10,12 @@ import ./receipt { Arrival, Group, Place, Receipt, Student, is_earlier }
 // offer from before that order can't speak for the student, even if they were there once before.
 pub data Home { server: ServerId, order: Size }
 
-pub data Entry { receipt: Receipt, home: Home, turn: Turn? = none }
+pub data Entry {
+  receipt: Receipt,
+  home: Home?,                   // none while no server is left to hold the student
+  grace_ends: Duration? = none,  // none until the student is first moved
+  turn: Turn? = none,
+}
 
 // A student's number in the order of admission.
 pub type Turn = Int where it >= 1
@@ -21,6 +26,7 @@ pub type Standing = ready | held | absent
 
 pub type Line {
   pub readonly interval: Duration,  // the least time between two admissions
+  pub readonly grace: Duration,
   pub readonly admissions: List<Admission> = [],
   pub readonly entries: List<Entry> = [],  // in order of arrival
   pub readonly arrivals: Map<Student, Arrival> = Map(),
@@ -52,11 +58,15 @@ pub type Line {
 
   // Admission never runs faster than its rate.
   claim every at in 1..@admissions.size { @admissions[at].at - @admissions[at - 1].at >= @interval }
-  claim every method { @interval == old @interval }
+
+  claim every method { @interval == old @interval and @grace == old @grace }
 
   // No receipt or admission is ever changed or withdrawn.
   claim every method { keeps_receipts(old @entries, @entries) }
   claim every method { keeps_admissions(old @admissions, @admissions) }
+
+  // No grace period is ever cut short, even if the student reconnects and then leaves again.
+  claim every method { keeps_grace(old @entries, @entries) }
 
 spec fn keeps_receipts(before: [Entry], after: [Entry]) -> Bool {
   before.size <= after.size
@@ -67,38 +77,59 @@ spec fn keeps_admissions(before: [Admission], after: [Admission]) -> Bool {
   before.size <= after.size and every at in 0..before.size { after[at] == before[at] }
 }
 
+spec fn keeps_grace(before: [Entry], after: [Entry]) -> Bool {
+  before.size <= after.size and every at in 0..before.size {
+    if before[at].grace_ends is some(was) { after[at].grace_ends is some(ends) and ends >= was }
+  }
+}
+
+spec fn is_in_grace(entry: Entry, now: Duration) -> Bool {
+  entry.grace_ends is some(ends) and now < ends
+}
+
 // The student's own server knows that it holds them, and says that they aren't connected.
 spec fn is_reported_absent(entry: Entry, offers: Offers) -> Bool {
-  offers.get(entry.home.server) is some(offer)
-    and offer.applied > entry.home.order
+  entry.home is some(home)
+    and offers.get(home.server) is some(offer)
+    and offer.applied > home.order
     and not offer.ready.has(entry.receipt.place)
     and (offer.cutoff is not some(cutoff) or is_earlier(entry.receipt.place, cutoff))
 }
 
 // The student's server offers them, or they've only just knocked at it.
 spec fn is_present(entry: Entry, offers: Offers) -> Bool {
-  offers.get(entry.home.server) is some(offer)
-    and (offer.applied <= entry.home.order or offer.ready.has(entry.receipt.place))
+  entry.home is some(home)
+    and offers.get(home.server) is some(offer)
+    and if offer.applied > home.order {
+      offer.ready.has(entry.receipt.place)
+    } else {
+      entry.grace_ends is none
+    }
 }
 
-pub fn Entry.standing(self, offers: Offers) -> Standing {
+pub fn Entry.standing(self, offers: Offers, now: Duration) -> Standing {
   claim (result == :ready) == is_present(self, offers)
-  claim (result == :absent) == is_reported_absent(self, offers)
+  claim (result == :absent) == (is_reported_absent(self, offers) and not is_in_grace(self, now))
 
-  offer = offers.get(@home.server) else return :held
+  home = @home else return :held
+  offer = offers.get(home.server) else return :held
 
   // A newcomer's request shows that they're connected. If the line waited for their server to say
   // so too, a steady flow of high-priority arrivals would keep it from moving for anyone else.
-  if offer.applied <= @home.order { return :ready }
+  if offer.applied <= home.order {
+    return if @grace_ends is none { :ready } else { :held }
+  }
+
   if offer.ready.has(@receipt.place) { return :ready }
   if offer.cutoff is some(cutoff) and not @receipt.place.is_before(cutoff) { return :held }
-  :absent
+  if @grace_ends is some(ends) and now < ends { :held } else { :absent }
 }
 
-pub fn Line.new(interval: Duration) -> Line {
-  claim result.interval == interval and result.entries.is_empty() and result.admissions.is_empty()
+pub fn Line.new(interval: Duration, grace: Duration) -> Line {
+  claim result.interval == interval and result.grace == grace
+  claim result.entries.is_empty() and result.admissions.is_empty()
 
-  Line { interval }
+  Line { interval, grace }
 }
 
 pub fn Line.find(self, student: Student) -> Entry? {
@@ -122,31 +153,48 @@ pub fn Line.join(edit self, student: Student, group: Group, home: Home) -> Recei
   receipt
 }
 
-spec fn keeps_turn(entry: Entry, offers: Offers) -> Bool {
-  entry.turn is none and not is_reported_absent(entry, offers)
+// Gives a student another server, or none, and a whole grace period from now.
+pub fn Line.move(edit self, arrival: Arrival, home: Home?, now: Duration) {
+  require arrival <= @entries.size
+  claim @entries[arrival - 1].home == home
+  claim @entries[arrival - 1].grace_ends is some(ends) and ends >= now + @grace
+  claim @entries[arrival - 1].turn == (old @entries)[arrival - 1].turn
+  claim @entries.size == (old @entries).size and @admissions == old @admissions
+  claim every at in 0..@entries.size { at == arrival - 1 or @entries[at] == (old @entries)[at] }
+
+  edit entry = @entries[arrival - 1]
+  entry.home = home
+  entry.grace_ends = max(now + @grace, entry.grace_ends else now)
 }
 
-spec fn is_next(entries: [Entry], next: Entry, offers: Offers) -> Bool {
-  keeps_turn(next, offers) and every other in entries {
-    if is_earlier(other.receipt.place, next.receipt.place) { not keeps_turn(other, offers) }
+spec fn keeps_turn(entry: Entry, offers: Offers, now: Duration) -> Bool {
+  entry.turn is none and (is_in_grace(entry, now) or not is_reported_absent(entry, offers))
+}
+
+spec fn is_next(entries: [Entry], next: Entry, offers: Offers, now: Duration) -> Bool {
+  keeps_turn(next, offers, now) and every other in entries {
+    if is_earlier(other.receipt.place, next.receipt.place) { not keeps_turn(other, offers, now) }
   }
 }
 
 // Merges the servers' queues, and returns the index of the first student who can't be passed.
-fn find_next(entries: [Entry], offers: Offers) -> Size? {
+fn find_next(entries: [Entry], offers: Offers, now: Duration) -> Size? {
   claim if result is some(next) {
-    next < entries.size and is_next(entries, entries[next], offers)
+    next < entries.size and is_next(entries, entries[next], offers, now)
   }
 
   claim if result is none {
-    every entry in entries { not keeps_turn(entry, offers) }
+    every entry in entries { not keeps_turn(entry, offers, now) }
   }
 
   var best: Size? = none
   for at, entry in entries {
-    invariant if best is some(next) { next < at and is_next(entries[..at], entries[next], offers) }
+    invariant if best is some(next) {
+      next < at and is_next(entries[..at], entries[next], offers, now)
+    }
+
     invariant if best is none {
-      every other in entries[..at] { not keeps_turn(other, offers) }
+      every other in entries[..at] { not keeps_turn(other, offers, now) }
     }
 
     if entry.turn is not none { continue }
@@ -154,7 +202,7 @@ fn find_next(entries: [Entry], offers: Offers) -> Size? {
       continue
     }
 
-    if entry.standing(offers) != :absent { best = at }
+    if entry.standing(offers, now) != :absent { best = at }
   }
 
   best
@@ -162,6 +210,15 @@ fn find_next(entries: [Entry], offers: Offers) -> Size? {
 
 // Admits the next student, if it's time and they're there. Otherwise the whole line waits.
 pub fn Line.admit(edit self, offers: Offers, now: Duration) -> Receipt? {
+  // Nobody is passed during their grace period, whatever the servers say.
+  claim if result is some(admitted) {
+    every entry in old @entries {
+      if entry.turn is none and entry.grace_ends is some(ends) and now < ends {
+        not is_earlier(entry.receipt.place, admitted.place)
+      }
+    }
+  }
+
   // Nobody is passed unless their own server says that they aren't connected.
   claim if result is some(admitted) {
     every entry in old @entries {
@@ -174,7 +231,7 @@ pub fn Line.admit(edit self, offers: Offers, now: Duration) -> Receipt? {
   // When an admission is due, and the next student is there, they do go in.
   claim every entry in old @entries {
     if ((old @admissions).last() is not some(last) or now - last.at >= @interval)
-        and is_next(old @entries, entry, offers)
+        and is_next(old @entries, entry, offers, now)
         and is_present(entry, offers) {
       result == entry.receipt
     }
@@ -187,8 +244,8 @@ pub fn Line.admit(edit self, offers: Offers, now: Duration) -> Receipt? {
   claim if result is none { identical(self, old self) }
 
   if @admissions.last() is some(last) and now - last.at < @interval { return none }
-  next = try find_next(@entries, offers)
-  if @entries[next].standing(offers) != :ready { return none }
+  next = try find_next(@entries, offers, now)
+  if @entries[next].standing(offers, now) != :ready { return none }
 
   receipt = @entries[next].receipt
   @admissions.push(Admission { receipt, at: now })
