@@ -26,6 +26,11 @@ pub fn Place.is_before(self, other: Place) -> Bool {
   if @group == other.group { @arrival < other.arrival } else { @group.rank < other.group.rank }
 }
 
+// Sorts as `is_before` does, for maps that keep their keys in order.
+pub fn Place.key(self) -> (Int, Int) { (@group.rank, @arrival) }
+
+claim every a: Place, b: Place { (a.key() < b.key()) == is_earlier(a, b) }
+
 test "priority comes first, and then arrival" {
   late_senior = Place { group: :senior, arrival: 900 }
   expect late_senior.is_before(Place { group: :junior, arrival: 1 })

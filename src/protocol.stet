@@ -1,0 +1,47 @@
+// What the nodes say to each other, and how long they wait. A tab talks only to servers, and a
+// server to tabs and the registrar. Any message may be lost, repeated, delayed or overtaken.
+
+import ./line { Turn }
+import ./offer { Offer, ServerId }
+import ./receipt { Place, Receipt, Student }
+
+pub const report_period = 250ms  // between a server's reports
+pub const student_timeout = 20s  // a student who's silent for this long isn't connected
+
+pub type TabId = Size
+
+pub type Envelope =
+  | to_registrar(ToRegistrar)
+  | to_server(ServerId, ToServer)
+  | to_tab(TabId, Notice)
+
+pub type ToRegistrar =
+  | report(Report)
+  | lookup(ServerId, CheckIn)  // a check-in from a student that this server doesn't hold
+
+pub type ToServer =
+  | check_in(CheckIn)
+  | orders(first: Size, List<Order>)  // all that it hasn't acknowledged, numbered from `first`
+  | relay(TabId, Notice)              // the answer to a lookup
+
+pub data CheckIn { tab: TabId, student: Student, receipt: Receipt? }
+
+pub data Report {
+  server: ServerId,
+  round: Size,  // counts up, so that the registrar can tell a stale report
+  offer: Offer,
+}
+
+// A change to a server's queue. Each is carried out once, and in order.
+pub type Order =
+  | welcome(Receipt, TabId)  // hold a newcomer, who knocked here
+  | adopt(Receipt)           // hold a student who was moved, and has yet to reconnect
+  | release(Place, to: ServerId?)
+  | admit(Place, Turn)
+
+pub data Notice { receipt: Receipt, status: Status }
+
+pub type Status =
+  | waiting             // the check-in reached the student's own server
+  | assigned(ServerId)  // check in there
+  | admitted(Turn)

@@ -1,0 +1,102 @@
+// A waiting room server. It holds part of the line, knows which of those students are connected,
+// and offers the first of them to the registrar. It saves nothing, so a crash loses it all.
+
+import sorted { SortedMap }
+import ./offer { Offer, ServerId }
+import ./protocol { CheckIn, Envelope, Notice, Order, Report, Status, TabId, ToServer }
+import ./receipt { Place, Receipt }
+
+// All of a student's tabs share one seat.
+type Seat { receipt: Receipt, tabs: List<TabId> = [], heard: Duration? = none }
+
+fn Seat.is_connected(self, now: Duration) -> Bool {
+  @heard is some(heard) and now - heard < protocol.student_timeout
+}
+
+pub type Server {
+  pub readonly id: ServerId,
+  offer_size: Size,
+  queue: SortedMap<(Int, Int), Seat> = SortedMap.new(),
+  applied: Size = 0,
+  round: Size = 0,
+}
+
+// An offer has enough students to last for two seconds, in case the next few reports are lost.
+pub fn Server.new(id: ServerId, admission_interval: Duration) -> Server {
+  require admission_interval > 0s
+
+  Server { id, offer_size: 2s / admission_interval + 1 }
+}
+
+pub fn Server.receive(edit self, message: ToServer, now: Duration, edit out: List<Envelope>) {
+  match message {
+    :check_in(check_in) => out.push(@check_in(check_in, now))
+    :relay(tab, notice) => out.push(:to_tab(tab, notice))
+    :orders(first, orders) => for at, order in orders {
+      if first + at == @applied {
+        @apply(order, now, edit out)
+        @applied += 1
+      }
+    }
+  }
+}
+
+// A receipt counts only if it's the one that the registrar gave this server. Anyone else is looked
+// up, so a tab can't choose its own place.
+fn Server.check_in(edit self, check_in: CheckIn, now: Duration) -> Envelope {
+  if check_in.receipt is some(receipt)
+      and receipt.student == check_in.student
+      and edit @queue.get(receipt.place.key()) is some(seat)
+      and seat.receipt == receipt {
+    seat.heard = now
+    seat.tabs.push_unique(check_in.tab)
+    return :to_tab(check_in.tab, Notice { receipt, status: :waiting })
+  }
+
+  :to_registrar(:lookup(@id, check_in))
+}
+
+fn Server.apply(edit self, order: Order, now: Duration, edit out: List<Envelope>) {
+  match order {
+    :welcome(receipt, tab) => @seat(Seat { receipt, tabs: [tab], heard: now })
+    :adopt(receipt) => @seat(Seat { receipt })
+    :release(place, some(to)) => @unseat(place).tell(:assigned(to), edit out)
+    :release(place, none) => _ = @unseat(place)
+    :admit(place, turn) => @unseat(place).tell(:admitted(turn), edit out)
+  }
+}
+
+fn Server.seat(edit self, take seat: Seat) {
+  key = seat.receipt.place.key()
+  if @queue.put(key, seat) is not none { panic("a server was told to hold a student twice") }
+}
+
+fn Server.unseat(edit self, place: Place) -> Seat {
+  @queue.remove(place.key()) else panic("a server was told to let go of a student it doesn't hold")
+}
+
+// This only saves time. A tab that misses it finds out by a lookup, at its next check-in.
+fn Seat.tell(self, status: Status, edit out: List<Envelope>) {
+  for tab in @tabs { out.push(:to_tab(tab, Notice { receipt: @receipt, status })) }
+}
+
+// Call this once in each `report_period`. A report also shows that the server is alive, and
+// acknowledges its orders.
+pub fn Server.report(edit self, now: Duration) -> Envelope {
+  @round += 1
+  :to_registrar(:report(Report { server: @id, round: @round, offer: @offer(now) }))
+}
+
+fn Server.offer(self, now: Duration) -> Offer {
+  var offer = Offer { applied: @applied, ready: [] }
+  for (_, seat) in @queue.pairs() {
+    if offer.ready.size == @offer_size {
+      offer.cutoff = seat.receipt.place
+      break
+    }
+
+    if seat.is_connected(now) { offer.ready.push(seat.receipt.place) }
+  }
+
+  offer
+}
