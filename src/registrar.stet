@@ -1,0 +1,101 @@
+// The registrar. It numbers the students, tells each server whom to hold, and admits from what the
+// servers offer. It only ever replies to a server, so it sends nothing to one that has crashed.
+
+import ./line { Entry, Home, Line }
+import ./offer { Offers, ServerId }
+import ./protocol { CheckIn, Envelope, Notice, Order, Report, ToRegistrar }
+import ./receipt { Group, Student }
+
+// What the registrar knows of a server.
+type Member {
+  round: Size = 0,            // of its latest report
+  acknowledged: Size = 0,     // how many orders it has carried out
+  pending: List<Order> = [],  // the orders after those
+}
+
+pub type Registrar {
+  pub readonly line: Line,
+  pub readonly roster: Map<Student, Group>,
+  members: Map<ServerId, Member>,
+  offers: Offers = Map(),
+}
+  // A student's priority comes from the roster, and never from a message.
+  claim every entry in @line.entries {
+    @roster.get(entry.receipt.student) == entry.receipt.place.group
+  }
+
+pub fn Registrar.new(
+  take roster: Map<Student, Group>,
+  servers: [ServerId],
+  interval: Duration,
+  grace: Duration,
+) -> Registrar {
+  Registrar { line: Line(interval, grace), roster, members: Map.of(servers, id => (id, Member {})) }
+}
+
+pub fn Registrar.receive(edit self, message: ToRegistrar, edit out: List<Envelope>) {
+  match message {
+    :report(report) => @hear(report, edit out)
+    :lookup(server, check_in) => if @look_up(server, check_in) is some(notice) {
+      out.push(:to_server(server, :relay(check_in.tab, notice)))
+    }
+  }
+}
+
+fn Registrar.hear(edit self, report: Report, edit out: List<Envelope>) {
+  edit member = @members.get(report.server) else return
+  if report.round <= member.round { return }
+
+  member.round = report.round
+  member.pending.remove_range(0, report.offer.applied - member.acknowledged)
+  member.acknowledged = report.offer.applied
+  @offers[report.server] = report.offer
+  if not member.pending.is_empty() {
+    out.push(:to_server(report.server, :orders(member.acknowledged, member.pending)))
+  }
+}
+
+// A student who has a place is told of it, whichever tab asks and whatever receipt it shows. A
+// newcomer gets a place on the server that asked. With no answer, the tab tries another server.
+fn Registrar.look_up(edit self, server: ServerId, check_in: CheckIn) -> Notice? {
+  claim if result is some(notice) {
+    notice.receipt.student == check_in.student
+      and @line.entries.any(entry => entry.receipt == notice.receipt)
+  }
+
+  if @line.find(check_in.student) is some(entry) { return notice_for(entry) }
+  if not @members.has(server) { return none }
+
+  group = try @roster.get(check_in.student)
+  receipt = @line.join(check_in.student, group, @next_home(server))
+  @send(server, :welcome(receipt, check_in.tab))
+  Notice { receipt, status: :assigned(server) }
+}
+
+fn notice_for(entry: Entry) -> Notice? {
+  if entry.turn is some(turn) {
+    return Notice { receipt: entry.receipt, status: :admitted(turn) }
+  }
+
+  home = try entry.home
+  Notice { receipt: entry.receipt, status: :assigned(home.server) }
+}
+
+// Call this once in each admission interval.
+pub fn Registrar.admit(edit self, now: Duration) {
+  receipt = @line.admit(@offers, now) else return
+  home =
+    @line.entries[receipt.place.arrival - 1].home else panic("a student went in from no server")
+  @send(home.server, :admit(receipt.place, @line.admissions.size))
+}
+
+// The home of a student whom this server's next order tells it to hold.
+fn Registrar.next_home(self, server: ServerId) -> Home {
+  member = @members[server]
+  Home { server, order: member.acknowledged + member.pending.size }
+}
+
+// The order goes out in reply to each of the server's reports, until one acknowledges it.
+fn Registrar.send(edit self, server: ServerId, take order: Order) {
+  @members[server].pending.push(order)
+}

@@ -1,0 +1,84 @@
+import ./offer { Offer }
+import ./receipt { Place, Receipt }
+
+// Students 1 to 9 are seniors.
+fn registrar_with(servers: [ServerId]) -> Registrar {
+  var roster = Map<Student, Group>()
+  for student in 1..=9 { roster[student] = :senior }
+  Registrar(roster, servers, interval: 1s, grace: 30s)
+}
+
+// The receipt of a student whose arrival number is the same as their own.
+fn receipt_of(student: Student) -> Receipt {
+  Receipt { student, place: Place { group: :senior, arrival: student } }
+}
+
+fn Registrar.knock(
+  edit self,
+  student: Student,
+  server: ServerId,
+  receipt: Receipt? = none,
+) -> Notice? {
+  var out = List<Envelope>()
+  @receive(:lookup(server, CheckIn { tab: 0, student, receipt }), edit out)
+  [:to_server(_, :relay(_, notice))] = out else return none
+  notice
+}
+
+fn report_of(server: ServerId, round: Size, applied: Size, ready: [Student] = []) -> Report {
+  Report {
+    server,
+    round,
+    offer: Offer { applied, ready: ready.map(student => receipt_of(student).place) },
+  }
+}
+
+fn Registrar.orders_after(edit self, report: Report) -> List<Order> {
+  var out = List<Envelope>()
+  @receive(:report(report), edit out)
+  [:to_server(_, :orders(_, orders))] = out else return []
+  orders
+}
+
+test "a second tab, on another server, is sent to the place that the first one got" {
+  var registrar = registrar_with([1, 2])
+  expected = Notice { receipt: receipt_of(1), status: :assigned(1) }
+  expect registrar.knock(1, server: 1) == expected
+  expect registrar.knock(1, server: 2) == expected
+  expect registrar.line.entries.size == 1
+}
+
+test "a forged receipt buys nothing" {
+  var registrar = registrar_with([1])
+  _ = registrar.knock(1, server: 1)
+  forged = Receipt { student: 2, place: Place { group: :priority, arrival: 1 } }
+  for _ in 0..2 {
+    expect registrar.knock(2, server: 1, receipt: forged)?.receipt == receipt_of(2)
+  }
+
+  expect registrar.knock(10, server: 1) is none
+}
+
+test "orders are repeated until they're acknowledged, and a stale report is ignored" {
+  var registrar = registrar_with([1])
+  _ = registrar.knock(1, server: 1)
+  for round in 1..=2 {
+    expect registrar.orders_after(report_of(1, round, applied: 0)) == [:welcome(receipt_of(1), 0)]
+  }
+
+  expect registrar.orders_after(report_of(1, round: 4, applied: 1, ready: [1])).is_empty()
+  expect registrar.orders_after(report_of(1, round: 3, applied: 0)).is_empty()
+  expect registrar.offers[1].applied == 1
+}
+
+test "an admitted student who asks again is shown the same admission" {
+  var registrar = registrar_with([1, 2])
+  _ = registrar.knock(1, server: 1)
+  _ = registrar.orders_after(report_of(1, round: 1, applied: 1, ready: [1]))
+  registrar.admit(0s)
+  expect registrar.knock(1, server: 2) == Notice { receipt: receipt_of(1), status: :admitted(1) }
+
+  registrar.admit(1s)
+  expect registrar.orders_after(report_of(1, round: 2, applied: 1, ready: [1]))
+    == [:admit(receipt_of(1).place, 1)]
+}
