@@ -65,6 +65,9 @@ pub type Line {
   claim every method { keeps_receipts(old @entries, @entries) }
   claim every method { keeps_admissions(old @admissions, @admissions) }
 
+  // Only `move`, which gives a grace period, changes a student's server.
+  claim every method except [move] { keeps_homes(old @entries, @entries) }
+
   // No grace period is ever cut short, even if the student reconnects and then leaves again.
   claim every method { keeps_grace(old @entries, @entries) }
 
@@ -75,6 +78,10 @@ spec fn keeps_receipts(before: [Entry], after: [Entry]) -> Bool {
 
 spec fn keeps_admissions(before: [Admission], after: [Admission]) -> Bool {
   before.size <= after.size and every at in 0..before.size { after[at] == before[at] }
+}
+
+spec fn keeps_homes(before: [Entry], after: [Entry]) -> Bool {
+  before.size <= after.size and every at in 0..before.size { after[at].home == before[at].home }
 }
 
 spec fn keeps_grace(before: [Entry], after: [Entry]) -> Bool {

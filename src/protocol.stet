@@ -6,6 +6,7 @@ import ./offer { Offer, ServerId }
 import ./receipt { Place, Receipt, Student }
 
 pub const report_period = 250ms  // between a server's reports
+pub const server_timeout = 3s    // a server that's silent for this long is lost
 pub const student_timeout = 20s  // a student who's silent for this long isn't connected
 
 pub type TabId = Size
@@ -30,6 +31,7 @@ pub data Report {
   server: ServerId,
   round: Size,  // counts up, so that the registrar can tell a stale report
   offer: Offer,
+  is_leaving: Bool = false,
 }
 
 // A change to a server's queue. Each is carried out once, and in order.
@@ -38,6 +40,7 @@ pub type Order =
   | adopt(Receipt)           // hold a student who was moved, and has yet to reconnect
   | release(Place, to: ServerId?)
   | admit(Place, Turn)
+  | stop  // its queue has been handed over, as it asked
 
 pub data Notice { receipt: Receipt, status: Status }
 

@@ -4,10 +4,17 @@
 import ./line { Entry, Home, Line }
 import ./offer { Offers, ServerId }
 import ./protocol { CheckIn, Envelope, Notice, Order, Report, ToRegistrar }
-import ./receipt { Group, Student }
+import ./receipt { Arrival, Group, Student }
+
+part handovers
+
+// An idle server is new, or was given up as lost. It's put to use as soon as it's heard from.
+type Duty = serving | idle | retired
 
 // What the registrar knows of a server.
 type Member {
+  duty: Duty,
+  heard: Duration = 0s,
   round: Size = 0,            // of its latest report
   acknowledged: Size = 0,     // how many orders it has carried out
   pending: List<Order> = [],  // the orders after those
@@ -16,6 +23,7 @@ type Member {
 pub type Registrar {
   pub readonly line: Line,
   pub readonly roster: Map<Student, Group>,
+  pub readonly handovers: List<Handover> = [],
   members: Map<ServerId, Member>,
   offers: Offers = Map(),
 }
@@ -30,30 +38,47 @@ pub fn Registrar.new(
   interval: Duration,
   grace: Duration,
 ) -> Registrar {
-  Registrar { line: Line(interval, grace), roster, members: Map.of(servers, id => (id, Member {})) }
+  Registrar {
+    line: Line(interval, grace),
+    roster,
+    members: Map.of(servers, id => (id, Member { duty: :serving })),
+  }
 }
 
-pub fn Registrar.receive(edit self, message: ToRegistrar, edit out: List<Envelope>) {
+pub fn Registrar.receive(edit self, message: ToRegistrar, now: Duration, edit out: List<Envelope>) {
   match message {
-    :report(report) => @hear(report, edit out)
+    :report(report) => @hear(report, now, edit out)
     :lookup(server, check_in) => if @look_up(server, check_in) is some(notice) {
       out.push(:to_server(server, :relay(check_in.tab, notice)))
     }
   }
 }
 
-fn Registrar.hear(edit self, report: Report, edit out: List<Envelope>) {
-  edit member = @members.get(report.server) else return
+fn Registrar.hear(edit self, report: Report, now: Duration, edit out: List<Envelope>) {
+  server = report.server
+  edit member = @members.get_or_insert(server, Member { duty: :idle })
   if report.round <= member.round { return }
 
   member.round = report.round
+  member.heard = now
   member.pending.remove_range(0, report.offer.applied - member.acknowledged)
   member.acknowledged = report.offer.applied
-  @offers[report.server] = report.offer
-  if not member.pending.is_empty() {
-    out.push(:to_server(report.server, :orders(member.acknowledged, member.pending)))
+  match member.duty {
+    :retired => {}
+    :serving | :idle if report.is_leaving => @retire(server, now)
+    :idle => @enlist(server, now)
+    :serving => {}
+  }
+
+  if @is_serving(server) { @offers[server] = report.offer }
+
+  pending = @members[server].pending
+  if not pending.is_empty() {
+    out.push(:to_server(server, :orders(report.offer.applied, pending)))
   }
 }
+
+fn Registrar.is_serving(self, server: ServerId) -> Bool { @members.get(server)?.duty == :serving }
 
 // A student who has a place is told of it, whichever tab asks and whatever receipt it shows. A
 // newcomer gets a place on the server that asked. With no answer, the tab tries another server.
@@ -64,7 +89,7 @@ fn Registrar.look_up(edit self, server: ServerId, check_in: CheckIn) -> Notice? 
   }
 
   if @line.find(check_in.student) is some(entry) { return notice_for(entry) }
-  if not @members.has(server) { return none }
+  if not @is_serving(server) { return none }
 
   group = try @roster.get(check_in.student)
   receipt = @line.join(check_in.student, group, @next_home(server))

@@ -20,7 +20,7 @@ fn Registrar.knock(
   receipt: Receipt? = none,
 ) -> Notice? {
   var out = List<Envelope>()
-  @receive(:lookup(server, CheckIn { tab: 0, student, receipt }), edit out)
+  @receive(:lookup(server, CheckIn { tab: 0, student, receipt }), 0s, edit out)
   [:to_server(_, :relay(_, notice))] = out else return none
   notice
 }
@@ -33,9 +33,9 @@ fn report_of(server: ServerId, round: Size, applied: Size, ready: [Student] = []
   }
 }
 
-fn Registrar.orders_after(edit self, report: Report) -> List<Order> {
+fn Registrar.orders_after(edit self, report: Report, now: Duration = 0s) -> List<Order> {
   var out = List<Envelope>()
-  @receive(:report(report), edit out)
+  @receive(:report(report), now, edit out)
   [:to_server(_, :orders(_, orders))] = out else return []
   orders
 }
@@ -81,4 +81,63 @@ test "an admitted student who asks again is shown the same admission" {
   registrar.admit(1s)
   expect registrar.orders_after(report_of(1, round: 2, applied: 1, ready: [1]))
     == [:admit(receipt_of(1).place, 1)]
+}
+
+// Student n knocks at the nth of these servers.
+fn registrar_holding(servers: [ServerId], homes: [ServerId]) -> Registrar {
+  var registrar = registrar_with(servers)
+  for at, server in homes { _ = registrar.knock(at + 1, server) }
+  registrar
+}
+
+fn Registrar.homes(self) -> List<ServerId?> { @line.entries.map(entry => entry.home?.server) }
+
+test "a new server takes every second student of the longest queue" {
+  var registrar = registrar_holding([1, 2], homes: [1, 2, 2, 2, 2])
+  orders = registrar.orders_after(report_of(3, round: 1, applied: 0), 1s)
+  expect orders == [:adopt(receipt_of(3)), :adopt(receipt_of(5))]
+  expect registrar.homes() == [1, 2, 3, 2, 3]
+  expect registrar.line.entries.map(entry => entry.grace_ends) == [none, none, 31s, none, 31s]
+  expect registrar.handovers == [Handover { at: 1s, server: 3, kind: :split(2), moved: 2 }]
+}
+
+test "a retiring server's queue merges into the shortest one, just once" {
+  var registrar = registrar_holding([1, 2, 3], homes: [1, 1, 2, 2, 3])
+  for round in 1..=2 {
+    orders = registrar.orders_after(Report { ..report_of(1, round, applied: 2), is_leaving: true })
+    expect orders == [:release(receipt_of(1).place, 3), :release(receipt_of(2).place, 3), :stop]
+  }
+
+  expect registrar.homes() == [3, 3, 2, 2, 3]
+  expect registrar.knock(6, server: 1) is none
+}
+
+test "a silent server's students are shared out, and it's told so if it comes back" {
+  var registrar = registrar_holding([1, 2, 3], homes: [1, 1, 1, 2])
+  for server in [2, 3] {
+    _ = registrar.orders_after(report_of(server, round: 1, applied: 0), 2s)
+  }
+
+  registrar.watch(2999ms)
+  expect registrar.homes() == [1, 1, 1, 2]
+  registrar.watch(3s)
+  expect registrar.homes() == [3, 2, 3, 2]
+
+  orders = registrar.orders_after(report_of(1, round: 1, applied: 3, ready: [1, 2, 3]), 4s)
+  expect orders is [:release(_, some(3)), :release(_, some(2)), :release(_, some(3)), :adopt(_)]
+  registrar.admit(4s)
+  expect registrar.line.admissions.is_empty()
+}
+
+test "when every server is lost, the grace period starts again with the next one" {
+  var registrar = registrar_holding([1, 2], homes: [1, 2])
+  registrar.watch(3s)
+  expect registrar.homes() == [none, none]
+
+  _ = registrar.orders_after(report_of(3, round: 1, applied: 0), 1h)
+  _ = registrar.orders_after(report_of(3, round: 2, applied: 2, ready: [2]), 1h)
+  registrar.admit(1h + 29s)
+  expect registrar.line.admissions.is_empty()
+  registrar.admit(1h + 30s)
+  expect registrar.line.admissions.map(admission => admission.receipt) == [receipt_of(2)]
 }

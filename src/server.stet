@@ -13,8 +13,11 @@ fn Seat.is_connected(self, now: Duration) -> Bool {
   @heard is some(heard) and now - heard < protocol.student_timeout
 }
 
+pub type Phase = running | leaving | stopped
+
 pub type Server {
   pub readonly id: ServerId,
+  pub readonly phase: Phase = :running,
   offer_size: Size,
   queue: SortedMap<(Int, Int), Seat> = SortedMap.new(),
   applied: Size = 0,
@@ -26,6 +29,11 @@ pub fn Server.new(id: ServerId, admission_interval: Duration) -> Server {
   require admission_interval > 0s
 
   Server { id, offer_size: 2s / admission_interval + 1 }
+}
+
+// The server goes on serving its students until the registrar has moved them.
+pub fn Server.retire(edit self) {
+  if @phase == :running { @phase = :leaving }
 }
 
 pub fn Server.receive(edit self, message: ToServer, now: Duration, edit out: List<Envelope>) {
@@ -63,6 +71,7 @@ fn Server.apply(edit self, order: Order, now: Duration, edit out: List<Envelope>
     :release(place, some(to)) => @unseat(place).tell(:assigned(to), edit out)
     :release(place, none) => _ = @unseat(place)
     :admit(place, turn) => @unseat(place).tell(:admitted(turn), edit out)
+    :stop => @phase = :stopped
   }
 }
 
@@ -84,7 +93,8 @@ fn Seat.tell(self, status: Status, edit out: List<Envelope>) {
 // acknowledges its orders.
 pub fn Server.report(edit self, now: Duration) -> Envelope {
   @round += 1
-  :to_registrar(:report(Report { server: @id, round: @round, offer: @offer(now) }))
+  is_leaving = @phase != :running
+  :to_registrar(:report(Report { server: @id, round: @round, offer: @offer(now), is_leaving }))
 }
 
 fn Server.offer(self, now: Duration) -> Offer {

@@ -62,3 +62,12 @@ test "a missing, borrowed, altered or unknown receipt is looked up, and connects
   expect server.replies(:check_in(request)) == [:to_registrar(:lookup(1, request))]
   expect server.offer(0s).ready.is_empty()
 }
+
+test "a retiring server asks to leave, and runs until it's told to stop" {
+  var server = server_after([:welcome(ann, 1)])
+  server.retire()
+  expect server.report(0s) is :to_registrar(:report(report)) and report.is_leaving
+  expect server.phase == :leaving
+  _ = server.replies(:orders(1, [:release(ann.place, 2), :stop]))
+  expect server.phase == :stopped
+}
