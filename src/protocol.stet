@@ -8,6 +8,9 @@ import ./receipt { Place, Receipt, Student }
 pub const report_period = 250ms  // between a server's reports
 pub const server_timeout = 3s    // a server that's silent for this long is lost
 pub const student_timeout = 20s  // a student who's silent for this long isn't connected
+pub const poll_period = 5s       // between a tab's check-ins, while they're answered
+pub const retry_period = 1s      // and while they aren't
+pub const max_tries = 3          // unanswered check-ins, before a tab tries another server
 
 pub type TabId = Size
 

@@ -1,0 +1,41 @@
+import ./receipt { Place }
+
+const issued = Receipt { student: 4, place: Place { group: :senior, arrival: 9 } }
+
+fn check_in_at(server: ServerId, shown: Receipt?) -> Envelope {
+  :to_server(server, :check_in(CheckIn { tab: 0, student: 4, receipt: shown }))
+}
+
+test "a tab shows its receipt to another server after three unanswered check-ins" {
+  var tab = Tab(0, 4, opens: 0s)
+  expect tab.check_in(fallback: 1, 0s) == check_in_at(1, none)
+  tab.receive(Notice { receipt: issued, status: :waiting }, 0s)
+  for now in [5s, 6s, 7s] {
+    expect tab.due == now
+    expect tab.check_in(fallback: 2, now) == check_in_at(1, issued)
+  }
+
+  expect tab.check_in(fallback: 2, 8s) == check_in_at(2, issued)
+}
+
+test "a tab follows a redirect at once, but not its repeats" {
+  var tab = Tab(0, 4, opens: 0s)
+  tab.receive(Notice { receipt: issued, status: :assigned(3) }, 10s)
+  expect tab.due == 10s
+  expect tab.check_in(fallback: 1, 10s) == check_in_at(3, issued)
+  tab.receive(Notice { receipt: issued, status: :assigned(3) }, 10.1s)
+  expect tab.due == 11s
+}
+
+test "a tab keeps trying while no server is up" {
+  var tab = Tab(0, 4, opens: 0s)
+  expect tab.check_in(fallback: none, 0s) is none
+  expect tab.check_in(fallback: 2, tab.due) == check_in_at(2, none)
+}
+
+test "a late notice doesn't undo an admission" {
+  var tab = Tab(0, 4, opens: 0s)
+  tab.receive(Notice { receipt: issued, status: :admitted(7) }, 1s)
+  tab.receive(Notice { receipt: issued, status: :waiting }, 2s)
+  expect tab.turn == 7
+}
