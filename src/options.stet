@@ -1,0 +1,31 @@
+import cli
+import ./network { Percent, Period }
+
+pub type Count = Int where it >= 0, "can't be negative"
+pub type Span = Duration where it >= 0s, "can't be negative"
+
+// Simulates a waiting room on registration morning.
+pub data Options {
+  students: Count = 5000,    // how many students come
+  servers: Count = 4,        // how many servers there are at first, numbered from 1
+  rush: Span = 1m,           // how long students keep arriving
+  interval: Period = 100ms,  // the time between admissions
+  grace: Span = 30s,         // how long a moved student has to reconnect
+  extra_tabs: Percent = 20,  // how many students open duplicate tabs
+  loss: Percent = 5,         // how many messages are lost
+  repeats: Percent = 5,      // how many messages arrive twice
+  delay: Period = 300ms,     // the longest that a message takes
+  until: Span? = none,       // stop the clock at this time
+  seed: Int = 1,             // the same seed gives the same morning
+}
+
+pub Options is cli.Cli {
+  rush as "--rush TIME",
+  interval as "--interval TIME",
+  grace as "--grace TIME",
+  extra_tabs as "--extra-tabs PERCENT",
+  loss as "--loss PERCENT",
+  repeats as "--repeats PERCENT",
+  delay as "--delay TIME",
+  until as "--until TIME"
+}
