@@ -1,14 +1,26 @@
 import cli
+import ./changes { BadChange }
 import ./options { Options }
 import ./simulation { Simulation }
 
 fn main() -> u8 {
   chosen = cli.read<Options>("waiting-room") catch e { return cli.report(e) }
-  var morning = Simulation(chosen)
+  var morning = Simulation(chosen) catch e {
+    return cli.report(cli.invalid("waiting-room", explain(e)))
+  }
+
   ending = morning.run()
   for admission in morning.registrar.line.admissions {
     Console.print("{admission.at} student {admission.receipt.student}")
   }
 
   if ending == :stalled { 1 } else { 0 }
+}
+
+fn explain(problem: BadChange) -> LogLine {
+  match problem {
+    :unreadable(word) =>
+      "{word} isn't a change like add@1m, retire:2@90s, crash:1@2m or cut:3@4m+20s"
+    :no_such_server(server, at) => "there is no server {server} at {at}"
+  }
 }

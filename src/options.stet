@@ -6,6 +6,9 @@ pub type Span = Duration where it >= 0s, "can't be negative"
 
 // Simulates a waiting room on registration morning.
 pub data Options {
+  // add@TIME, retire:SERVER@TIME, crash:SERVER@TIME or cut:SERVER@TIME+LENGTH
+  changes: List<Text> = [],
+  churn: Count? = none,      // how many random changes to make if no CHANGE is given (5 by default)
   students: Count = 5000,    // how many students come
   servers: Count = 4,        // how many servers there are at first, numbered from 1
   rush: Span = 1m,           // how long students keep arriving
@@ -17,9 +20,10 @@ pub data Options {
   delay: Period = 300ms,     // the longest that a message takes
   until: Span? = none,       // stop the clock at this time
   seed: Int = 1,             // the same seed gives the same morning
-}
+} where changes.is_empty() or churn is none, "--churn can't be used with a CHANGE"
 
 pub Options is cli.Cli {
+  changes as "CHANGE",
   rush as "--rush TIME",
   interval as "--interval TIME",
   grace as "--grace TIME",
@@ -29,3 +33,6 @@ pub Options is cli.Cli {
   delay as "--delay TIME",
   until as "--until TIME"
 }
+
+// About how long the morning takes if nothing holds it up.
+pub fn Options.expected_length(self) -> Duration { max(@rush, @interval * @students) }

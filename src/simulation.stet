@@ -2,6 +2,7 @@
 
 import random
 import ./agenda { Agenda }
+import ./changes { Action, Change }
 import ./crowd { Person }
 import ./network { Faults, Network }
 import ./offer { ServerId }
@@ -14,10 +15,13 @@ import ./tab { Tab }
 
 // A run is given up once nobody has gone in for this long, beyond all that it could be waiting for.
 const patience = 10m
+const default_churn = 5
 
-type Event = deliver(Envelope) | admit | watch | report(ServerId) | wake(TabId)
+type Event = deliver(Envelope) | admit | watch | report(ServerId) | wake(TabId) | change(Action)
 
 pub type Ending = everyone_done | out_of_time | stalled
+
+pub data ChangeMade { at: Duration, action: Action, server: ServerId }
 
 pub type Simulation {
   pub readonly options: Options,
@@ -27,6 +31,9 @@ pub type Simulation {
   pub readonly tabs: List<Tab> = [],
   pub readonly network: Network,
   pub readonly agenda: Agenda<Event> = Agenda.new(),
+  pub readonly changes_made: List<ChangeMade> = [],
+  servers_started: Size = 0,
+  cut_until: Map<ServerId, Duration> = Map(),
   balancer: random.Rng,
   open_tabs: Size = 0,          // those that are still waiting, or have yet to be opened
   last_planned: Duration = 0s,  // when the last thing that's planned from outside happens
@@ -34,11 +41,18 @@ pub type Simulation {
 
 // Each use of chance has its own stream, so that other faults don't make a different crowd.
 pub fn Simulation.new(options: Options) -> Simulation {
-  var rng = random.stream(options.seed, 0)
-  Simulation.of(options, crowd.generate(options, edit rng))
+  var crowd_rng = random.stream(options.seed, 0), churn_rng = random.stream(options.seed, 3)
+  plan = if options.changes.is_empty() {
+    count = options.churn else default_churn
+    changes.generate(count, options.servers, options.expected_length(), edit churn_rng)
+  } else {
+    changes.parse_all(options.changes, options.servers)
+  }
+
+  Simulation.of(options, crowd.generate(options, edit crowd_rng), plan)
 }
 
-pub fn Simulation.of(options: Options, people: [Person]) -> Simulation {
+fn Simulation.of(options: Options, people: [Person], plan: [Change]) -> Simulation {
   var roster = Map<Student, Group>()
   for at, person in people { roster[at + 1] = person.group }
 
@@ -54,7 +68,8 @@ pub fn Simulation.of(options: Options, people: [Person]) -> Simulation {
 
   simulation.agenda.add(0s, :admit)
   simulation.agenda.add(0s, :watch)
-  for id in first_servers { simulation.start_server(id) }
+  for _ in first_servers { _ = simulation.start_server() }
+  for change in plan { simulation.plan(change.at, :change(change.action)) }
   for at, person in people {
     for opens in [person.arrives] + person.extra_tabs { simulation.plan_tab(at + 1, opens) }
   }
@@ -62,9 +77,12 @@ pub fn Simulation.of(options: Options, people: [Person]) -> Simulation {
   simulation
 }
 
-fn Simulation.start_server(edit self, id: ServerId) {
+fn Simulation.start_server(edit self) -> ServerId {
+  @servers_started += 1
+  id = @servers_started
   @servers[id] = Server(id, @options.interval)
   @agenda.add(@agenda.now, :report(id))
+  id
 }
 
 fn Simulation.plan_tab(edit self, student: Student, opens: Duration) {
@@ -95,6 +113,9 @@ fn Simulation.handle(edit self, take event: Event, now: Duration) {
   match event {
     :deliver(envelope) => @deliver(envelope, now)
     :wake(id) => @wake(id, now)
+    :change(action) => if @change(action, now) is some(id) {
+      @changes_made.push(ChangeMade { at: now, action, server: id })
+    }
     :admit => {
       @registrar.admit(now)
       @agenda.add(now + @options.interval, :admit)
@@ -104,10 +125,34 @@ fn Simulation.handle(edit self, take event: Event, now: Duration) {
       @agenda.add(now + protocol.report_period, :watch)
     }
     :report(id) => if edit @servers.get(id) is some(node) {
-      @send(node.report(now))
+      report = node.report(now)
+      if not @is_cut_off(id) { @send(report) }
       @agenda.add(now + protocol.report_period, :report(id))
     }
   }
+}
+
+// Returns the server that was changed, or none if it's already down. Nobody tells the registrar.
+fn Simulation.change(edit self, action: Action, now: Duration) -> ServerId? {
+  match action {
+    :add => @start_server()
+    :crash(id) => @servers.swap_remove(id)?.id
+    :retire(id) => {
+      edit node = @servers.get(id) else return none
+      node.retire()
+      id
+    }
+    :cut(id, lasts) => {
+      if not @servers.has(id) { return none }
+      @cut_until[id] = max(now + lasts, @cut_until.get(id) else now)
+      @last_planned = max(@last_planned, now + lasts)
+      id
+    }
+  }
+}
+
+fn Simulation.is_cut_off(self, id: ServerId) -> Bool {
+  @cut_until.get(id) is some(until) and @agenda.now < until
 }
 
 fn Simulation.send(edit self, envelope: Envelope) {
@@ -118,8 +163,9 @@ fn Simulation.deliver(edit self, envelope: Envelope, now: Duration) {
   var replies = List<Envelope>()
   match envelope {
     :to_registrar(message) => @registrar.receive(message, now, edit replies)
-    :to_server(id, message) => if edit @servers.get(id) is some(node) {
+    :to_server(id, message) => if not @is_cut_off(id) and edit @servers.get(id) is some(node) {
       node.receive(message, now, edit replies)
+      if node.phase == :stopped { _ = @servers.swap_remove(id) }
     }
     :to_tab(id, notice) => @notify(id, notice, now)
   }
@@ -149,4 +195,5 @@ fn Simulation.wake(edit self, id: TabId, now: Duration) {
   @agenda.add(@tabs[id].due, :wake(id))
 }
 
+// The load balancer knows which servers are up, but not which of them are cut off.
 fn Simulation.pick_server(edit self) -> ServerId? { @balancer.choice(@servers.keys()) }

@@ -28,7 +28,7 @@ test "students go in by group and then by arrival, one in each interval" {
     Person { group: :senior, arrives: 4s },
   ]
 
-  var simulation = Simulation.of(Options { interval: 10s, loss: 0 }, people)
+  var simulation = Simulation.of(Options { interval: 10s, loss: 0 }, people, plan: [])
   expect simulation.run() == :everyone_done
   expect simulation.admitted() == [4, 1, 3, 2]
   expect simulation.registrar.line.admissions.map(admission => admission.at) == [10s, 20s, 30s, 40s]
@@ -38,6 +38,7 @@ test "students go in by group and then by arrival, one in each interval" {
 test "lost and repeated messages and racing tabs don't disturb the order" (seed: u8) {
   simulation = finished(Options {
     students: 12,
+    churn: 0,
     rush: 1s,
     interval: 20s,
     extra_tabs: 100,
@@ -56,4 +57,24 @@ test "a run ends when its time is up, or when nothing gets through" {
 
   var cut_off = Simulation(Options { students: 3, loss: 100 })
   expect cut_off.run() == :stalled and cut_off.admitted().is_empty()
+}
+
+test "servers are added, retired, crashed and cut off without disturbing the order" (seed: u8) {
+  plan: List<Text> = [
+    "add@21s", "crash:1@39.9s", "cut:2@55s+40s", "retire:3@58s", "crash:4@59s", "add@2m",
+  ]
+  simulation =
+    finished(Options { students: 16, servers: 3, rush: 1s, interval: 20s, changes: plan, seed })
+  expect simulation.admitted().size == 16
+  expect simulation.admitted() == simulation.fair_order()
+  expect simulation.servers.keys().sorted() == [2, 5]
+  expect simulation.registrar.line.entries.any(entry => entry.grace_ends is not none)
+}
+
+test "the line outlives the loss of every server" {
+  plan: List<Text> =
+    each(["crash:1@15s", "add@30m"], ["cut:1@15s+30m"], ["retire:1@15s", "add@30m"])
+  simulation = finished(Options { students: 8, servers: 1, rush: 1s, interval: 10s, changes: plan })
+  expect simulation.admitted() == simulation.fair_order()
+  expect simulation.registrar.line.admissions[1].at > 30m
 }
