@@ -15,6 +15,8 @@ pub data Options {
   interval: Period = 100ms,  // the time between admissions
   grace: Span = 30s,         // how long a moved student has to reconnect
   extra_tabs: Percent = 20,  // how many students open duplicate tabs
+  away: Percent = 4,         // how many students step away for up to 3 minutes
+  quit: Percent = 1,         // how many students leave for good if they're kept waiting
   loss: Percent = 5,         // how many messages are lost
   repeats: Percent = 5,      // how many messages arrive twice
   delay: Period = 300ms,     // the longest that a message takes
@@ -28,6 +30,8 @@ pub Options is cli.Cli {
   interval as "--interval TIME",
   grace as "--grace TIME",
   extra_tabs as "--extra-tabs PERCENT",
+  away as "--away PERCENT",
+  quit as "--quit PERCENT",
   loss as "--loss PERCENT",
   repeats as "--repeats PERCENT",
   delay as "--delay TIME",

@@ -3,7 +3,7 @@
 import random
 import ./agenda { Agenda }
 import ./changes { Action, Change }
-import ./crowd { Person }
+import ./crowd { Absence, Person }
 import ./network { Faults, Network }
 import ./offer { ServerId }
 import ./options { Options }
@@ -35,8 +35,8 @@ pub type Simulation {
   servers_started: Size = 0,
   cut_until: Map<ServerId, Duration> = Map(),
   balancer: random.Rng,
-  open_tabs: Size = 0,          // those that are still waiting, or have yet to be opened
-  last_planned: Duration = 0s,  // when the last thing that's planned from outside happens
+  open_tabs: Set<TabId> = Set(),  // those that are still waiting, or have yet to be opened
+  last_planned: Duration = 0s,    // when the last thing that's planned from outside happens
 }
 
 // Each use of chance has its own stream, so that other faults don't make a different crowd.
@@ -87,8 +87,8 @@ fn Simulation.start_server(edit self) -> ServerId {
 
 fn Simulation.plan_tab(edit self, student: Student, opens: Duration) {
   @plan(opens, :wake(@tabs.size))
+  @open_tabs.add(@tabs.size)
   @tabs.push(Tab(@tabs.size, student, opens))
-  @open_tabs += 1
 }
 
 fn Simulation.plan(edit self, at: Duration, take event: Event) {
@@ -97,7 +97,7 @@ fn Simulation.plan(edit self, at: Duration, take event: Event) {
 }
 
 pub fn Simulation.run(edit self) -> Ending {
-  while @open_tabs > 0 {
+  while not @open_tabs.is_empty() {
     last_admission = @registrar.line.admissions.last()?.at else 0s
     give_up = max(last_admission, @last_planned) + @options.grace + @options.interval + patience
     deadline = min(give_up, @options.until else give_up)
@@ -174,13 +174,13 @@ fn Simulation.deliver(edit self, envelope: Envelope, now: Duration) {
 }
 
 fn Simulation.notify(edit self, id: TabId, notice: Notice, now: Duration) {
-  edit node = @tabs[id]
-  if node.turn is not none { return }
+  if @tabs[id].turn is not none or @absence_of(id, now) is not none { return }
 
+  edit node = @tabs[id]
   was_due = node.due
   node.receive(notice, now)
   if node.turn is not none {
-    @open_tabs -= 1
+    _ = @open_tabs.swap_remove(id)
   } else if node.due != was_due {
     @agenda.add(node.due, :wake(id))
   }
@@ -189,10 +189,18 @@ fn Simulation.notify(edit self, id: TabId, notice: Notice, now: Duration) {
 // A wake-up isn't canceled when a tab's timer is set again, so it may be out of date.
 fn Simulation.wake(edit self, id: TabId, now: Duration) {
   if @tabs[id].turn is not none or now < @tabs[id].due { return }
+  if @absence_of(id, now) is some(absence) {
+    if absence.back is some(back) { @plan(back, :wake(id)) } else { _ = @open_tabs.swap_remove(id) }
+    return
+  }
 
   fallback = @pick_server()
   if @tabs[id].check_in(fallback, now) is some(envelope) { @send(envelope) }
   @agenda.add(@tabs[id].due, :wake(id))
+}
+
+fn Simulation.absence_of(self, id: TabId, now: Duration) -> Absence? {
+  @crowd[@tabs[id].student - 1].absence_at(now)
 }
 
 // The load balancer knows which servers are up, but not which of them are cut off.

@@ -1,5 +1,6 @@
+// Runs a morning on which nobody leaves the keyboard.
 fn finished(options: Options) -> Simulation {
-  var simulation = Simulation(options)
+  var simulation = Simulation(Options { ..options, away: 0, quit: 0 })
   expect simulation.run() == :everyone_done
   simulation
 }
@@ -77,4 +78,33 @@ test "the line outlives the loss of every server" {
   simulation = finished(Options { students: 8, servers: 1, rush: 1s, interval: 10s, changes: plan })
   expect simulation.admitted() == simulation.fair_order()
   expect simulation.registrar.line.admissions[1].at > 30m
+}
+
+// Three seniors wait on server 1, and one may go in each minute. The first leaves at 10s.
+fn admissions_if_first_is(back: Duration?, plan: [Change]) -> List<(Int, Duration)> {
+  people = [
+    Person { group: :senior, arrives: 1s, absence: Absence { from: 10s, back } },
+    Person { group: :senior, arrives: 2s },
+    Person { group: :senior, arrives: 3s },
+  ]
+
+  var simulation =
+    Simulation.of(Options { servers: 1, interval: 1m, grace: 5m, loss: 0 }, people, plan)
+  expect simulation.run() == :everyone_done
+  simulation.registrar.line.admissions.map(
+    admission => (Int(admission.receipt.student), admission.at)
+  )
+}
+
+test "a student who steps away is passed, and is next when they're back" {
+  expect admissions_if_first_is(back: 90s, []) == [(2, 1m), (1, 2m), (3, 3m)]
+  expect admissions_if_first_is(back: none, []) == [(2, 1m), (3, 2m)]
+}
+
+test "after a server change, the line waits for them until their grace period ends" {
+  action = each(Action.crash(1), Action.retire(1), Action.cut(1, 10s))
+  plan = [Change { at: 15s, action: :add }, Change { at: 20s, action }]
+  expect admissions_if_first_is(back: 270s, plan) == [(1, 5m), (2, 6m), (3, 7m)]
+  expect admissions_if_first_is(back: 390s, plan) == [(2, 6m), (1, 7m), (3, 8m)]
+  expect admissions_if_first_is(back: none, plan) == [(2, 6m), (3, 7m)]
 }
