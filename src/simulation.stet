@@ -2,8 +2,10 @@
 
 import random
 import ./agenda { Agenda }
+import ./audit { Audit }
 import ./changes { Action, Change }
 import ./crowd { Absence, Person }
+import ./line { Home }
 import ./network { Faults, Network }
 import ./offer { ServerId }
 import ./options { Options }
@@ -32,6 +34,9 @@ pub type Simulation {
   pub readonly network: Network,
   pub readonly agenda: Agenda<Event> = Agenda.new(),
   pub readonly changes_made: List<ChangeMade> = [],
+  pub readonly audit: Audit,
+  audited_homes: List<Home?> = [],  // of each place in the ledger, when the audit last looked
+  audited_handovers: Size = 0,
   servers_started: Size = 0,
   cut_until: Map<ServerId, Duration> = Map(),
   balancer: random.Rng,
@@ -63,6 +68,7 @@ fn Simulation.of(options: Options, people: [Person], plan: [Change]) -> Simulati
     crowd: people,
     registrar: Registrar(roster, first_servers, options.interval, options.grace),
     network: Network(faults, random.stream(options.seed, 1)),
+    audit: Audit(options.interval, options.grace),
     balancer: random.stream(options.seed, 2),
   }
 
@@ -104,9 +110,29 @@ pub fn Simulation.run(edit self) -> Ending {
     event = @agenda.next(deadline)
       else return if deadline == give_up { :stalled } else { :out_of_time }
     @handle(event, @agenda.now)
+    @audit_ledger(@agenda.now)
   }
 
   :everyone_done
+}
+
+// Tells the audit what the last event did to the ledger.
+fn Simulation.audit_ledger(edit self, now: Duration) {
+  ledger = @registrar.line
+  for entry in ledger.entries[@audited_homes.size..] {
+    @audit.joined(entry.receipt, @crowd[entry.receipt.student - 1].group, now)
+    @audited_homes.push(entry.home)
+  }
+
+  if @audited_handovers < @registrar.handovers.size {
+    @audited_handovers = @registrar.handovers.size
+    for at, entry in ledger.entries {
+      if entry.home != @audited_homes[at] { @audit.moved(entry.receipt.student, now) }
+      @audited_homes[at] = entry.home
+    }
+  }
+
+  for admission in ledger.admissions[@audit.admitted..] { @audit.went_in(admission.receipt, now) }
 }
 
 fn Simulation.handle(edit self, take event: Event, now: Duration) {
@@ -174,6 +200,7 @@ fn Simulation.deliver(edit self, envelope: Envelope, now: Duration) {
 }
 
 fn Simulation.notify(edit self, id: TabId, notice: Notice, now: Duration) {
+  @audit.told(@tabs[id].student, notice, now)
   if @tabs[id].turn is not none or @absence_of(id, now) is not none { return }
 
   edit node = @tabs[id]

@@ -1,7 +1,10 @@
+import ./network { Percent }
+
 // Runs a morning on which nobody leaves the keyboard.
 fn finished(options: Options) -> Simulation {
   var simulation = Simulation(Options { ..options, away: 0, quit: 0 })
   expect simulation.run() == :everyone_done
+  expect simulation.audit.breaches.is_empty()
   simulation
 }
 
@@ -107,4 +110,72 @@ test "after a server change, the line waits for them until their grace period en
   expect admissions_if_first_is(back: 270s, plan) == [(1, 5m), (2, 6m), (3, 7m)]
   expect admissions_if_first_is(back: 390s, plan) == [(2, 6m), (1, 7m), (3, 8m)]
   expect admissions_if_first_is(back: none, plan) == [(2, 6m), (3, 7m)]
+}
+
+type Few = Int where 1 <= it <= 4
+type Seconds = Int where 0 <= it <= 40
+type Mishap = add | retire(Few) | crash(Few) | cut(Few, Seconds)
+
+data Weather { loss: Int where 0 <= it <= 50, repeats: Percent, delay: Int where 1 <= it <= 4000 }
+
+// A server is added last, so that the line always has somewhere to go.
+fn plan_of(mishaps: [(Seconds, Mishap)]) -> List<Change> {
+  plan = mishaps.map(((at, mishap)) => {
+    action: Action = match mishap {
+      :add => :add
+      :retire(id) => :retire(id)
+      :crash(id) => :crash(id)
+      :cut(id, lasts) => :cut(id, lasts * 1s)
+    }
+
+    Change { at: at * 1s, action }
+  })
+
+  plan + [Change { at: 41s, action: :add }]
+}
+
+test "whatever goes wrong, no rule is broken and everyone who stays gets in" (
+  mishaps: [(Seconds, Mishap)],
+  weather: Weather,
+  servers: Few,
+  grace: Seconds,
+  seed: u8,
+) {
+  set_time_limit(120s)
+  chosen = Options {
+    students: 25,
+    servers,
+    rush: 10s,
+    interval: 2s,
+    grace: grace * 1s,
+    extra_tabs: 50,
+    away: 30,
+    quit: 15,
+    loss: weather.loss,
+    repeats: weather.repeats,
+    delay: weather.delay * 1ms,
+    seed,
+  }
+
+  var rng = random.new(seed)
+  var simulation = Simulation.of(chosen, crowd.generate(chosen, edit rng), plan_of(mishaps))
+  expect simulation.run() == :everyone_done
+  expect simulation.audit.breaches.is_empty()
+
+  order = simulation.admitted()
+  expect Set.of(order).size == order.size
+  for node in simulation.tabs {
+    quits = simulation.crowd[node.student - 1].absence is some(absence) and absence.back is none
+    expect quits or (node.turn is some(turn) and order[turn - 1] == node.student)
+  }
+}
+
+test "nobody who stays at the keyboard is passed, while the line moves through server changes" (
+  seed: u8,
+) {
+  set_time_limit(120s)
+  simulation = finished(Options { students: 150, rush: 20s, interval: 400ms, churn: 10, seed })
+  expect simulation.audit.admitted == 150
+  expect simulation.audit.histories.all((_, history) => not history.was_passed)
+  expect simulation.audit.histories.any((_, history) => history.moves > 0)
 }
