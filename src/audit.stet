@@ -2,6 +2,7 @@
 // books, and uses neither the ledger's deadlines nor its way of comparing places.
 
 import sorted { SortedSet }
+import ./forecast { Outlook }
 import ./protocol { Notice }
 import ./receipt { Group, Receipt, Student }
 
@@ -16,7 +17,16 @@ pub table Rule | broken: Str {
 pub data Breach { at: Duration, student: Student, rule: Rule }
 
 // What became of a student who got a place.
-pub data History { receipt: Receipt, moves: Size = 0, was_passed: Bool = false, turn: Int? = none }
+pub data History {
+  receipt: Receipt,
+  first_estimate: Estimate? = none,
+  last_estimate: Estimate? = none,
+  moves: Size = 0,
+  was_passed: Bool = false,
+  turn: Int? = none,
+}
+
+pub data Estimate { shown: Duration, outlook: Outlook }
 
 // A group's position in its table, an arrival number, and whose they are.
 type Position = (Int, Int, Student)
@@ -86,6 +96,14 @@ pub fn Audit.told(edit self, student: Student, notice: Notice, now: Duration) {
   history = @histories.get(student) else return @breach(:same_receipt, student, now)
   if notice.receipt != history.receipt { @breach(:same_receipt, student, now) }
   if notice.status is :admitted(turn) and history.turn != turn { @breach(:one_turn, student, now) }
+  if notice.status is :waiting(some(outlook)) {
+    @histories[student].show(Estimate { shown: now, outlook })
+  }
+}
+
+fn History.show(edit self, estimate: Estimate) {
+  @first_estimate = @first_estimate else estimate
+  @last_estimate = estimate
 }
 
 fn Audit.breach(edit self, rule: Rule, student: Student, now: Duration) {

@@ -49,7 +49,7 @@ test "a wrong group, number or turn is found, wherever it shows" {
   audit.joined(Receipt { student: 1, place: Place { group: :senior, arrival: 4 } }, :junior, 1s)
   audit.told(
     ann.student,
-    Notice { receipt: Receipt { ..ann, place: ben.place }, status: :waiting },
+    Notice { receipt: Receipt { ..ann, place: ben.place }, status: :waiting(none) },
     1s,
   )
   audit.went_in(Receipt { ..cho, place: ann.place }, 2s)

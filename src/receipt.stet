@@ -12,6 +12,9 @@ pub table Group | rank: Int | title: Str {
   first_year    | 4         | "first-year"
 }
 
+// So a rank can index a list that follows `Group.all`.
+claim every group: Group { group.rank == Int(group) }
+
 pub data Place { group: Group, arrival: Arrival }
 pub data Receipt { student: Student, place: Place }
 

@@ -1,12 +1,13 @@
 // The registrar. It numbers the students, tells each server whom to hold, and admits from what the
 // servers offer. It only ever replies to a server, so it sends nothing to one that has crashed.
 
+import ./forecast { Board, Inflow }
 import ./line { Entry, Home, Line }
 import ./offer { Offers, ServerId }
 import ./protocol { CheckIn, Envelope, Notice, Order, Report, ToRegistrar }
-import ./receipt { Arrival, Group, Student }
+import ./receipt { Arrival, Group, Place, Student }
 
-part handovers
+part boards, handovers
 
 // An idle server is new, or was given up as lost. It's put to use as soon as it's heard from.
 type Duty = serving | idle | retired
@@ -15,6 +16,7 @@ type Duty = serving | idle | retired
 type Member {
   duty: Duty,
   heard: Duration = 0s,
+  has_board: Bool = false,
   round: Size = 0,            // of its latest report
   acknowledged: Size = 0,     // how many orders it has carried out
   pending: List<Order> = [],  // the orders after those
@@ -26,6 +28,8 @@ pub type Registrar {
   pub readonly handovers: List<Handover> = [],
   members: Map<ServerId, Member>,
   offers: Offers = Map(),
+  board: Frozen<Board>? = none,
+  marks: Deque<Mark> = Deque(),
 }
   // A student's priority comes from the roster, and never from a message.
   claim every entry in @line.entries {
@@ -72,6 +76,7 @@ fn Registrar.hear(edit self, report: Report, now: Duration, edit out: List<Envel
 
   if @is_serving(server) { @offers[server] = report.offer }
 
+  @share_board(server, edit out)
   pending = @members[server].pending
   if not pending.is_empty() {
     out.push(:to_server(server, :orders(report.offer.applied, pending)))

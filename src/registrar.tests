@@ -1,5 +1,5 @@
 import ./offer { Offer }
-import ./receipt { Place, Receipt }
+import ./receipt { Receipt }
 
 // Students 1 to 9 are seniors.
 fn registrar_with(servers: [ServerId]) -> Registrar {
@@ -140,4 +140,15 @@ test "when every server is lost, the grace period starts again with the next one
   expect registrar.line.admissions.is_empty()
   registrar.admit(1h + 30s)
   expect registrar.line.admissions.map(admission => admission.receipt) == [receipt_of(2)]
+}
+
+test "a board merges every server's students, and leaves out those who are in or absent" {
+  var registrar = registrar_holding([1, 2], homes: [1, 2, 1, 2])
+  _ = registrar.orders_after(report_of(1, round: 1, applied: 2, ready: [1, 3]))
+  _ = registrar.orders_after(report_of(2, round: 1, applied: 2, ready: [4]))
+  registrar.admit(0s)
+  registrar.publish(0s)
+  board = registrar.board else panic("no board was published")
+  expect board.line == [receipt_of(3).place, receipt_of(4).place]
+  expect board.inflows.has(Inflow { group: :senior, recent: 0, expected: 5 })
 }

@@ -2,6 +2,7 @@
 // and offers the first of them to the registrar. It saves nothing, so a crash loses it all.
 
 import sorted { SortedMap }
+import ./forecast { Board }
 import ./offer { Offer, ServerId }
 import ./protocol { CheckIn, Envelope, Notice, Order, Report, Status, TabId, ToServer }
 import ./receipt { Place, Receipt }
@@ -20,6 +21,7 @@ pub type Server {
   pub readonly phase: Phase = :running,
   offer_size: Size,
   queue: SortedMap<(Int, Int), Seat> = SortedMap.new(),
+  board: Frozen<Board>? = none,
   applied: Size = 0,
   round: Size = 0,
 }
@@ -39,6 +41,7 @@ pub fn Server.retire(edit self) {
 pub fn Server.receive(edit self, message: ToServer, now: Duration, edit out: List<Envelope>) {
   match message {
     :check_in(check_in) => out.push(@check_in(check_in, now))
+    :board(board) => if @board is not some(held) or held.at < board.at { @board = board }
     :relay(tab, notice) => out.push(:to_tab(tab, notice))
     :orders(first, orders) => for at, order in orders {
       if first + at == @applied {
@@ -58,7 +61,8 @@ fn Server.check_in(edit self, check_in: CheckIn, now: Duration) -> Envelope {
       and seat.receipt == receipt {
     seat.heard = now
     seat.tabs.push_unique(check_in.tab)
-    return :to_tab(check_in.tab, Notice { receipt, status: :waiting })
+    outlook = if @board is some(board) { board.outlook(receipt.place) } else { none }
+    return :to_tab(check_in.tab, Notice { receipt, status: :waiting(outlook) })
   }
 
   :to_registrar(:lookup(@id, check_in))

@@ -28,7 +28,7 @@ test "an adopted student is offered from when they reconnect until they fall sil
   var server = server_after([:adopt(ann)])
   expect server.offer(0s) == Offer { applied: 1, ready: [] }
   expect server.replies(check_in(5, ann), 1s)
-    == [:to_tab(5, Notice { receipt: ann, status: :waiting })]
+    == [:to_tab(5, Notice { receipt: ann, status: :waiting(none) })]
   expect server.offer(20s).ready == [ann.place]
   expect server.offer(21s).ready.is_empty()
 }

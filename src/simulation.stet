@@ -19,7 +19,14 @@ import ./tab { Tab }
 const patience = 10m
 const default_churn = 5
 
-type Event = deliver(Envelope) | admit | watch | report(ServerId) | wake(TabId) | change(Action)
+type Event =
+  | deliver(Envelope)
+  | admit
+  | watch
+  | publish
+  | report(ServerId)
+  | wake(TabId)
+  | change(Action)
 
 pub type Ending = everyone_done | out_of_time | stalled
 
@@ -72,8 +79,7 @@ fn Simulation.of(options: Options, people: [Person], plan: [Change]) -> Simulati
     balancer: random.stream(options.seed, 2),
   }
 
-  simulation.agenda.add(0s, :admit)
-  simulation.agenda.add(0s, :watch)
+  for timer in [Event.admit, Event.watch, Event.publish] { simulation.agenda.add(0s, timer) }
   for _ in first_servers { _ = simulation.start_server() }
   for change in plan { simulation.plan(change.at, :change(change.action)) }
   for at, person in people {
@@ -149,6 +155,10 @@ fn Simulation.handle(edit self, take event: Event, now: Duration) {
     :watch => {
       @registrar.watch(now)
       @agenda.add(now + protocol.report_period, :watch)
+    }
+    :publish => {
+      @registrar.publish(now)
+      @agenda.add(now + protocol.board_period, :publish)
     }
     :report(id) => if edit @servers.get(id) is some(node) {
       report = node.report(now)

@@ -179,3 +179,15 @@ test "nobody who stays at the keyboard is passed, while the line moves through s
   expect simulation.audit.histories.all((_, history) => not history.was_passed)
   expect simulation.audit.histories.any((_, history) => history.moves > 0)
 }
+
+test "on a calm morning, everyone's first estimate comes true to within 15 seconds" {
+  simulation = finished(Options { students: 600, rush: 5s, interval: 200ms, churn: 0 })
+  var estimated = 0
+  for admission in simulation.registrar.line.admissions {
+    first = simulation.audit.histories[admission.receipt.student].first_estimate else continue
+    expect (first.shown + first.outlook.wait - admission.at).abs() < 15s
+    estimated += 1
+  }
+
+  expect estimated > 550
+}

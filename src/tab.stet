@@ -39,7 +39,7 @@ pub fn Tab.receive(edit self, notice: Notice, now: Duration) {
   @receipt = notice.receipt
   @unanswered = 0
   match notice.status {
-    :waiting => @due = now + protocol.poll_period
+    :waiting(_) => @due = now + protocol.poll_period
     :admitted(turn) => @turn = turn
 
     // Only news makes it check in at once, or repeated notices would multiply its messages.

@@ -9,7 +9,7 @@ fn check_in_at(server: ServerId, shown: Receipt?) -> Envelope {
 test "a tab shows its receipt to another server after three unanswered check-ins" {
   var tab = Tab(0, 4, opens: 0s)
   expect tab.check_in(fallback: 1, 0s) == check_in_at(1, none)
-  tab.receive(Notice { receipt: issued, status: :waiting }, 0s)
+  tab.receive(Notice { receipt: issued, status: :waiting(none) }, 0s)
   for now in [5s, 6s, 7s] {
     expect tab.due == now
     expect tab.check_in(fallback: 2, now) == check_in_at(1, issued)
@@ -36,6 +36,6 @@ test "a tab keeps trying while no server is up" {
 test "a late notice doesn't undo an admission" {
   var tab = Tab(0, 4, opens: 0s)
   tab.receive(Notice { receipt: issued, status: :admitted(7) }, 1s)
-  tab.receive(Notice { receipt: issued, status: :waiting }, 2s)
+  tab.receive(Notice { receipt: issued, status: :waiting(none) }, 2s)
   expect tab.turn == 7
 }

@@ -1,0 +1,47 @@
+// How the registrar takes the snapshots that positions and estimates come from.
+
+part of registrar
+
+// The pace of arrivals is measured across this many snapshots.
+const remembered_boards = 10
+
+// How many places had been given out at some time.
+type Mark { at: Duration, issued: Size }
+
+// Call this once in each `board_period`. Each server gets the board in reply to its next report.
+pub fn Registrar.publish(edit self, now: Duration) {
+  entries = @line.entries
+  @marks.push_back(Mark { at: now, issued: entries.size })
+  if @marks.size > remembered_boards { _ = @marks.pop_front() }
+
+  var queues = List.filled(Group.all.size, List<Place>())
+  var inflows = Group.all.map(group => Inflow { group, recent: 0, expected: 0 })
+  for _, group in @roster { inflows[group.rank].expected += 1 }
+  for at, entry in entries {
+    place = entry.receipt.place
+    inflows[place.group.rank].expected -= 1
+    if at >= @marks[0].issued { inflows[place.group.rank].recent += 1 }
+    if entry.turn is none and entry.standing(@offers, now) != :absent {
+      queues[place.group.rank].push(place)
+    }
+  }
+
+  @board = Frozen.of(Board {
+    at: now,
+    issued: entries.size,
+    line: queues.flat_map(queue => queue),
+    interval: @line.interval,
+    inflows,
+    window: now - @marks[0].at,
+  })
+
+  for _, edit member in @members { member.has_board = false }
+}
+
+// A board isn't repeated if it's lost, since another follows soon.
+fn Registrar.share_board(edit self, server: ServerId, edit out: List<Envelope>) {
+  board = @board else return
+  if not replace(edit @members[server].has_board, true) {
+    out.push(:to_server(server, :board(board)))
+  }
+}
