@@ -1,6 +1,8 @@
 import cli
+import io
 import ./changes { BadChange }
 import ./options { Options }
+import ./report
 import ./simulation { Simulation }
 
 fn main() -> u8 {
@@ -10,11 +12,11 @@ fn main() -> u8 {
   }
 
   ending = morning.run()
-  for admission in morning.registrar.line.admissions {
-    Console.print("{admission.at} student {admission.receipt.student}")
+  io.write_stdout(report.write(morning, ending)) catch e {
+    return io.report(4, "waiting-room: the report was lost: {e}")
   }
 
-  if ending == :stalled { 1 } else { 0 }
+  if not morning.audit.breaches.is_empty() { 1 } else if ending == :stalled { 3 } else { 0 }
 }
 
 fn explain(problem: BadChange) -> LogLine {

@@ -22,6 +22,7 @@ pub data Options {
   delay: Period = 300ms,     // the longest that a message takes
   until: Span? = none,       // stop the clock at this time
   seed: Int = 1,             // the same seed gives the same morning
+  all: Bool = false,         // list every student, and not a sample
 } where changes.is_empty() or churn is none, "--churn can't be used with a CHANGE"
 
 pub Options is cli.Cli {

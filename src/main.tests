@@ -1,0 +1,87 @@
+// These tests run the real main on a simulated machine.
+import server/scenarios { CommandResult, run_command }
+
+const small = "--students 6 --servers 2 --rush 2s --interval 10s"
+
+fn with_tool(scene: fn()) { scenarios.run(main, autostart: false, scene) }
+
+// The rows of the table under this title, as words.
+fn rows_under(title: Str, output: Str) -> List<List<Text>> {
+  section = output.split_text("\n\n").first_where(text => text.starts_with(title)) else return []
+  section.lines()[2..].map(row => row.words().map(word => "{word}"))
+}
+
+test "a run tells what happened to the servers, and who went in when" with scenarios {
+  with_tool(() => {
+    run = run_command("{small} crash:1@15s add@25s retire:2@31s cut:3@33s+1s crash:1@34s")
+    expect run.exit_code == 0 and run.stderr == ""
+    for event in [
+      "0:15.0  server 1 crashes",
+      "inherit: server 1 is silent, and leaves 3 students to 1 server",
+      "split: server 3 takes 2 students from server 2",
+      "merge: server 2 hands 3 students to server 3",
+      "0:33.0  server 3 is cut off for 0:01.0",
+    ] {
+      expect run.stdout.contains(event)
+    }
+
+    expect run.stdout.count("crashes") == 1
+    expect run.stdout.contains("Audit: no receipt changed")
+    expect rows_under("Admission order", run.stdout).map(row => "{row[0]} {row[3]} {row[4]}") == [
+      "1 senior 1", "2 senior 3", "3 junior 5", "4 sophomore 4", "5 first-year 2", "6 first-year 6",
+    ]
+  })
+}
+
+test "a run that's stopped early shows what those in line were last told" with scenarios {
+  with_tool(() => {
+    run = run_command("{small} --churn 0 --until 25s")
+    expect run.exit_code == 0 and run.stdout.starts_with("At 0:25.0, time is up.")
+    expect run.stdout.contains("2 admitted, 4 still in line, 0 without a place")
+    expect rows_under("Still in line", run.stdout).map(row => "{row[1]} {row[4]}")
+      == ["junior 0", "sophomore 1", "first-year 2", "first-year 3"]
+  })
+}
+
+test "a long list is sampled unless --all is given" with scenarios {
+  with_tool(() => {
+    crowd = "--students 40 --rush 1s --quit 0"
+    sample = rows_under("Admission order (15 of 40", run_command(crowd).stdout)
+    whole = rows_under("Admission order\n", run_command("{crowd} --all").stdout)
+    expect sample.size == 15 and whole.size == 40
+    expect sample[0] == whole[0] and sample[14] == whole[39]
+  })
+}
+
+test "the seed decides the run" with scenarios {
+  with_tool(() => {
+    expect run_command("{small} --seed 5") == run_command("{small} --seed 5")
+    expect run_command("{small} --seed 5") != run_command("{small} --seed 6")
+  })
+}
+
+test "an empty room is done at once, and a stuck line exits with 3" with scenarios {
+  with_tool(() => {
+    expect run_command("--students 0").exit_code == 0
+    stuck = run_command("{small} crash:1@5s crash:2@5s")
+    expect stuck.exit_code == 3 and stuck.stdout.contains("the line is stuck")
+    expect stuck.stdout.contains("students with no server")
+  })
+}
+
+test "a bad command line is refused" with scenarios {
+  with_tool(() => {
+    for (arguments, message) in [
+      ("--students -1", "can't be negative"),
+      ("--grace=-1s", "--grace has to be a length of time"),
+      ("--interval 0s", "must be at least 1ms"),
+      ("--loss 101", "--loss"),
+      ("explode@1m", "isn't a change"),
+      ("crash:5@1s", "there is no server 5 at 1s"),
+      ("add@1s --churn 2", "--churn can't be used with a CHANGE"),
+    ] {
+      run = run_command(arguments)
+      expect run.exit_code == 2 and run.stdout == "" and run.stderr.contains(message)
+    }
+  })
+}

@@ -1,0 +1,62 @@
+// The story of a run: what was done to the servers, and what the registrar did about it.
+
+import ./registrar { Handover }
+import ./simulation { ChangeMade, Simulation }
+
+// A gap between admissions is worth a line if it's this much longer than the interval.
+const notable_pause = 2s
+
+pub fn lines(morning: Simulation) -> List<Text> {
+  var events: List<(Duration, Text)> =
+    morning.changes_made.map(made => (made.at, describe_change(made)))
+  for handover in morning.registrar.handovers {
+    events.push((handover.at, describe_handover(handover)))
+  }
+
+  admissions = morning.registrar.line.admissions
+  for turn in 1..admissions.size {
+    gap = admissions[turn].at - admissions[turn - 1].at
+    if gap >= morning.options.interval + notable_pause {
+      events.push((admissions[turn].at, "admission resumes after {clock(gap)}"))
+    }
+  }
+
+  events.sort_by(event => event.0)
+  events.map(((at, what)) => "{clock(at).pad_start(8)}  {what}")
+}
+
+fn describe_change(made: ChangeMade) -> Text {
+  match made.action {
+    :add => "server {made.server} starts"
+    :retire(_) => "server {made.server} is asked to retire"
+    :crash(_) => "server {made.server} crashes"
+    :cut(_, lasts) => "server {made.server} is cut off for {clock(lasts)}"
+  }
+}
+
+fn describe_handover(handover: Handover) -> Text {
+  server = "server {handover.server}"
+  moved = counted(handover.moved, "student")
+  match handover.kind {
+    :split(donor) => "split: {server} takes {moved} from server {donor}"
+    :restart => "inherit: {server}, the only one, takes {moved}"
+    :merge(some(heir)) => "merge: {server} hands {moved} to server {heir}"
+    :merge(none) => "{server} retires, and leaves {moved} with no server"
+    :loss(0) => "{server} is silent, and leaves {moved} with no server"
+    :loss(heirs) => "inherit: {server} is silent, and leaves {moved} to {counted(heirs, "server")}"
+  }
+}
+
+pub fn counted(count: Int, noun: Str) -> Text {
+  "{count.with_commas()} {noun}{if count == 1 { "" } else { "s" }}"
+}
+
+// Minutes, seconds and tenths.
+pub fn clock(time: Duration) -> Text {
+  require time >= 0s
+
+  "{time / 1m}:{(time % 1m / 1s).zero_pad(2)}.{time % 1s / 100ms}"
+}
+
+expect clock(0s) == "0:00.0" and clock(59.99s) == "0:59.9" and clock(2h + 5.2s) == "120:05.2"
+expect counted(1, "tab") == "1 tab" and counted(1200, "tab") == "1,200 tabs"
