@@ -61,10 +61,13 @@ pub fn Registrar.receive(edit self, message: ToRegistrar, now: Duration, edit ou
 fn Registrar.hear(edit self, report: Report, now: Duration, edit out: List<Envelope>) {
   server = report.server
   edit member = @members.get_or_insert(server, Member { duty: :idle })
+
+  // A report that was overtaken is still a sign of life. On a slow network most are, and without
+  // them servers would be given up so often that grace periods would never end.
+  member.heard = now
   if report.round <= member.round { return }
 
   member.round = report.round
-  member.heard = now
   member.pending.remove_range(0, report.offer.applied - member.acknowledged)
   member.acknowledged = report.offer.applied
   match member.duty {

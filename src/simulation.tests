@@ -191,3 +191,11 @@ test "on a calm morning, everyone's first estimate comes true to within 15 secon
 
   expect estimated > 550
 }
+
+test "a slow network isn't mistaken for one lost server after another" {
+  var simulation =
+    Simulation(Options { students: 300, rush: 5s, churn: 0, quit: 20, delay: 10s, interval: 1s })
+  expect simulation.run() == :everyone_done
+  expect simulation.audit.breaches.is_empty()
+  expect simulation.registrar.handovers.all(handover => handover.at < 20s)
+}
