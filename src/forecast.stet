@@ -10,6 +10,7 @@ pub data Board {
   issued: Size,           // how many places had been given out
   line: List<Place>,      // in order, without the students who may be passed
   interval: Duration,     // between admissions
+  next_slot: Duration,    // how long it was until the next one
   inflows: List<Inflow>,  // one for each group
   window: Duration,       // how far back `Inflow.recent` goes
 }
@@ -25,7 +26,7 @@ pub fn Board.outlook(self, place: Place) -> Outlook? {
   if place.arrival > @issued { return none }
 
   ahead = @line.partition_point(other => other.is_before(place))
-  Outlook { ahead, wait: @interval * (ahead + @overtakers(place.group, ahead)) }
+  Outlook { ahead, wait: @next_slot + @interval * (ahead + @overtakers(place.group, ahead)) }
 }
 
 // How many students of higher priority are likely to arrive during the wait, and go first. If they

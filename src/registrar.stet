@@ -28,6 +28,7 @@ pub type Registrar {
   pub readonly handovers: List<Handover> = [],
   members: Map<ServerId, Member>,
   offers: Offers = Map(),
+  last_slot: Duration = 0s,
   board: Frozen<Board>? = none,
   marks: Deque<Mark> = Deque(),
 }
@@ -114,8 +115,9 @@ fn notice_for(entry: Entry) -> Notice? {
   Notice { receipt: entry.receipt, status: :assigned(home.server) }
 }
 
-// Call this once in each admission interval.
+// Call this once in each admission interval. A slot that nobody can use is lost.
 pub fn Registrar.admit(edit self, now: Duration) {
+  @last_slot = now
   receipt = @line.admit(@offers, now) else return
   home =
     @line.entries[receipt.place.arrival - 1].home else panic("a student went in from no server")

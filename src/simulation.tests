@@ -199,3 +199,11 @@ test "a slow network isn't mistaken for one lost server after another" {
   expect simulation.audit.breaches.is_empty()
   expect simulation.registrar.handovers.all(handover => handover.at < 20s)
 }
+
+test "an estimate allows for the time until the next slot" {
+  people = [Person { group: :senior, arrives: 20s }]
+  var simulation = Simulation.of(Options { interval: 1m, loss: 0 }, people, plan: [])
+  expect simulation.run() == :everyone_done
+  first = simulation.audit.histories[1].first_estimate else panic("no estimate was shown")
+  expect 1m <= first.shown + first.outlook.wait < 1m + 2s
+}
