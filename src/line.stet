@@ -44,6 +44,13 @@ pub type Line {
       and @entries[admission.receipt.place.arrival - 1].turn == at + 1
   }
 
+  // A student stops waiting only by being admitted.
+  claim every entry in @entries {
+    if entry.turn is some(turn) {
+      turn <= @admissions.size and @admissions[turn - 1].receipt == entry.receipt
+    }
+  }
+
   // No student holds two places.
   claim every i in 0..@entries.size {
     every j in 0..i { @entries[i].receipt.student != @entries[j].receipt.student }
@@ -71,12 +78,12 @@ pub type Line {
   // No grace period is ever cut short, even if the student reconnects and then leaves again.
   claim every method { keeps_grace(old @entries, @entries) }
 
-spec fn keeps_receipts(before: [Entry], after: [Entry]) -> Bool {
+pub spec fn keeps_receipts(before: [Entry], after: [Entry]) -> Bool {
   before.size <= after.size
     and every at in 0..before.size { after[at].receipt == before[at].receipt }
 }
 
-spec fn keeps_admissions(before: [Admission], after: [Admission]) -> Bool {
+pub spec fn keeps_admissions(before: [Admission], after: [Admission]) -> Bool {
   before.size <= after.size and every at in 0..before.size { after[at] == before[at] }
 }
 
@@ -84,7 +91,7 @@ spec fn keeps_homes(before: [Entry], after: [Entry]) -> Bool {
   before.size <= after.size and every at in 0..before.size { after[at].home == before[at].home }
 }
 
-spec fn keeps_grace(before: [Entry], after: [Entry]) -> Bool {
+pub spec fn keeps_grace(before: [Entry], after: [Entry]) -> Bool {
   before.size <= after.size and every at in 0..before.size {
     if before[at].grace_ends is some(was) { after[at].grace_ends is some(ends) and ends >= was }
   }

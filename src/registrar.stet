@@ -37,12 +37,24 @@ pub type Registrar {
     @roster.get(entry.receipt.student) == entry.receipt.place.group
   }
 
+  // The ledger is never swapped for another, whatever happens to the servers.
+  claim every method { line.keeps_receipts(old @line.entries, @line.entries) }
+  claim every method {
+    line.keeps_admissions(old @line.admissions, @line.admissions)
+  }
+  claim every method { line.keeps_grace(old @line.entries, @line.entries) }
+  claim every method {
+    @line.interval == old @line.interval and @line.grace == old @line.grace
+  }
+
 pub fn Registrar.new(
   take roster: Map<Student, Group>,
   servers: [ServerId],
   interval: Duration,
   grace: Duration,
 ) -> Registrar {
+  claim result.line.interval == interval and result.line.grace == grace
+
   Registrar {
     line: Line(interval, grace),
     roster,
