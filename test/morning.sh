@@ -1,0 +1,33 @@
+#!/bin/sh
+# Runs full-size mornings through the built program, and checks the printed order without its help.
+set -eu
+
+admissions() { sed -n '/^Admission order$/,/^$/p' report | sed '1,2d;$d'; }
+
+# The columns are turn, time, student, group and arrival. Turns count up at least 0.1s apart, no
+# student or arrival number comes twice, and within a group only those marked as passed go in late.
+check_order() {
+  admissions | awk -v least="$1" '
+    function refuse(why) { print why ": " $0; bad = 1 }
+    {
+      split($2, clock, /[:.]/)
+      tenths = clock[1] * 600 + clock[2] * 10 + clock[3]
+      if ($1 != NR) refuse("a turn is out of sequence")
+      if (NR > 1 && tenths <= last) refuse("too soon")
+      if (students[$3]++ || arrivals[$5]++) refuse("admitted twice")
+      if ($5 < latest[$4] && !/passed/) refuse("out of order")
+      if ($5 > latest[$4]) latest[$4] = $5
+      last = tenths
+    }
+    END { if (NR < least) refuse("only " NR " went in"); exit bad }'
+}
+
+# Ten thousand students all get in, and in order, through twenty server changes.
+"$PROGRAM" --students 10000 --churn 20 --away 0 --quit 0 --all > report
+check_order 10000
+if admissions | grep passed; then exit 1; fi
+
+# On a bad network, with students who wander off, the rules still hold.
+"$PROGRAM" --loss 30 --repeats 50 --delay 2s --extra-tabs 100 --away 20 --quit 0 --all > report
+check_order 5000
+grep -q '^Audit: no receipt changed' report
