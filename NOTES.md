@@ -14,3 +14,16 @@
 5. Nobody with a later place goes in ahead of me unless my own server says that I'm not connected.
 6. Students never go in faster than the registrar's rate.
 7. If I stay, and the network and at least one server keep working, I get in.
+
+## Other rules
+- The groups go in this order: priority, senior, junior, sophomore, first-year. A later arrival in a higher group has an earlier place, so it may go in during someone's grace period.
+- An arrival number is given when a student's first request reaches the registrar, so a lost message can cost them a few places.
+- Admission belongs to the student and not to a tab. All of their tabs show the same turn.
+- A student counts as connected until 20 seconds after any of their tabs last checked in, so one who has just left may still be admitted. Their turn is there when they come back.
+- Each move starts a whole grace period again. The line needn't wait it out if the student reconnects, but it still protects them if they then leave again.
+- If no server is left, everyone keeps their place, and their grace period starts again when one appears.
+- There's one admission slot in each interval. A slot that nobody can use is lost, and isn't made up by a burst.
+- An estimate allows for higher groups that are still arriving, and leaves out students who are known to be absent. It doesn't foresee server changes or grace periods.
+- The report's waits and estimates count from a student's first tab. Its estimate is the first that they were shown, or a dash if they went in before they were shown one.
+- A run ends when every tab knows its turn or has been abandoned, and changes planned for later don't happen. It's stuck if nobody goes in for 10 minutes plus a grace period and an interval, after the last admission or planned event.
+- A change to a server that's already down is ignored. One to a server that hasn't started is refused.
