@@ -39,15 +39,17 @@ fn summary(morning: Simulation, ending: Ending) -> Text {
   traffic = morning.network.traffic
   lines = [
     "At {clock(morning.agenda.now)}, {describe_ending(ending)}.",
-    "{counted(students, "student")} in {counted(morning.tabs.size, "tab")}: {admitted.with_commas()} admitted, "
-      + "{(placed - admitted).with_commas()} still in line, {(students - placed).with_commas()} without a place.",
-    "{counted(traffic.sent, "message")}: {traffic.lost.with_commas()} lost, {traffic.repeated.with_commas()} repeated.",
+    "{counted(students, "student")} in {counted(morning.tabs.size, "tab")}: "
+      + "{admitted.with_commas()} admitted, {(placed - admitted).with_commas()} still in line, "
+      + "{(students - placed).with_commas()} without a place.",
+    "{counted(traffic.sent, "message")}: {traffic.lost.with_commas()} lost, "
+      + "{traffic.repeated.with_commas()} repeated.",
   ]
 
   lines.join("\n") + "\n"
 }
 
-// A section with a row for each item, or for an even sample that has the first and the last.
+// A section with a row for each item, or for a sample of them.
 fn listing<T>(
   title: Str,
   headings: [Str],
@@ -57,27 +59,22 @@ fn listing<T>(
 ) -> Text {
   if items.is_empty() { return "" }
 
-  is_sampled = not is_whole and items.size > sample_size
-  var rows: List<List<Text>> = [headings.map(heading => "{heading}")]
-  for step in 0..if is_sampled { sample_size } else { items.size } {
-    rows.push(
-      row(items[if is_sampled { step * (items.size - 1) / (sample_size - 1) } else { step }])
-    )
+  if is_whole or items.size <= sample_size {
+    return section(title, format(headings, items.map(row)))
   }
 
-  note: Text = if is_sampled {
-    " ({sample_size} of {items.size.with_commas()}, and --all lists the rest)"
-  } else {
-    ""
-  }
-
-  section(title + note, format(headings, rows))
+  // The sample is evenly spaced, and has the first item and the last.
+  rows =
+    List.filled_by(sample_size, step => row(items[step * (items.size - 1) / (sample_size - 1)]))
+  note = "{sample_size} of {items.size.with_commas()}, and --all lists the rest"
+  section("{title} ({note})", format(headings, rows))
 }
 
 fn format(headings: [Str], rows: [List<Text>]) -> Text {
   alignments: List<unicode.Align> =
     headings.map(heading => if heading is "group" | "notes" { :left } else { :right })
-  unicode.format_table(rows, alignments)
+  header: List<Text> = headings.map(heading => "{heading}")
+  unicode.format_table([header] + rows, alignments)
 }
 
 fn admission_order(morning: Simulation) -> Text {
