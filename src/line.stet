@@ -106,8 +106,7 @@ spec fn is_reported_absent(entry: Entry, offers: Offers) -> Bool {
   entry.home is some(home)
     and offers.get(home.server) is some(offer)
     and offer.applied > home.order
-    and not offer.ready.has(entry.receipt.place)
-    and (offer.cutoff is not some(cutoff) or is_earlier(entry.receipt.place, cutoff))
+    and offer.calls_absent(entry.receipt.place)
 }
 
 // The student's server offers them, or they've only just knocked at it.

@@ -25,6 +25,36 @@ pub type Server {
   applied: Size = 0,
   round: Size = 0,
 }
+  claim @offer_size > 0 and @queue.is_valid()
+  claim every entry in @queue.entries() { entry.key == entry.value.receipt.place.key() }
+
+// NOTES.md's rule for who counts as connected.
+spec fn was_heard_lately(seat: Seat, now: Duration) -> Bool {
+  seat.heard is some(heard) and now - heard < 20s
+}
+
+spec fn Server.is_true_offer(self, offer: Offer, now: Duration) -> Bool {
+  // An offer that stopped short of the first connected student would hold up the line for good.
+  says_enough = offer.cutoff is none or offer.ready.size > 0
+  offer.applied == @applied
+    and says_enough
+    and @hides_nobody(offer, now)
+    and @are_connected(offer.ready, now)
+}
+
+spec fn Server.hides_nobody(self, offer: Offer, now: Duration) -> Bool {
+  every entry in @queue.entries() {
+    if was_heard_lately(entry.value, now) { not offer.calls_absent(entry.value.receipt.place) }
+  }
+}
+
+spec fn Server.are_connected(self, places: [Place], now: Duration) -> Bool {
+  every place in places {
+    any entry in @queue.entries() {
+      entry.value.receipt.place == place and was_heard_lately(entry.value, now)
+    }
+  }
+}
 
 // An offer has enough students to last for two seconds, in case the next few reports are lost.
 pub fn Server.new(id: ServerId, admission_interval: Duration) -> Server {
@@ -96,14 +126,34 @@ fn Seat.tell(self, status: Status, edit out: List<Envelope>) {
 // Call this once in each `report_period`. A report also shows that the server is alive, and
 // acknowledges its orders.
 pub fn Server.report(edit self, now: Duration) -> Envelope {
+  claim result is :to_registrar(:report(report))
+    and report.server == @id
+    and report.round == @round
+    and @is_true_offer(report.offer, now)
+  claim @round > old @round and identical(@queue, old @queue)
+
   @round += 1
   is_leaving = @phase != :running
   :to_registrar(:report(Report { server: @id, round: @round, offer: @offer(now), is_leaving }))
 }
 
 fn Server.offer(self, now: Duration) -> Offer {
+  claim @is_true_offer(result, now)
+
   var offer = Offer { applied: @applied, ready: [] }
-  for (_, seat) in @queue.pairs() {
+  proof @queue.is_ascending_when_valid()
+  for at, (_, seat) in @queue.pairs() {
+    invariant at <= @queue.entries().size
+    invariant identical(
+      _rest.remaining(),
+      @queue.entries()[at..].map(entry => (entry.key, entry.value)),
+    )
+    invariant offer.applied == @applied and offer.cutoff is none
+    invariant @are_connected(offer.ready, now)
+    invariant every entry in @queue.entries()[..at] {
+      if was_heard_lately(entry.value, now) { offer.ready.has(entry.value.receipt.place) }
+    }
+
     if offer.ready.size == @offer_size {
       offer.cutoff = seat.receipt.place
       break
