@@ -48,6 +48,21 @@ pub type Order =
   | admit(Place, Turn)
   | stop  // its queue has been handed over, as it asked
 
+pub spec fn Order.seats(self, receipt: Receipt) -> Bool {
+  match self {
+    :welcome(held, _) | :adopt(held) => held == receipt
+    :release(_, _) | :admit(_, _) | :stop => false
+  }
+}
+
+pub spec fn Order.is_about(self, place: Place) -> Bool {
+  match self {
+    :welcome(held, _) | :adopt(held) => held.place == place
+    :release(named, _) | :admit(named, _) => named == place
+    :stop => false
+  }
+}
+
 pub data Notice { receipt: Receipt, status: Status }
 
 pub type Status =

@@ -27,6 +27,15 @@ pub type Server {
 }
   claim @offer_size > 0 and @queue.is_valid()
   claim every entry in @queue.entries() { entry.key == entry.value.receipt.place.key() }
+  claim every pub method except [receive] {
+    identical(@queue, old @queue) and @applied == old @applied
+  }
+
+spec fn Server.seat_at(self, place: Place) -> Seat? { @queue.value_of(place.key()) }
+
+spec fn Server.holds(self, receipt: Receipt) -> Bool {
+  @seat_at(receipt.place) is some(seat) and seat.receipt == receipt
+}
 
 // NOTES.md's rule for who counts as connected.
 spec fn was_heard_lately(seat: Seat, now: Duration) -> Bool {
@@ -68,12 +77,75 @@ pub fn Server.retire(edit self) {
   if @phase == :running { @phase = :leaving }
 }
 
+spec fn mentions(orders: [Order], from: Int, to: Int, place: Place) -> Bool {
+  any at, order in orders { from <= at < to and order.is_about(place) }
+}
+
+spec fn Server.is_news_of(self, message: ToServer, place: Place) -> Bool {
+  match message {
+    :check_in(check_in) => check_in.receipt is some(shown)
+      and shown.place == place
+      and shown.student == check_in.student
+      and @holds(shown)
+    :orders(first, orders) => mentions(orders, @applied - first, orders.size, place)
+    :board(_) | :relay(_, _) => false
+  }
+}
+
 pub fn Server.receive(edit self, message: ToServer, now: Duration, edit out: List<Envelope>) {
+  // A student who checks in with their own receipt, at the server that holds it, is heard.
+  claim if message is :check_in(CheckIn { student, receipt: some(shown), .. })
+      and shown.student == student
+      and (old self).holds(shown) {
+    @seat_at(shown.place) is some(seat) and seat.receipt == shown and seat.heard == now
+  }
+
+  // It acknowledges the orders that it has been sent, and never skips one.
+  claim @applied
+    == if message is :orders(first, orders) and first <= old @applied {
+      max(old @applied, first + orders.size)
+    } else {
+      old @applied
+    }
+
+  // Once it acknowledges an order to hold a student, it does, until a later one says otherwise.
+  claim if message is :orders(first, orders) and first <= old @applied {
+    every at in (old @applied - first)..orders.size {
+      every receipt: Receipt {
+        if orders[at].seats(receipt) and not mentions(orders, at + 1, orders.size, receipt.place) {
+          @holds(receipt)
+        }
+      }
+    }
+  }
+
+  // Nobody loses their seat or their check-in through another student's message, or a repeat.
+  claim every place: Place {
+    (old self).is_news_of(message, place) or @seat_at(place) == (old self).seat_at(place)
+  }
+
   match message {
     :check_in(check_in) => out.push(@check_in(check_in, now))
     :board(board) => if @board is not some(held) or held.at < board.at { @board = board }
     :relay(tab, notice) => out.push(:to_tab(tab, notice))
     :orders(first, orders) => for at, order in orders {
+      invariant @applied
+        == if first <= old @applied { max(old @applied, first + at) } else { old @applied }
+      invariant every place: Place {
+        mentions(orders, old @applied - first, at, place)
+          or @seat_at(place) == (old self).seat_at(place)
+      }
+
+      invariant if first <= old @applied {
+        every done in (old @applied - first)..at {
+          every receipt: Receipt {
+            if orders[done].seats(receipt) and not mentions(orders, done + 1, at, receipt.place) {
+              @holds(receipt)
+            }
+          }
+        }
+      }
+
       if first + at == @applied {
         @apply(order, now, edit out)
         @applied += 1
@@ -99,6 +171,16 @@ fn Server.check_in(edit self, check_in: CheckIn, now: Duration) -> Envelope {
 }
 
 fn Server.apply(edit self, order: Order, now: Duration, edit out: List<Envelope>) {
+  claim every receipt: Receipt {
+    if order.seats(receipt) { @holds(receipt) }
+  }
+
+  claim if order is :release(place, _) | :admit(place, _) { @seat_at(place) is none }
+  claim if order is :welcome(receipt, _) { @seat_at(receipt.place)?.heard == now }
+  claim every place: Place {
+    order.is_about(place) or @seat_at(place) == (old self).seat_at(place)
+  }
+
   match order {
     :welcome(receipt, tab) => @seat(Seat { receipt, tabs: [tab], heard: now })
     :adopt(receipt) => @seat(Seat { receipt })
