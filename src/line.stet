@@ -87,7 +87,7 @@ pub spec fn keeps_admissions(before: [Admission], after: [Admission]) -> Bool {
   before.size <= after.size and every at in 0..before.size { after[at] == before[at] }
 }
 
-spec fn keeps_homes(before: [Entry], after: [Entry]) -> Bool {
+pub spec fn keeps_homes(before: [Entry], after: [Entry]) -> Bool {
   before.size <= after.size and every at in 0..before.size { after[at].home == before[at].home }
 }
 

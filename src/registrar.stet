@@ -47,6 +47,17 @@ pub type Registrar {
     @line.interval == old @line.interval and @line.grace == old @line.grace
   }
 
+  // Nobody is ever left waiting on a server that's lost or retired. This isn't a claim on every
+  // value, since it doesn't hold partway through a handover.
+  claim every pub method {
+    if (old self).strands_nobody() { @strands_nobody() }
+  }
+
+  // Only these two move a student, and each claims that the grace period counts from its `now`.
+  claim every pub method except [receive, watch] {
+    line.keeps_homes(old @line.entries, @line.entries)
+  }
+
 pub fn Registrar.new(
   take roster: Map<Student, Group>,
   servers: [ServerId],
@@ -54,6 +65,7 @@ pub fn Registrar.new(
   grace: Duration,
 ) -> Registrar {
   claim result.line.interval == interval and result.line.grace == grace
+  claim result.strands_nobody()
 
   Registrar {
     line: Line(interval, grace),
@@ -62,7 +74,22 @@ pub fn Registrar.new(
   }
 }
 
+spec fn Registrar.is_news(self, report: Report) -> Bool {
+  report.round > (@members.get(report.server)?.round else 0)
+}
+
+spec fn Registrar.is_retiring(self, report: Report) -> Bool {
+  report.is_leaving and @is_news(report) and @is_serving(report.server)
+}
+
 pub fn Registrar.receive(edit self, message: ToRegistrar, now: Duration, edit out: List<Envelope>) {
+  claim @protects_moved(old @line.entries, now)
+
+  // A server that asks to retire is let go, and everyone who waits on it gets a grace period.
+  claim if message is :report(report) and (old self).is_retiring(report) {
+    not @is_serving(report.server) and @has_cleared(report.server, old @line.entries, now)
+  }
+
   match message {
     :report(report) => @hear(report, now, edit out)
     :lookup(server, check_in) => if @look_up(server, check_in) is some(notice) {
@@ -72,6 +99,12 @@ pub fn Registrar.receive(edit self, message: ToRegistrar, now: Duration, edit ou
 }
 
 fn Registrar.hear(edit self, report: Report, now: Duration, edit out: List<Envelope>) {
+  claim if (old self).strands_nobody() { @strands_nobody() }
+  claim @protects_moved(old @line.entries, now)
+  claim if (old self).is_retiring(report) {
+    not @is_serving(report.server) and @has_cleared(report.server, old @line.entries, now)
+  }
+
   server = report.server
   edit member = @members.get_or_insert(server, Member { duty: :idle })
 
