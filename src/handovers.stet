@@ -194,6 +194,8 @@ fn Registrar.retire(edit self, server: ServerId, now: Duration) {
 }
 
 fn Registrar.dismiss(edit self, server: ServerId, duty: Duty) {
+  proved require duty != :serving
+
   @members[server].duty = duty
   _ = @offers.swap_remove(server)
 }

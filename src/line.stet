@@ -97,12 +97,12 @@ pub spec fn keeps_grace(before: [Entry], after: [Entry]) -> Bool {
   }
 }
 
-spec fn is_in_grace(entry: Entry, now: Duration) -> Bool {
+pub spec fn is_in_grace(entry: Entry, now: Duration) -> Bool {
   entry.grace_ends is some(ends) and now < ends
 }
 
 // The student's own server knows that it holds them, and says that they aren't connected.
-spec fn is_reported_absent(entry: Entry, offers: Offers) -> Bool {
+pub spec fn is_reported_absent(entry: Entry, offers: Offers) -> Bool {
   entry.home is some(home)
     and offers.get(home.server) is some(offer)
     and offer.applied > home.order

@@ -5,7 +5,7 @@ import ./forecast { Board, Inflow }
 import ./line { Entry, Home, Line }
 import ./offer { Offers, ServerId }
 import ./protocol { CheckIn, Envelope, Notice, Order, Report, ToRegistrar }
-import ./receipt { Arrival, Group, Place, Student }
+import ./receipt { Arrival, Group, Place, Student, is_earlier }
 
 part boards, handovers
 
@@ -37,6 +37,9 @@ pub type Registrar {
     @roster.get(entry.receipt.student) == entry.receipt.place.group
   }
 
+  // A lost or retired server's word no longer counts.
+  claim every server, _ in @offers { @members.get(server)?.duty == :serving }
+
   // The ledger is never swapped for another, whatever happens to the servers.
   claim every method { line.keeps_receipts(old @line.entries, @line.entries) }
   claim every method {
@@ -57,6 +60,20 @@ pub type Registrar {
   claim every pub method except [receive, watch] {
     line.keeps_homes(old @line.entries, @line.entries)
   }
+
+  // Nobody goes in by another way than `admit`, whose claim says who may be passed.
+  claim every method except [admit] { @line.admissions == old @line.admissions }
+
+  // Only a message gives a server a new offer, or counts as a sign of its life.
+  claim every method except [receive, hear] {
+    every server: ServerId { @has_no_news_of(server, old self) }
+  }
+
+spec fn Registrar.has_no_news_of(self, server: ServerId, before: Registrar) -> Bool {
+  @members.get(server)?.heard == before.members.get(server)?.heard
+    and @members.get(server)?.round == before.members.get(server)?.round
+    and (@offers.get(server) == before.offers.get(server) or not @is_serving(server))
+}
 
 pub fn Registrar.new(
   take roster: Map<Student, Group>,
@@ -82,12 +99,31 @@ spec fn Registrar.is_retiring(self, report: Report) -> Bool {
   report.is_leaving and @is_news(report) and @is_serving(report.server)
 }
 
+// The offer that's held for a server is the one from its latest report, however they were delayed.
+spec fn Registrar.has_heard(self, report: Report, before: Registrar, now: Duration) -> Bool {
+  server = report.server
+  @members.get(server) is some(member)
+    and member.heard == now
+    and if before.is_news(report) {
+      member.round == report.round
+        and (@offers.get(server) == report.offer or not @is_serving(server))
+    } else {
+      member.round == (before.members.get(server)?.round else 0)
+        and @offers.get(server) == before.offers.get(server)
+    }
+}
+
 pub fn Registrar.receive(edit self, message: ToRegistrar, now: Duration, edit out: List<Envelope>) {
   claim @protects_moved(old @line.entries, now)
 
   // A server that asks to retire is let go, and everyone who waits on it gets a grace period.
   claim if message is :report(report) and (old self).is_retiring(report) {
     not @is_serving(report.server) and @has_cleared(report.server, old @line.entries, now)
+  }
+
+  claim if message is :report(report) { @has_heard(report, old self, now) }
+  claim every server: ServerId {
+    (message is :report(report) and report.server == server) or @has_no_news_of(server, old self)
   }
 
   match message {
@@ -104,6 +140,9 @@ fn Registrar.hear(edit self, report: Report, now: Duration, edit out: List<Envel
   claim if (old self).is_retiring(report) {
     not @is_serving(report.server) and @has_cleared(report.server, old @line.entries, now)
   }
+
+  claim @has_heard(report, old self, now)
+  claim every other: ServerId { other == report.server or @has_no_news_of(other, old self) }
 
   server = report.server
   edit member = @members.get_or_insert(server, Member { duty: :idle })
@@ -162,6 +201,15 @@ fn notice_for(entry: Entry) -> Notice? {
 
 // Call this once in each admission interval. A slot that nobody can use is lost.
 pub fn Registrar.admit(edit self, now: Duration) {
+  // Nobody is passed in their grace period, or unless their own server's offer calls them absent.
+  claim every admission in @line.admissions[(old @line.admissions).size..] {
+    admission.at == now and every entry in old @line.entries {
+      if entry.turn is none and is_earlier(entry.receipt.place, admission.receipt.place) {
+        line.is_reported_absent(entry, old @offers) and not line.is_in_grace(entry, now)
+      }
+    }
+  }
+
   @last_slot = now
   receipt = @line.admit(@offers, now) else return
   home =
