@@ -41,6 +41,8 @@ pub fn Registrar.publish(edit self, now: Duration) {
 
 // A board isn't repeated if it's lost, since another follows soon.
 fn Registrar.share_board(edit self, server: ServerId, edit out: List<Envelope>) {
+  claim if (old self).strands_nobody() { @strands_nobody() }
+
   board = @board else return
   if not replace(edit @members[server].has_board, true) {
     out.push(:to_server(server, :board(board)))

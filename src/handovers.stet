@@ -180,6 +180,7 @@ fn every_second(students: [Arrival]) -> List<Arrival> {
 }
 
 fn Registrar.retire(edit self, server: ServerId, now: Duration) {
+  claim if (old self).strands_nobody() { @strands_nobody() }
   claim @has_cleared(server, old @line.entries, now)
   claim every other: ServerId {
     @is_serving(other) == (other != server and (old self).is_serving(other))
@@ -189,7 +190,7 @@ fn Registrar.retire(edit self, server: ServerId, now: Duration) {
   heir = @queues().min_by(queue => queue.size)?.server
   students = @waiting_on(server)
   @move_all(students, heir, now)
-  @send(server, :stop)
+  @members[server].send(:stop)
   @handovers.push(Handover { at: now, server, kind: :merge(heir), moved: students.size })
 }
 
@@ -218,10 +219,12 @@ fn Registrar.move(edit self, arrival: Arrival, to: ServerId?, now: Duration) {
   claim @has_moved([arrival], old @line.entries, now) and @has_servers_of(old self)
 
   entry = @line.entries[arrival - 1]
-  if entry.home is some(home) { @send(home.server, :release(entry.receipt.place, to)) }
+  if entry.home is some(home) {
+    @members[home.server].send(:release(entry.receipt.place, to))
+  }
 
-  @line.move(arrival, to.map(server => @next_home(server)), now)
-  if to is some(server) { @send(server, :adopt(entry.receipt)) }
+  @line.move(arrival, to.map(server => @members[server].next_home(server)), now)
+  if to is some(server) { @members[server].send(:adopt(entry.receipt)) }
 }
 
 // The students who are waiting on this server, or who have none.

@@ -5,7 +5,7 @@ import ./forecast { Board, Inflow }
 import ./line { Entry, Home, Line }
 import ./offer { Offers, ServerId }
 import ./protocol { CheckIn, Envelope, Notice, Order, Report, ToRegistrar }
-import ./receipt { Arrival, Group, Place, Student, is_earlier }
+import ./receipt { Arrival, Group, Place, Receipt, Student, is_earlier }
 
 part boards, handovers
 
@@ -22,6 +22,17 @@ type Member {
   pending: List<Order> = [],  // the orders after those
 }
 
+// The order with this number seats the student, and no later one that's pending names them.
+spec fn Member.is_told_to_hold(self, receipt: Receipt, number: Int) -> Bool {
+  number < @acknowledged + @pending.size and every at, order in @pending {
+    if @acknowledged + at == number {
+      order.seats(receipt)
+    } else {
+      @acknowledged + at < number or not order.is_about(receipt.place)
+    }
+  }
+}
+
 pub type Registrar {
   pub readonly line: Line,
   pub readonly roster: Map<Student, Group>,
@@ -35,6 +46,14 @@ pub type Registrar {
   // A student's priority comes from the roster, and never from a message.
   claim every entry in @line.entries {
     @roster.get(entry.receipt.student) == entry.receipt.place.group
+  }
+
+  // So that a server which acknowledges a student's order really does hold them.
+  claim every entry in @line.entries {
+    if entry.turn is none and entry.home is some(home) {
+      @members.get(home.server) is some(member)
+        and member.is_told_to_hold(entry.receipt, home.order)
+    }
   }
 
   // A lost or retired server's word no longer counts.
@@ -113,6 +132,17 @@ spec fn Registrar.has_heard(self, report: Report, before: Registrar, now: Durati
     }
 }
 
+// Orders go out under the numbers that the registrar has for them.
+spec fn Registrar.has_numbered(self, sent: [Envelope]) -> Bool {
+  every envelope in sent {
+    if envelope is :to_server(server, :orders(first, orders)) {
+      @members.get(server) is some(member)
+        and first == member.acknowledged
+        and orders == member.pending
+    }
+  }
+}
+
 pub fn Registrar.receive(edit self, message: ToRegistrar, now: Duration, edit out: List<Envelope>) {
   claim @protects_moved(old @line.entries, now)
 
@@ -121,6 +151,7 @@ pub fn Registrar.receive(edit self, message: ToRegistrar, now: Duration, edit ou
     not @is_serving(report.server) and @has_cleared(report.server, old @line.entries, now)
   }
 
+  claim out.size >= (old out).size and @has_numbered(out[(old out).size..])
   claim if message is :report(report) { @has_heard(report, old self, now) }
   claim every server: ServerId {
     (message is :report(report) and report.server == server) or @has_no_news_of(server, old self)
@@ -141,6 +172,7 @@ fn Registrar.hear(edit self, report: Report, now: Duration, edit out: List<Envel
     not @is_serving(report.server) and @has_cleared(report.server, old @line.entries, now)
   }
 
+  claim out.size >= (old out).size and @has_numbered(out[(old out).size..])
   claim @has_heard(report, old self, now)
   claim every other: ServerId { other == report.server or @has_no_news_of(other, old self) }
 
@@ -155,7 +187,10 @@ fn Registrar.hear(edit self, report: Report, now: Duration, edit out: List<Envel
   member.round = report.round
   member.pending.remove_range(0, report.offer.applied - member.acknowledged)
   member.acknowledged = report.offer.applied
-  match member.duty {
+  duty = member.duty
+  prove @has_servers_of(old self)
+  prove if (old self).strands_nobody() { @strands_nobody() }
+  match duty {
     :retired => {}
     :serving | :idle if report.is_leaving => @retire(server, now)
     :idle => @enlist(server, now)
@@ -164,6 +199,7 @@ fn Registrar.hear(edit self, report: Report, now: Duration, edit out: List<Envel
 
   if @is_serving(server) { @offers[server] = report.offer }
 
+  prove if (old self).strands_nobody() { @strands_nobody() }
   @share_board(server, edit out)
   pending = @members[server].pending
   if not pending.is_empty() {
@@ -185,8 +221,8 @@ fn Registrar.look_up(edit self, server: ServerId, check_in: CheckIn) -> Notice? 
   if not @is_serving(server) { return none }
 
   group = try @roster.get(check_in.student)
-  receipt = @line.join(check_in.student, group, @next_home(server))
-  @send(server, :welcome(receipt, check_in.tab))
+  receipt = @line.join(check_in.student, group, @members[server].next_home(server))
+  @members[server].send(:welcome(receipt, check_in.tab))
   Notice { receipt, status: :assigned(server) }
 }
 
@@ -214,16 +250,13 @@ pub fn Registrar.admit(edit self, now: Duration) {
   receipt = @line.admit(@offers, now) else return
   home =
     @line.entries[receipt.place.arrival - 1].home else panic("a student went in from no server")
-  @send(home.server, :admit(receipt.place, @line.admissions.size))
+  @members[home.server].send(:admit(receipt.place, @line.admissions.size))
 }
 
 // The home of a student whom this server's next order tells it to hold.
-fn Registrar.next_home(self, server: ServerId) -> Home {
-  member = @members[server]
-  Home { server, order: member.acknowledged + member.pending.size }
+fn Member.next_home(self, server: ServerId) -> Home {
+  Home { server, order: @acknowledged + @pending.size }
 }
 
 // The order goes out in reply to each of the server's reports, until one acknowledges it.
-fn Registrar.send(edit self, server: ServerId, take order: Order) {
-  @members[server].pending.push(order)
-}
+fn Member.send(edit self, take order: Order) { @pending.push(order) }
