@@ -1,9 +1,12 @@
 // Checks a run against the rules, from what happened and what the tabs were told. It keeps its own
-// books, and uses neither the ledger's deadlines nor its way of comparing places.
+// books, and uses none of the registrar's deadlines, its list of handovers or its way of comparing
+// places. It only asks the ledger which server a student was given.
 
 import sorted { SortedSet }
+import ./fleet { Fleet }
 import ./forecast { Outlook }
-import ./protocol { Notice }
+import ./offer { ServerId }
+import ./protocol { Notice, Report }
 import ./receipt { Group, Receipt, Student }
 
 pub table Rule | broken: Str {
@@ -11,6 +14,7 @@ pub table Rule | broken: Str {
   one_place    | "got a second place"
   one_turn     | "was admitted twice, or shown a turn that isn't theirs"
   grace        | "was passed during a grace period"
+  stranded     | "wasn't moved to a server that's in service"
   rate         | "went in too soon after the one before"
 }
 
@@ -33,6 +37,14 @@ type Position = (Int, Int, Student)
 
 fn position(held: Receipt) -> Position { (Int(held.place.group), held.place.arrival, held.student) }
 
+// Where a student is waiting.
+type Stay {
+  receipt: Receipt,
+  server: ServerId?,
+  moved: Duration? = none,
+  is_stranded: Bool = false,
+}
+
 pub type Audit {
   interval: Duration,
   grace: Duration,
@@ -40,14 +52,23 @@ pub type Audit {
   pub readonly breaches: List<Breach> = [],
   pub readonly admitted: Size = 0,
   last_admission: Duration? = none,
-  last_moves: Map<Student, Duration> = Map(),
+  fleet: Fleet,
+  stays: Map<Student, Stay> = Map(),
   never_passed: SortedSet<Position> = SortedSet.new(),  // of the students who are waiting
   passed: SortedSet<Position> = SortedSet.new(),        // the rest of them
 }
 
-pub fn Audit.new(interval: Duration, grace: Duration) -> Audit { Audit { interval, grace } }
+pub fn Audit.new(servers: [ServerId], interval: Duration, grace: Duration) -> Audit {
+  Audit { interval, grace, fleet: Fleet(servers) }
+}
 
-pub fn Audit.joined(edit self, issued: Receipt, true_group: Group, now: Duration) {
+pub fn Audit.joined(
+  edit self,
+  issued: Receipt,
+  true_group: Group,
+  server: ServerId?,
+  now: Duration,
+) {
   student = issued.student
   if @histories.has(student) { return @breach(:one_place, student, now) }
   if issued.place.group != true_group or issued.place.arrival != @histories.size + 1 {
@@ -55,12 +76,32 @@ pub fn Audit.joined(edit self, issued: Receipt, true_group: Group, now: Duration
   }
 
   @histories[student] = History { receipt: issued }
+  @stays[student] = Stay { receipt: issued, server }
   _ = @never_passed.add(position(issued))
 }
 
-pub fn Audit.moved(edit self, student: Student, now: Duration) {
-  @histories[student].moves += 1
-  @last_moves[student] = now
+// The registrar has just dealt with this report.
+pub fn Audit.heard(edit self, report: Report, now: Duration, server_of: fn(Receipt) -> ServerId?) {
+  if @fleet.hear(report, now) { @call_roll(now, server_of) }
+}
+
+// The registrar has just looked for servers that are silent.
+pub fn Audit.watched(edit self, now: Duration, server_of: fn(Receipt) -> ServerId?) {
+  @fleet.drop_silent(now)
+  @call_roll(now, server_of)
+}
+
+// A student whose server is gone is owed a grace period, whether or not the registrar moved them.
+fn Audit.call_roll(edit self, now: Duration, server_of: fn(Receipt) -> ServerId?) {
+  for student, edit stay in @stays {
+    server = server_of(stay.receipt)
+    is_stranded = not @fleet.can_hold(server)
+    if server == stay.server and is_stranded == stay.is_stranded { continue }
+
+    stay = Stay { receipt: stay.receipt, server, moved: now, is_stranded }
+    @histories[student].moves += 1
+    if is_stranded { @breaches.push(Breach { at: now, student, rule: :stranded }) }
+  }
 }
 
 pub fn Audit.went_in(edit self, shown: Receipt, now: Duration) {
@@ -72,6 +113,7 @@ pub fn Audit.went_in(edit self, shown: Receipt, now: Duration) {
   @admitted += 1
   @last_admission = now
   @histories[student].turn = @admitted
+  _ = @stays.swap_remove(student)
   @note_passing(position(@histories[student].receipt), now)
 }
 
@@ -85,7 +127,7 @@ fn Audit.note_passing(edit self, front: Position, now: Duration) {
   }
 
   for (_, _, student) in @passed.iter().less_than(front) {
-    if @last_moves.get(student) is some(moved) and now < moved + @grace {
+    if @stays[student].moved is some(moved) and now < moved + @grace {
       @breaches.push(Breach { at: now, student, rule: :grace })
     }
   }

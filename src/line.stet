@@ -153,6 +153,10 @@ pub fn Line.find(self, student: Student) -> Entry? {
   @entries[arrival - 1]
 }
 
+pub fn Line.server_of(self, issued: Receipt) -> ServerId? {
+  @entries[issued.place.arrival - 1].home?.server
+}
+
 // Gives a student who has no place yet the next arrival number.
 pub fn Line.join(edit self, student: Student, group: Group, home: Home) -> Receipt {
   proved require not @arrivals.has(student)

@@ -5,7 +5,6 @@ import ./agenda { Agenda }
 import ./audit { Audit }
 import ./changes { Action, Change }
 import ./crowd { Absence, Person }
-import ./line { Home }
 import ./network { Faults, Network }
 import ./offer { ServerId }
 import ./options { Options }
@@ -42,8 +41,7 @@ pub type Simulation {
   pub readonly agenda: Agenda<Event> = Agenda.new(),
   pub readonly changes_made: List<ChangeMade> = [],
   pub readonly audit: Audit,
-  audited_homes: List<Home?> = [],  // of each place in the ledger, when the audit last looked
-  audited_handovers: Size = 0,
+  audited_places: Size = 0,
   servers_started: Size = 0,
   cut_until: Map<ServerId, Duration> = Map(),
   balancer: random.Rng,
@@ -75,7 +73,7 @@ fn Simulation.of(options: Options, people: [Person], plan: [Change]) -> Simulati
     crowd: people,
     registrar: Registrar(roster, first_servers, options.interval, options.grace),
     network: Network(faults, random.stream(options.seed, 1)),
-    audit: Audit(options.interval, options.grace),
+    audit: Audit(first_servers, options.interval, options.grace),
     balancer: random.stream(options.seed, 2),
   }
 
@@ -122,20 +120,12 @@ pub fn Simulation.run(edit self) -> Ending {
   :everyone_done
 }
 
-// Tells the audit what the last event did to the ledger.
+// Tells the audit of the places and admissions that the last event added to the ledger.
 fn Simulation.audit_ledger(edit self, now: Duration) {
   ledger = @registrar.line
-  for entry in ledger.entries[@audited_homes.size..] {
-    @audit.joined(entry.receipt, @crowd[entry.receipt.student - 1].group, now)
-    @audited_homes.push(entry.home)
-  }
-
-  if @audited_handovers < @registrar.handovers.size {
-    @audited_handovers = @registrar.handovers.size
-    for at, entry in ledger.entries {
-      if entry.home != @audited_homes[at] { @audit.moved(entry.receipt.student, now) }
-      @audited_homes[at] = entry.home
-    }
+  for entry in ledger.entries[@audited_places..] {
+    @audit.joined(entry.receipt, @crowd[entry.receipt.student - 1].group, entry.home?.server, now)
+    @audited_places += 1
   }
 
   for admission in ledger.admissions[@audit.admitted..] { @audit.went_in(admission.receipt, now) }
@@ -154,6 +144,7 @@ fn Simulation.handle(edit self, take event: Event, now: Duration) {
     }
     :watch => {
       @registrar.watch(now)
+      @audit.watched(now, held => @registrar.line.server_of(held))
       @agenda.add(now + protocol.report_period, :watch)
     }
     :publish => {
@@ -198,7 +189,12 @@ fn Simulation.send(edit self, envelope: Envelope) {
 fn Simulation.deliver(edit self, envelope: Envelope, now: Duration) {
   var replies = List<Envelope>()
   match envelope {
-    :to_registrar(message) => @registrar.receive(message, now, edit replies)
+    :to_registrar(message) => {
+      @registrar.receive(message, now, edit replies)
+      if message is :report(report) {
+        @audit.heard(report, now, held => @registrar.line.server_of(held))
+      }
+    }
     :to_server(id, message) => if not @is_cut_off(id) and edit @servers.get(id) is some(node) {
       node.receive(message, now, edit replies)
       if node.phase == :stopped { _ = @servers.swap_remove(id) }
