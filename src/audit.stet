@@ -6,8 +6,9 @@ import sorted { SortedSet }
 import ./fleet { Fleet }
 import ./forecast { Outlook }
 import ./offer { ServerId }
-import ./protocol { Notice, Report }
+import ./protocol { Notice, Report, ToServer }
 import ./receipt { Group, Receipt, Student }
+import ./stay { Stay }
 
 pub table Rule | broken: Str {
   same_receipt | "was shown a group or an arrival number that isn't theirs"
@@ -15,6 +16,9 @@ pub table Rule | broken: Str {
   one_turn     | "was admitted twice, or shown a turn that isn't theirs"
   grace        | "was passed during a grace period"
   stranded     | "wasn't moved to a server that's in service"
+  stray_move   | "was passed after a move that no server change called for"
+  unreported   | "was passed though their server hadn't said that they were absent"
+  misreported  | "was passed while connected, on their server's false word"
   rate         | "went in too soon after the one before"
 }
 
@@ -37,14 +41,6 @@ type Position = (Int, Int, Student)
 
 fn position(held: Receipt) -> Position { (Int(held.place.group), held.place.arrival, held.student) }
 
-// Where a student is waiting.
-type Stay {
-  receipt: Receipt,
-  server: ServerId?,
-  moved: Duration? = none,
-  is_stranded: Bool = false,
-}
-
 pub type Audit {
   interval: Duration,
   grace: Duration,
@@ -53,9 +49,9 @@ pub type Audit {
   pub readonly admitted: Size = 0,
   last_admission: Duration? = none,
   fleet: Fleet,
-  stays: Map<Student, Stay> = Map(),
+  stays: List<Stay?> = [],  // by student, while they wait. A Map would slow each check-in
   never_passed: SortedSet<Position> = SortedSet.new(),  // of the students who are waiting
-  passed: SortedSet<Position> = SortedSet.new(),        // the rest of them
+  passed: SortedSet<Position> = SortedSet.new(),  // the rest of them
 }
 
 pub fn Audit.new(servers: [ServerId], interval: Duration, grace: Duration) -> Audit {
@@ -76,8 +72,49 @@ pub fn Audit.joined(
   }
 
   @histories[student] = History { receipt: issued }
+  @stays.grow_to(student + 1, none)
   @stays[student] = Stay { receipt: issued, server }
   _ = @never_passed.add(position(issued))
+}
+
+// A server made a report, which may never arrive.
+pub fn Audit.reported(edit self, server: ServerId) { @fleet.count_report(server) }
+
+// A message reached a server that's up.
+pub fn Audit.delivered(edit self, server: ServerId, message: ToServer, now: Duration) {
+  match message {
+    :check_in(check_in) => if check_in.receipt is some(shown)
+        and shown.student == check_in.student {
+      @hear(shown, server, now)
+    }
+    :orders(first, orders) => for order in orders[
+      @fleet.count_repeats(server, first, orders.size)..
+    ] {
+      if order is :welcome(held, _) | :adopt(held) { @seat(held, server) }
+      if order is :welcome(held, _) { @hear(held, server, now) }
+    }
+    :board(_) | :relay(_, _) => {}
+  }
+}
+
+// This is false if the student has since gone in, or been given another server.
+fn Audit.is_on(self, server: ServerId, held: Receipt) -> Bool {
+  held.student < @stays.size
+    and @stays[held.student] is some(stay)
+    and stay.server == server
+    and stay.receipt == held
+}
+
+fn Audit.seat(edit self, held: Receipt, server: ServerId) {
+  if @is_on(server, held) and edit @stays[held.student] is some(stay) {
+    stay.seat(@fleet.reports_made(server))
+  }
+}
+
+fn Audit.hear(edit self, shown: Receipt, server: ServerId, now: Duration) {
+  if @is_on(server, shown) and edit @stays[shown.student] is some(stay) {
+    stay.hear(@fleet.reports_made(server), now)
+  }
 }
 
 // The registrar has just dealt with this report.
@@ -87,13 +124,14 @@ pub fn Audit.heard(edit self, report: Report, now: Duration, server_of: fn(Recei
 
 // The registrar has just looked for servers that are silent.
 pub fn Audit.watched(edit self, now: Duration, server_of: fn(Receipt) -> ServerId?) {
-  @fleet.drop_silent(now)
-  @call_roll(now, server_of)
+  if @fleet.drop_silent(now) { @call_roll(now, server_of) }
 }
 
 // A student whose server is gone is owed a grace period, whether or not the registrar moved them.
 fn Audit.call_roll(edit self, now: Duration, server_of: fn(Receipt) -> ServerId?) {
-  for student, edit stay in @stays {
+  for edit slot in @stays {
+    edit stay = slot else continue
+    student = stay.receipt.student
     server = server_of(stay.receipt)
     is_stranded = not @fleet.can_hold(server)
     if server == stay.server and is_stranded == stay.is_stranded { continue }
@@ -104,7 +142,12 @@ fn Audit.call_roll(edit self, now: Duration, server_of: fn(Receipt) -> ServerId?
   }
 }
 
-pub fn Audit.went_in(edit self, shown: Receipt, now: Duration) {
+pub fn Audit.went_in(
+  edit self,
+  shown: Receipt,
+  now: Duration,
+  server_of: fn(Receipt) -> ServerId?,
+) {
   student = shown.student
   if @histories[student].receipt != shown { @breach(:same_receipt, student, now) }
   if @histories[student].turn is not none { @breach(:one_turn, student, now) }
@@ -113,11 +156,16 @@ pub fn Audit.went_in(edit self, shown: Receipt, now: Duration) {
   @admitted += 1
   @last_admission = now
   @histories[student].turn = @admitted
-  _ = @stays.swap_remove(student)
-  @note_passing(position(@histories[student].receipt), now)
+  @stays[student] = none
+  @note_passing(position(@histories[student].receipt), now, server_of)
 }
 
-fn Audit.note_passing(edit self, front: Position, now: Duration) {
+fn Audit.note_passing(
+  edit self,
+  front: Position,
+  now: Duration,
+  server_of: fn(Receipt) -> ServerId?,
+) {
   _ = @never_passed.remove(front)
   _ = @passed.remove(front)
   while @never_passed.first() is some(first) and first < front {
@@ -127,10 +175,21 @@ fn Audit.note_passing(edit self, front: Position, now: Duration) {
   }
 
   for (_, _, student) in @passed.iter().less_than(front) {
-    if @stays[student].moved is some(moved) and now < moved + @grace {
-      @breaches.push(Breach { at: now, student, rule: :grace })
+    stay = @stays[student] else panic("a student who was passed isn't waiting")
+    if @rule_against_passing(stay, server_of(stay.receipt), now) is some(rule) {
+      @breaches.push(Breach { at: now, student, rule })
     }
   }
+}
+
+fn Audit.rule_against_passing(self, stay: Stay, in_ledger: ServerId?, now: Duration) -> Rule? {
+  if in_ledger != stay.server { return :stray_move }
+  if stay.moved is some(moved) and now < moved + @grace { return :grace }
+
+  server = stay.server else return :unreported
+  report = @fleet.word_of(server) else return :unreported
+  if not stay.is_absent_in(report) { return :unreported }
+  if stay.is_connected_since(report, now) { :misreported } else { none }
 }
 
 // A notice reached one of this student's tabs.

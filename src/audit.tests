@@ -1,5 +1,6 @@
 // The real nodes never break a rule, so these tests hand the audit histories that do.
 import ./offer { Offer }
+import ./protocol { CheckIn, Order }
 import ./receipt { Place }
 
 const ann = Receipt { student: 7, place: Place { group: :senior, arrival: 1 } }
@@ -17,10 +18,19 @@ fn Audit.findings(self) -> List<(Rule, Student)> {
   @breaches.map(found => (found.rule, found.student))
 }
 
-// The ledger now has this student on server 2.
-fn Audit.moved(edit self, student: Student, now: Duration) {
-  for server in [1, 2] { @heard(report_of(server, round: 1), now, _ => 1) }
-  @watched(now, held => if held.student == student { 2 } else { 1 })
+// Server 3 joins and is given this student. It seats them, and reports them absent.
+fn Audit.moved(edit self, moved: Receipt, now: Duration) {
+  for round in 1..=2 {
+    @reported(3)
+    @heard(report_of(3, round), now, held => if held == moved { 3 } else { 1 })
+    @delivered(3, :orders(0, [:adopt(moved)]), now)
+  }
+}
+
+// An admission, from a ledger that has everyone where the audit last found them.
+fn Audit.let_in(edit self, shown: Receipt, now: Duration) {
+  stays = copy @stays
+  @went_in(shown, now, held => stays[held.student]?.server)
 }
 
 fn report_of(server: ServerId, round: Size) -> Report {
@@ -29,21 +39,23 @@ fn report_of(server: ServerId, round: Size) -> Report {
 
 test "passing a moved student is a breach only until their grace period ends" {
   var audit = three_waiting()
-  audit.moved(ann.student, 10s)
-  audit.went_in(cho, 11s)
+  audit.moved(ann, 10s)
+  audit.let_in(cho, 11s)
   expect not audit.histories[ann.student].was_passed
 
   now = each(40s - 1us, 40s)
-  audit.went_in(ben, now)
+  audit.let_in(ben, now)
   expect audit.histories[ann.student].was_passed
   expect audit.findings() == if now < 40s { [(:grace, ann.student)] } else { [] }
 }
 
 test "a student who was passed before is protected by a later move" {
   var audit = three_waiting()
-  audit.went_in(ann, 1s)
-  audit.moved(cho.student, 2s)
-  audit.went_in(ben, 3s)
+  audit.ordered(:adopt(cho), 0s)
+  audit.offered(0s)
+  audit.let_in(ann, 1s)
+  audit.moved(cho, 2s)
+  audit.let_in(ben, 3s)
   expect audit.findings() == [(:grace, cho.student)]
 }
 
@@ -68,7 +80,7 @@ test "a student who's left on a lost or retired server is found, and is still ow
   audit.watched(4s, held => forgetting(cho.student, held))
   expect audit.breaches == [Breach { at: 3s, student: cho.student, rule: :stranded }]
   now = each(33s - 1us, 33s)
-  audit.went_in(ann, now)
+  audit.let_in(ann, now)
   expect audit.findings().has((:grace, cho.student)) == (now < 33s)
 }
 
@@ -90,12 +102,95 @@ test "an overtaken report keeps a server in service, but doesn't bring it back" 
   expect audit.findings() == []
 }
 
+// Server 1 makes a report, which reaches the registrar at once.
+fn Audit.offered(edit self, now: Duration, ready: [Place] = [], cutoff: Place? = none) {
+  @reported(1)
+  offer = Offer { applied: 1, ready, cutoff }
+  @heard(Report { server: 1, round: @fleet.reports_made(1), offer }, now, _ => 1)
+}
+
+fn Audit.ordered(edit self, order: Order, now: Duration) { @delivered(1, :orders(0, [order]), now) }
+
+fn Audit.cho_checks_in(edit self, server: ServerId, now: Duration) {
+  @delivered(server, :check_in(CheckIn { tab: 0, student: cho.student, receipt: cho }), now)
+}
+
+// What the audit would find if Ann went in now, ahead of Cho.
+fn Audit.on_passing_cho(self, now: Duration) -> List<Rule> {
+  var audit = copy self
+  audit.let_in(ann, now)
+  audit.breaches.map(found => found.rule)
+}
+
+test "a student may only be passed on the word of their own server, once it holds them" {
+  var audit = three_waiting()
+  expect audit.on_passing_cho(0s) == [:unreported]
+
+  audit.delivered(2, :orders(0, [:adopt(cho)]), 0s)
+  audit.heard(report_of(2, round: 1), 0s, _ => 1)
+  audit.offered(0s)
+  expect audit.on_passing_cho(0s) == [:unreported]
+
+  audit.ordered(:adopt(cho), 1s)
+  expect audit.on_passing_cho(1s) == [:unreported]
+  audit.offered(1s)
+  expect audit.on_passing_cho(1s) == []
+}
+
+test "only the latest offer counts, and only for a student whom it covers and leaves out" {
+  var audit = three_waiting()
+  audit.ordered(:adopt(cho), 0s)
+  audit.offered(1s, cutoff: ann.place)
+  expect audit.on_passing_cho(1s) == []
+  audit.offered(2s, cutoff: cho.place)
+  expect audit.on_passing_cho(2s) == [:unreported]
+
+  audit.offered(3s, ready: [cho.place])
+  audit.heard(report_of(1, round: 1), 3s, _ => 1)
+  expect audit.on_passing_cho(3s) == [:unreported]
+}
+
+test "an offer that leaves out a connected student is found out" {
+  var audit = three_waiting()
+  order = each(Order.welcome(cho, 0), Order.adopt(cho))
+  audit.ordered(order, 0s)
+  if order is :adopt(_) { audit.cho_checks_in(1, 0s) }
+
+  // Neither a repeated order nor a check-in at another server changes anything.
+  audit.ordered(order, 1s)
+  audit.cho_checks_in(2, 1s)
+  audit.offered(2s)
+  expect audit.on_passing_cho(20s - 1us) == [:misreported]
+  expect audit.on_passing_cho(20s) == []
+
+  audit.cho_checks_in(1, 19s)
+  expect audit.on_passing_cho(20s) == [:misreported]
+}
+
+test "a student who's only just back may be passed on an offer from before then" {
+  var audit = three_waiting()
+  audit.ordered(:welcome(cho, 0), 0s)
+  audit.offered(20s)
+  audit.cho_checks_in(1, 20s)
+  expect audit.on_passing_cho(21s) == []
+  audit.offered(20s)
+  expect audit.on_passing_cho(21s) == [:misreported]
+}
+
+test "an old server's word doesn't excuse passing a student who was quietly moved" {
+  var audit = three_waiting()
+  audit.ordered(:adopt(cho), 0s)
+  audit.offered(0s)
+  audit.went_in(ann, 1s, _ => 2)
+  expect audit.findings() == [(:stray_move, cho.student)]
+}
+
 test "a second place, a second admission and too fast a pace are found" {
   var audit = three_waiting()
   audit.joined(Receipt { ..ann, place: Place { group: :senior, arrival: 4 } }, :senior, 1, 1s)
-  audit.went_in(cho, 2s)
-  audit.went_in(cho, 3s)
-  audit.went_in(ann, 3.9s)
+  audit.let_in(cho, 2s)
+  audit.let_in(cho, 3s)
+  audit.let_in(ann, 3.9s)
   expect audit.findings() == [(:one_place, 7), (:one_turn, 9), (:rate, 7)]
 }
 
@@ -107,8 +202,14 @@ test "a wrong group, number or turn is found, wherever it shows" {
     Notice { receipt: Receipt { ..ann, place: ben.place }, status: :waiting(none) },
     1s,
   )
-  audit.went_in(Receipt { ..cho, place: ann.place }, 2s)
+  audit.let_in(Receipt { ..cho, place: ann.place }, 2s)
   audit.told(ben.student, Notice { receipt: ben, status: :admitted(1) }, 3s)
   expect audit.findings()
     == [(:same_receipt, 1), (:same_receipt, 7), (:same_receipt, 9), (:one_turn, 8)]
+}
+
+test "a notice to a student who has no place is found" {
+  var audit = three_waiting()
+  audit.told(1, Notice { receipt: ann, status: :waiting(none) }, 1s)
+  expect audit.findings() == [(:same_receipt, 1)]
 }

@@ -176,8 +176,9 @@ fn clock_or_dash(time: Duration?) -> Text {
 fn verdict(morning: Simulation) -> Text {
   if morning.audit.breaches.is_empty() {
     return """
-      Audit: no receipt changed, nobody held two places or went in twice, nobody was passed
-      during a grace period, and admission kept to its rate.
+      Audit: no receipt changed, nobody held two places or went in twice, nobody was left on a
+      server that had gone, nobody was passed during a grace period or unless their server had found
+      them absent, and admission kept to its rate.
 
       """
   }

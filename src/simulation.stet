@@ -128,7 +128,9 @@ fn Simulation.audit_ledger(edit self, now: Duration) {
     @audited_places += 1
   }
 
-  for admission in ledger.admissions[@audit.admitted..] { @audit.went_in(admission.receipt, now) }
+  for admission in ledger.admissions[@audit.admitted..] {
+    @audit.went_in(admission.receipt, now, held => ledger.server_of(held))
+  }
 }
 
 fn Simulation.handle(edit self, take event: Event, now: Duration) {
@@ -153,6 +155,7 @@ fn Simulation.handle(edit self, take event: Event, now: Duration) {
     }
     :report(id) => if edit @servers.get(id) is some(node) {
       report = node.report(now)
+      @audit.reported(id)
       if not @is_cut_off(id) { @send(report) }
       @agenda.add(now + protocol.report_period, :report(id))
     }
@@ -197,6 +200,7 @@ fn Simulation.deliver(edit self, envelope: Envelope, now: Duration) {
     }
     :to_server(id, message) => if not @is_cut_off(id) and edit @servers.get(id) is some(node) {
       node.receive(message, now, edit replies)
+      @audit.delivered(id, message, now)
       if node.phase == :stopped { _ = @servers.swap_remove(id) }
     }
     :to_tab(id, notice) => @notify(id, notice, now)
