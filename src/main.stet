@@ -3,7 +3,7 @@ import io
 import ./changes { BadChange }
 import ./options { Options }
 import ./report
-import ./simulation { Simulation }
+import ./simulation { Ending, Simulation }
 
 fn main() -> u8 {
   chosen = cli.read<Options>("waiting-room") catch e { return cli.report(e) }
@@ -12,6 +12,11 @@ fn main() -> u8 {
   }
 
   ending = morning.run()
+  conclude(morning, ending)
+}
+
+// Prints the report, and returns the exit code.
+fn conclude(morning: Simulation, ending: Ending) -> u8 {
   io.write_stdout(report.write(morning, ending)) catch e {
     return io.report(4, "waiting-room: the report was lost: {e}")
   }

@@ -1,5 +1,6 @@
 // These tests run the real main on a simulated machine.
-import server/scenarios { CommandResult, run_command }
+import system { FakeStdout }
+import server/scenarios { CommandResult, run_command, start_command }
 
 const small = "--students 6 --servers 2 --rush 2s --interval 10s"
 
@@ -66,6 +67,37 @@ test "an empty room is done at once, and a stuck line exits with 3" with scenari
     stuck = run_command("{small} crash:1@5s crash:2@5s")
     expect stuck.exit_code == 3 and stuck.stdout.contains("the line is stuck")
     expect stuck.stdout.contains("students with no server")
+  })
+}
+
+test "a broken rule is reported and exits with 1, even if the line then sticks"
+    with Stdout = FakeStdout.new() {
+  is_stuck = each(false, true)
+  var plan: List<Text> = ["add@15s", "crash:1@20s"]
+  if is_stuck { plan.push("crash:2@90s") }
+
+  var morning = simulation.graceless_morning(changes.parse_all(plan, first_servers: 1))
+  ending = morning.run()
+  expect ending == if is_stuck { :stalled } else { :everyone_done }
+  expect conclude(morning, ending) == 1
+
+  var verdict = "Audit: RULES WERE BROKEN\n1:00.0  student 1 was passed during a grace period\n"
+  if not is_stuck {
+    verdict.add("2:00.0  student 1 was passed during a grace period\n")
+  }
+
+  printed = Stdout.out.utf8_lossy()
+  expect printed.ends_with(verdict) and printed.count("Audit:") == 1
+}
+
+test "a report that can't be written exits with 4, however the run ended" with scenarios {
+  with_tool(() => {
+    for arguments in ["{small}", "{small} crash:1@5s crash:2@5s"] {
+      run = start_command(arguments)
+      run.close_output()
+      expect run.wait_for_exit(1m) == 4
+      expect run.stderr().contains("waiting-room: the report was lost")
+    }
   })
 }
 

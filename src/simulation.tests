@@ -84,16 +84,27 @@ test "the line outlives the loss of every server" {
 }
 
 // Three seniors wait on server 1, and one may go in each minute. The first leaves at 10s.
-fn admissions_if_first_is(back: Duration?, plan: [Change]) -> List<(Int, Duration)> {
+fn three_seniors(back: Duration?, plan: [Change]) -> Simulation {
   people = [
     Person { group: :senior, arrives: 1s, absence: Absence { from: 10s, back } },
     Person { group: :senior, arrives: 2s },
     Person { group: :senior, arrives: 3s },
   ]
 
-  var simulation =
-    Simulation.of(Options { servers: 1, interval: 1m, grace: 5m, loss: 0 }, people, plan)
+  Simulation.of(Options { servers: 1, interval: 1m, grace: 5m, loss: 0 }, people, plan)
+}
+
+// The real nodes never break a rule, so this morning's registrar is set up to give no grace.
+pub fn graceless_morning(plan: [Change]) -> Simulation {
+  var simulation = three_seniors(back: none, plan)
+  simulation.registrar = Registrar(simulation.registrar.roster, [1], interval: 1m, grace: 0s)
+  simulation
+}
+
+fn admissions_if_first_is(back: Duration?, plan: [Change]) -> List<(Int, Duration)> {
+  var simulation = three_seniors(back, plan)
   expect simulation.run() == :everyone_done
+  expect simulation.audit.breaches.is_empty()
   simulation.registrar.line.admissions.map(
     admission => (Int(admission.receipt.student), admission.at)
   )

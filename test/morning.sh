@@ -31,3 +31,8 @@ if admissions | grep passed; then exit 1; fi
 "$PROGRAM" --loss 30 --repeats 50 --delay 2s --extra-tabs 100 --away 20 --quit 0 --all > report
 check_order 5000
 grep -q '^Audit: no receipt changed' report
+
+# A reader that goes away gets exit code 4. This report is longer than a pipe can hold.
+{ "$PROGRAM" --all 2> complaint || echo $? > code; } | true
+test "$(cat code)" = 4
+grep -q 'the report was lost' complaint
