@@ -47,6 +47,7 @@ pub type Registrar {
   claim every entry in @line.entries {
     @roster.get(entry.receipt.student) == entry.receipt.place.group
   }
+  claim every method { identical(@roster, old @roster) }
 
   // So that a server which acknowledges a student's order really does hold them.
   claim every entry in @line.entries {
@@ -102,6 +103,7 @@ pub fn Registrar.new(
 ) -> Registrar {
   claim result.line.interval == interval and result.line.grace == grace
   claim result.strands_nobody()
+  claim result.roster == old roster
 
   Registrar {
     line: Line(interval, grace),
