@@ -84,7 +84,7 @@ test "the line outlives the loss of every server" {
 }
 
 // Three seniors wait on server 1, and one may go in each minute. The first leaves at 10s.
-fn three_seniors(back: Duration?, plan: [Change]) -> Simulation {
+pub fn three_seniors(back: Duration?, plan: [Change]) -> Simulation {
   people = [
     Person { group: :senior, arrives: 1s, absence: Absence { from: 10s, back } },
     Person { group: :senior, arrives: 2s },

@@ -1,0 +1,31 @@
+import ./changes
+
+// The report on three seniors, of whom the first leaves at 10s.
+fn report_if_first_is(back: Duration?, plan: List<Text> = []) -> Text {
+  var morning = simulation.three_seniors(back, changes.parse_all(plan, first_servers: 1))
+  ending = morning.run()
+  write(morning, ending)
+}
+
+// The rows that have this note, with single spaces.
+fn rows_with(note: Str, report: Str) -> List<Text> {
+  rows = report.lines().filter(row => row.contains("senior") and row.contains(note))
+  rows.map(row => row.words().list().join(" "))
+}
+
+test "only the student who was passed is marked so, whether they came back or gave up" {
+  expect rows_with("passed", report_if_first_is(back: 90s)) is [returned]
+    and returned.starts_with("2 2:00.0 1 senior 1 ")
+    and returned.ends_with(" 1:59.0 passed")
+
+  expect rows_with("passed", report_if_first_is(back: none)) is [gone]
+    and gone.starts_with("1 senior 1 ")
+    and gone.ends_with(" passed, gave up")
+}
+
+test "a spell with no server shows in the timeline, and as two moves for each student" {
+  report = report_if_first_is(back: 15s, ["retire:1@20s", "add@30s"])
+  expect report.contains("server 1 retires, and leaves 3 students with no server")
+  expect report.contains("inherit: server 2, the only one, takes 3 students")
+  expect rows_with("2 moves", report).size == 3
+}
