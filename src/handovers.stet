@@ -102,7 +102,6 @@ pub fn Registrar.watch(edit self, now: Duration) {
   // All of them are dismissed first, so that none inherits from another.
   prove every server: ServerId { silent.has(server) == @is_silent(server, now) }
   for done, server in silent {
-    invariant identical(@line, old @line)
     invariant every other: ServerId {
       @is_serving(other) == ((old self).is_serving(other) and not silent[..done].has(other))
     }
@@ -111,11 +110,6 @@ pub fn Registrar.watch(edit self, now: Duration) {
   }
 
   for done, server in silent {
-    invariant every other: ServerId {
-      @is_serving(other) == ((old self).is_serving(other) and not silent.has(other))
-    }
-
-    invariant @line.entries.size == (old @line.entries).size
     invariant every at, was in old @line.entries {
       if was.turn is none and was.home is some(home) and silent[..done].has(home.server) {
         @has_rehoused(@line.entries[at], now)
@@ -136,7 +130,6 @@ fn Registrar.share_out(edit self, lost: ServerId, now: Duration) {
   for done, arrival in students {
     invariant @has_servers_of(old self)
     invariant @has_moved(students[..done], old @line.entries, now)
-    invariant @are_in_service(queues)
 
     if queues.find_min_by(queue => queue.size) is some(shortest) {
       queues[shortest].size += 1
@@ -205,12 +198,7 @@ fn Registrar.move_all(edit self, students: [Arrival], to: ServerId?, now: Durati
   proved require @can_hold(to)
   claim @has_moved(students, old @line.entries, now) and @has_servers_of(old self)
 
-  for done, arrival in students {
-    invariant @has_servers_of(old self)
-    invariant @has_moved(students[..done], old @line.entries, now)
-
-    @move(arrival, to, now)
-  }
+  for arrival in students { @move(arrival, to, now) }
 }
 
 // A lost server is told to let go too, since it may only be cut off.

@@ -131,10 +131,6 @@ pub fn Server.receive(edit self, message: ToServer, now: Duration, edit out: Lis
     :orders(first, orders) => for at, order in orders {
       invariant @applied
         == if first <= old @applied { max(old @applied, first + at) } else { old @applied }
-      invariant every place: Place {
-        mentions(orders, old @applied - first, at, place)
-          or @seat_at(place) == (old self).seat_at(place)
-      }
 
       invariant if first <= old @applied {
         every done in (old @applied - first)..at {
