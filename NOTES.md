@@ -14,6 +14,7 @@
 5. Nobody with a later place goes in ahead of me unless my own server says that I'm not connected.
 6. Students never go in faster than the registrar's rate.
 7. If I stay, and the network and at least one server keep working, I get in.
+8. If my server retires or is given up as lost, I'm moved to one that's in service, as soon as there is one.
 
 ## Other rules
 - The groups go in this order: priority, senior, junior, sophomore, first-year. A later arrival in a higher group has an earlier place, so it may go in during someone's grace period.

@@ -25,8 +25,8 @@ Build it with `stet build`, and then:
 
 Times print as minutes and seconds. The same options give the same run, and `--seed` gives another.
 It exits with 1 if the audit found a broken rule, 2 for a bad command line, 3 if the line got stuck,
-and 4 if the report couldn't be written. Sizes have no limit but memory, and it exits with 102 if
-that runs out.
+and 4 if the report couldn't be written. If several apply, 4 comes before 1, and 1 before 3. Sizes
+have no limit but memory, and it exits with 102 if that runs out.
 
 The default run takes about half a second, and one with 15,000 students about five. The time grows
 faster than the square of the crowd, since every tab keeps checking in for as long as it waits.
@@ -48,28 +48,60 @@ The nodes use no clock or network of their own. src/simulation.stet delivers the
 
 ## What's proved
 
-These hold for the registrar's ledger, whatever messages reach it and in whatever order:
+Each proof is about one node, whatever messages reach it and in whatever order.
+
+**The registrar and its ledger**
 
 - A student's group is the one on the roster, and neither it nor their arrival number ever changes.
   The registrar answers a lookup only with that student's own receipt.
 - No student holds two places, and none is admitted twice.
-- A student's server changes only by a move that gives them a whole grace period. Nothing cuts it
-  short, and nobody with a later place is admitted while they wait and it lasts.
-- Outside a grace period, a student is passed only if the offer that the registrar holds from their
-  own server acknowledges the order recorded for them, and says that they aren't connected.
+- When it looks for lost servers, it gives up exactly those that it hasn't had a report from for
+  3 seconds. It lets a server go as soon as a new report from it asks to retire.
+- In that same step, every student who waits on such a server is moved. Each waiting student always
+  has a server that's in service, unless none is.
+- A student whose server changes, for any reason, gets at least a whole grace period from the time
+  of that move. Nothing cuts it short, and nobody with a later place is admitted while they wait and
+  it lasts. After a crash, that time is when the registrar notices (see NOTES.md).
+- Outside a grace period, a student is passed only if the latest offer to have come from their own
+  server acknowledges the order that seats them there, and says that they aren't connected. No later
+  order unseats a student who's still waiting there.
 - Admissions are at least `--interval` apart. When the ledger is asked to admit and one is due, the
   next student does go in if they're there.
 
+**A server**
+
+- Once it acknowledges an order to hold a student, it holds them until a later order names them.
+  Repeated orders and other students' messages don't disturb their seat.
+- It records each check-in from a student whom it holds, if they show their own receipt.
+- An offer never calls a student absent if the server holds them and has heard from them in the last
+  20 seconds. It lists only such students, and lists at least one if there are any.
+
+**Where the proofs stop.** No proof covers the nodes together. They fit only if each node is told
+the right time, its timers fire, and the messages that it gets are ones that were really sent to it.
+That's the simulation's job, and the audit checks the result.
+
+## What's checked in every run
+
+An audit (src/audit.stet) keeps its own books. From the messages that arrive, it works out which
+servers are in service, whom each was told to hold, and who has checked in. It takes places,
+admissions and the choice of a student's server from the ledger, and shares the nodes' timeouts.
+It reports:
+
+- a wrong receipt or turn, in the ledger or in any notice that reaches a tab
+- a second place, a second admission, or an admission that comes too soon
+- a student who's left on a lost or retired server, or without a server while one is in service
+- a student who's passed in a grace period, which they're owed even if nobody moved them
+- a student who's passed without their own server's word that they're absent, or on a word that was
+  false, if they've been connected ever since
+
+The audit itself is only tested, on made-up histories and with a registrar that gives no grace.
+
 ## What's only tested
 
-- That the registrar is given the right time, numbers its orders rightly, notices lost servers, and
-  keeps the latest offers.
-- That servers carry out their orders and report truly who's connected, and that tabs reconnect and
-  show the right receipt and turn.
-- That everyone who stays gets in. The tests lose up to half of all messages, with generated server
-  changes. At about 70% loss the line sticks, and the command says so.
-- Positions, estimates, the simulated network and the printed report.
-
-Every run is also checked as it goes by an audit (src/audit.stet), which keeps its own books. It
-looks at receipts, duplicate places and admissions, grace periods, the rate, and every notice that
-reaches a tab.
+- That everyone who stays gets in. That takes newcomers getting places, new servers being put to
+  use, orders being sent until they arrive, and grace periods ending on time. The tests lose up to
+  half of all messages, with generated server changes. At about 70% loss the line sticks, and the
+  command says so.
+- Which students a split takes, and which server each moved student is given.
+- That tabs reconnect, and show the right receipt and turn.
+- Positions, estimates, the simulated network, the printed report and exit codes 0 to 4.
