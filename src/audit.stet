@@ -87,11 +87,12 @@ pub fn Audit.delivered(edit self, server: ServerId, message: ToServer, now: Dura
         and shown.student == check_in.student {
       @hear(shown, server, now)
     }
-    :orders(first, orders) => for order in orders[
-      @fleet.count_repeats(server, first, orders.size)..
-    ] {
-      if order is :welcome(held, _) | :adopt(held) { @seat(held, server) }
-      if order is :welcome(held, _) { @hear(held, server, now) }
+    :orders(first, orders) => {
+      repeats = @fleet.count_repeats(server, first, orders.size)
+      for order in orders[repeats..] {
+        if order is :welcome(held, _) | :adopt(held) { @seat(held, server) }
+        if order is :welcome(held, _) { @hear(held, server, now) }
+      }
     }
     :board(_) | :relay(_, _) => {}
   }
