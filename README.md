@@ -56,7 +56,7 @@ Each proof is about one node, whatever messages reach it and in whatever order.
   The registrar answers a lookup only with that student's own receipt.
 - No student holds two places, and none is admitted twice.
 - When it looks for lost servers, it gives up exactly those that it hasn't had a report from for
-  3 seconds. It lets a server go as soon as a new report from it asks to retire.
+  3 seconds. It lets a server in service go as soon as a new report from it asks to retire.
 - In that same step, every student who waits on such a server is moved. Each waiting student always
   has a server that's in service, unless none is.
 - A student whose server changes, for any reason, gets at least a whole grace period from the time
