@@ -218,3 +218,14 @@ test "an estimate allows for the time until the next slot" {
   first = simulation.audit.histories[1].first_estimate else panic("no estimate was shown")
   expect 1m <= first.shown + first.outlook.wait < 1m + 2s
 }
+
+test "lost or late answers don't get a student passed while they're at the keyboard" {
+  set_time_limit(120s)
+  (loss, delay) = each((40, 300ms), (0, 12s))
+  simulation = finished(Options { students: 1500, rush: 5s, churn: 0, loss, delay })
+  passed = simulation.audit.histories.filter_map((student, history) => {
+    if history.was_passed { student } else { none }
+  })
+
+  expect passed == []
+}
