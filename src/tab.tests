@@ -1,3 +1,5 @@
+import ./agenda { Agenda }
+import ./protocol { Status }
 import ./receipt { Place }
 
 const issued = Receipt { student: 4, place: Place { group: :senior, arrival: 9 } }
@@ -38,4 +40,33 @@ test "a late notice doesn't undo an admission" {
   tab.receive(Notice { receipt: issued, status: :admitted(7) }, 1s)
   tab.receive(Notice { receipt: issued, status: :waiting(none) }, 2s)
   expect tab.turn == 7
+}
+
+type Lag = Int where 0 <= it <= 30
+
+// The load balancer's pick for one check-in, and how many seconds an answer takes, if one comes.
+data Attempt { fallback: Int where 1 <= it <= 3, lag: Lag? }
+
+// Server 1 holds the student throughout, and the others say so.
+fn answer_from(server: ServerId) -> Status {
+  if server == 1 { :waiting(none) } else { :assigned(1) }
+}
+
+test "a tab tries its own server at least every 5 seconds, whichever answers are lost or late" (
+  attempts: [Attempt],
+) {
+  var tab = Tab(0, 4, opens: 0s), answers = Agenda.new<Status>(), tried_own = 0s
+  tab.receive(Notice { receipt: issued, status: :assigned(1) }, 0s)
+  for attempt in attempts {
+    while answers.next(deadline: tab.due) is some(status) {
+      tab.receive(Notice { receipt: issued, status }, answers.now)
+    }
+
+    now = tab.due
+    expect now - tried_own <= 5s
+    if tab.check_in(attempt.fallback, now) is :to_server(server, _) {
+      if server == 1 { tried_own = now }
+      if attempt.lag is some(lag) { answers.add(now + lag * 1s, answer_from(server)) }
+    }
+  }
 }
