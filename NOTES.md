@@ -20,7 +20,7 @@
 - The groups go in this order: priority, senior, junior, sophomore, first-year. A later arrival in a higher group has an earlier place, so it may go in during someone's grace period.
 - An arrival number is given when a student's first request reaches the registrar, so a lost message can cost them a few places.
 - Admission belongs to the student and not to a tab. All of their tabs show the same turn.
-- A student counts as connected until 20 seconds after any of their tabs last checked in, so one who has just left may still be admitted. Their turn is there when they come back.
+- A student counts as connected until 20 seconds after their own server last heard from any of their tabs, so one who has just left may still be admitted. Their turn is there when they come back. After a move, only the new server's word counts.
 - Each move starts a whole grace period again. The line needn't wait it out if the student reconnects, but it still protects them if they then leave again.
 - If no server is left, everyone keeps their place, and their grace period starts again when one appears.
 - There's one admission slot in each interval. A slot that nobody can use is lost, and isn't made up by a burst.

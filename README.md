@@ -34,8 +34,8 @@ faster than the square of the crowd, since every tab keeps checking in for as lo
 ## How it works
 
 - A **tab** (src/tab.stet) carries the student's receipt, which has their group and arrival number.
-  It checks in with its server, is told how many are ahead and how long that may take, and tries
-  another server if it gets no answer.
+  It checks in with its server at least every 5 seconds, is told how many are ahead and how long that
+  may take, and tries other servers as well if it gets no answer.
 - A **server** (src/server.stet) holds part of the line in memory, with one seat for all of a
   student's tabs. Four times a second it offers the registrar its first connected students.
 - The **registrar** (src/registrar.stet) keeps the ledger of places (src/line.stet), and admits by

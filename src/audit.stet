@@ -198,7 +198,7 @@ pub fn Audit.told(edit self, student: Student, notice: Notice, now: Duration) {
   history = @histories.get(student) else return @breach(:same_receipt, student, now)
   if notice.receipt != history.receipt { @breach(:same_receipt, student, now) }
   if notice.status is :admitted(turn) and history.turn != turn { @breach(:one_turn, student, now) }
-  if notice.status is :waiting(some(outlook)) {
+  if notice.status is :waiting(_, some(outlook)) {
     @histories[student].show(Estimate { shown: now, outlook })
   }
 }

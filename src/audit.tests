@@ -199,7 +199,7 @@ test "a wrong group, number or turn is found, wherever it shows" {
   audit.joined(Receipt { student: 1, place: Place { group: :senior, arrival: 4 } }, :junior, 1, 1s)
   audit.told(
     ann.student,
-    Notice { receipt: Receipt { ..ann, place: ben.place }, status: :waiting(none) },
+    Notice { receipt: Receipt { ..ann, place: ben.place }, status: :waiting(1, none) },
     1s,
   )
   audit.let_in(Receipt { ..cho, place: ann.place }, 2s)
@@ -210,6 +210,6 @@ test "a wrong group, number or turn is found, wherever it shows" {
 
 test "a notice to a student who has no place is found" {
   var audit = three_waiting()
-  audit.told(1, Notice { receipt: ann, status: :waiting(none) }, 1s)
+  audit.told(1, Notice { receipt: ann, status: :waiting(1, none) }, 1s)
   expect audit.findings() == [(:same_receipt, 1)]
 }

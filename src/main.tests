@@ -20,7 +20,7 @@ test "a run tells what happened to the servers, and who went in when" with scena
       "0:15.0  server 1 crashes",
       "inherit: server 1 is silent, and leaves 3 students to 1 server",
       "split: server 3 takes 2 students from server 2",
-      "merge: server 2 hands 3 students to server 3",
+      "merge: server 2 hands 2 students to server 3",
       "0:33.0  server 3 is cut off for 0:01.0",
     ] {
       expect run.stdout.contains(event)
@@ -29,7 +29,7 @@ test "a run tells what happened to the servers, and who went in when" with scena
     expect run.stdout.count("crashes") == 1
     expect run.stdout.contains("Audit: no receipt changed")
     expect rows_under("Admission order", run.stdout).map(row => "{row[0]} {row[3]} {row[4]}") == [
-      "1 senior 1", "2 senior 3", "3 junior 5", "4 sophomore 4", "5 first-year 2", "6 first-year 6",
+      "1 senior 1", "2 senior 3", "3 junior 6", "4 sophomore 4", "5 first-year 2", "6 first-year 5",
     ]
   })
 }

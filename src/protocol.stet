@@ -12,7 +12,7 @@ pub const server_timeout = 3s    // a server that's silent for this long is lost
 pub const student_timeout = 20s  // a student who's silent for this long isn't connected
 pub const poll_period = 5s       // between a tab's check-ins, while they're answered
 pub const retry_period = 1s      // and while they aren't
-pub const max_tries = 3          // unanswered check-ins, before a tab tries another server
+pub const max_tries = 3          // unanswered check-ins, before a tab tries other servers too
 
 pub type TabId = Size
 
@@ -66,6 +66,6 @@ pub spec fn Order.is_about(self, place: Place) -> Bool {
 pub data Notice { receipt: Receipt, status: Status }
 
 pub type Status =
-  | waiting(Outlook?)   // the check-in reached the student's own server
-  | assigned(ServerId)  // check in there
+  | waiting(ServerId, Outlook?)  // the check-in reached this server, which holds the student
+  | assigned(ServerId)           // check in there
   | admitted(Turn)

@@ -8,7 +8,12 @@ import ./protocol { CheckIn, Envelope, Notice, Order, Report, Status, TabId, ToS
 import ./receipt { Place, Receipt }
 
 // All of a student's tabs share one seat.
-type Seat { receipt: Receipt, tabs: List<TabId> = [], heard: Duration? = none }
+type Seat {
+  receipt: Receipt,
+  tabs: List<TabId> = [],
+  heard: Duration? = none,
+  has_shown_receipt: Bool = false,
+}
 
 fn Seat.is_connected(self, now: Duration) -> Bool {
   @heard is some(heard) and now - heard < protocol.student_timeout
@@ -126,7 +131,10 @@ pub fn Server.receive(edit self, message: ToServer, now: Duration, edit out: Lis
 
   match message {
     :check_in(check_in) => out.push(@check_in(check_in, now))
-    :board(board) => if @board is not some(held) or held.at < board.at { @board = board }
+    :board(board) => if @board is not some(held) or held.at < board.at {
+      @board = board
+      @remind_newcomers(now, edit out)
+    }
     :relay(tab, notice) => out.push(:to_tab(tab, notice))
     :orders(first, orders) => for at, order in orders {
       invariant @applied
@@ -158,12 +166,21 @@ fn Server.check_in(edit self, check_in: CheckIn, now: Duration) -> Envelope {
       and edit @queue.get(receipt.place.key()) is some(seat)
       and seat.receipt == receipt {
     seat.heard = now
+    seat.has_shown_receipt = true
     seat.tabs.push_unique(check_in.tab)
     outlook = if @board is some(board) { board.outlook(receipt.place) } else { none }
-    return :to_tab(check_in.tab, Notice { receipt, status: :waiting(outlook) })
+    return :to_tab(check_in.tab, Notice { receipt, status: :waiting(@id, outlook) })
   }
 
   :to_registrar(:lookup(@id, check_in))
+}
+
+// A newcomer whose receipt was lost can't check in, and would soon be passed. Their lookups need
+// four messages in a row to get through, so the server also sends it with each new board.
+fn Server.remind_newcomers(self, now: Duration, edit out: List<Envelope>) {
+  for (_, seat) in @queue.pairs() {
+    if not seat.has_shown_receipt and seat.is_connected(now) { seat.tell(:assigned(@id), edit out) }
+  }
 }
 
 fn Server.apply(edit self, order: Order, now: Duration, edit out: List<Envelope>) {

@@ -28,7 +28,7 @@ test "an adopted student is offered from when they reconnect until they fall sil
   var server = server_after([:adopt(ann)])
   expect server.offer(0s) == Offer { applied: 1, ready: [] }
   expect server.replies(check_in(5, ann), 1s)
-    == [:to_tab(5, Notice { receipt: ann, status: :waiting(none) })]
+    == [:to_tab(5, Notice { receipt: ann, status: :waiting(1, none) })]
   expect server.offer(20s).ready == [ann.place]
   expect server.offer(21s).ready.is_empty()
 }
@@ -61,6 +61,22 @@ test "a missing, borrowed, altered or unknown receipt is looked up, and connects
   request = CheckIn { tab: 1, student: ann.student, receipt }
   expect server.replies(:check_in(request)) == [:to_registrar(:lookup(1, request))]
   expect server.offer(0s).ready.is_empty()
+}
+
+fn board_of(at: Duration) -> ToServer {
+  board = Board { at, issued: 0, line: [], interval: 2s, next_slot: 0s, inflows: [], window: 0s }
+  :board(Frozen.of(board))
+}
+
+test "a newcomer is sent their receipt with each board, until they show it or fall silent" {
+  var server = server_after([:welcome(ann, 1), :welcome(ben, 2), :adopt(cho)])
+  _ = server.replies(check_in(2, ben))
+  for now in [1s, 19s] {
+    expect server.replies(board_of(now), now)
+      == [:to_tab(1, Notice { receipt: ann, status: :assigned(1) })]
+  }
+
+  expect server.replies(board_of(20s), 20s).is_empty()
 }
 
 test "a retiring server asks to leave, and runs until it's told to stop" {

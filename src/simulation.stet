@@ -232,7 +232,7 @@ fn Simulation.wake(edit self, id: TabId, now: Duration) {
   }
 
   fallback = @pick_server()
-  if @tabs[id].check_in(fallback, now) is some(envelope) { @send(envelope) }
+  for envelope in @tabs[id].check_in(fallback, now) { @send(envelope) }
   @agenda.add(@tabs[id].due, :wake(id))
 }
 

@@ -12,7 +12,8 @@ pub type Tab {
   pub readonly due: Duration,  // when to check in next
   pub readonly receipt: Receipt? = none,
   pub readonly turn: Turn? = none,
-  server: ServerId? = none,
+  server: ServerId? = none,  // the one that holds the student, as far as the tab has heard
+  checked_in: Duration = 0s,
   unanswered: Size = 0,
 }
 
@@ -21,16 +22,20 @@ pub fn Tab.new(id: TabId, student: Student, opens: Duration) -> Tab {
 }
 
 // Call this when it's due. `fallback` is the server that the load balancer would pick, if any is
-// up.
-pub fn Tab.check_in(edit self, fallback: ServerId?, now: Duration) -> Envelope? {
-  if @server is none or @unanswered >= protocol.max_tries {
-    @server = fallback
-    @unanswered = 0
+// up. A silent server may only be losing messages, so the tab tries the fallback as well, and not
+// instead: the student would be passed if their own server stopped hearing from them.
+pub fn Tab.check_in(edit self, fallback: ServerId?, now: Duration) -> List<Envelope> {
+  var servers = List<ServerId>()
+  if @server is some(own) { servers.push(own) }
+  if (@server is none or @unanswered >= protocol.max_tries) and fallback is some(other) {
+    servers.push_unique(other)
   }
 
   @unanswered += 1
+  @checked_in = now
   @due = now + protocol.retry_period
-  :to_server(try @server, :check_in(CheckIn { tab: @id, student: @student, receipt: @receipt }))
+  request = CheckIn { tab: @id, student: @student, receipt: @receipt }
+  servers.map(server => :to_server(server, :check_in(request)))
 }
 
 pub fn Tab.receive(edit self, notice: Notice, now: Duration) {
@@ -39,8 +44,13 @@ pub fn Tab.receive(edit self, notice: Notice, now: Duration) {
   @receipt = notice.receipt
   @unanswered = 0
   match notice.status {
-    :waiting(_) => @due = now + protocol.poll_period
     :admitted(turn) => @turn = turn
+
+    // The period counts from the check-in, or a trickle of late answers could keep the tab quiet.
+    :waiting(server, _) => {
+      @server = server
+      @due = max(@checked_in + protocol.poll_period, now)
+    }
 
     // Only news makes it check in at once, or repeated notices would multiply its messages.
     :assigned(server) => if @server != server {

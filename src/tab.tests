@@ -8,37 +8,44 @@ fn check_in_at(server: ServerId, shown: Receipt?) -> Envelope {
   :to_server(server, :check_in(CheckIn { tab: 0, student: 4, receipt: shown }))
 }
 
-test "a tab shows its receipt to another server after three unanswered check-ins" {
+test "a tab shows its receipt to other servers too, after three unanswered check-ins" {
   var tab = Tab(0, 4, opens: 0s)
-  expect tab.check_in(fallback: 1, 0s) == check_in_at(1, none)
-  tab.receive(Notice { receipt: issued, status: :waiting(none) }, 0s)
+  expect tab.check_in(fallback: 1, 0s) == [check_in_at(1, none)]
+  tab.receive(Notice { receipt: issued, status: :waiting(1, none) }, 0s)
   for now in [5s, 6s, 7s] {
     expect tab.due == now
-    expect tab.check_in(fallback: 2, now) == check_in_at(1, issued)
+    expect tab.check_in(fallback: 2, now) == [check_in_at(1, issued)]
   }
 
-  expect tab.check_in(fallback: 2, 8s) == check_in_at(2, issued)
+  expect tab.check_in(fallback: 2, 8s) == [check_in_at(1, issued), check_in_at(2, issued)]
+  expect tab.check_in(fallback: 1, 9s) == [check_in_at(1, issued)]
+  expect tab.check_in(fallback: 3, 10s) == [check_in_at(1, issued), check_in_at(3, issued)]
+
+  // It settles on the one that turns out to hold the student.
+  tab.receive(Notice { receipt: issued, status: :waiting(2, none) }, 10.5s)
+  expect tab.due == 15s
+  expect tab.check_in(fallback: 3, 15s) == [check_in_at(2, issued)]
 }
 
 test "a tab follows a redirect at once, but not its repeats" {
   var tab = Tab(0, 4, opens: 0s)
   tab.receive(Notice { receipt: issued, status: :assigned(3) }, 10s)
   expect tab.due == 10s
-  expect tab.check_in(fallback: 1, 10s) == check_in_at(3, issued)
+  expect tab.check_in(fallback: 1, 10s) == [check_in_at(3, issued)]
   tab.receive(Notice { receipt: issued, status: :assigned(3) }, 10.1s)
   expect tab.due == 11s
 }
 
 test "a tab keeps trying while no server is up" {
   var tab = Tab(0, 4, opens: 0s)
-  expect tab.check_in(fallback: none, 0s) is none
-  expect tab.check_in(fallback: 2, tab.due) == check_in_at(2, none)
+  expect tab.check_in(fallback: none, 0s).is_empty()
+  expect tab.check_in(fallback: 2, tab.due) == [check_in_at(2, none)]
 }
 
 test "a late notice doesn't undo an admission" {
   var tab = Tab(0, 4, opens: 0s)
   tab.receive(Notice { receipt: issued, status: :admitted(7) }, 1s)
-  tab.receive(Notice { receipt: issued, status: :waiting(none) }, 2s)
+  tab.receive(Notice { receipt: issued, status: :waiting(1, none) }, 2s)
   expect tab.turn == 7
 }
 
@@ -49,7 +56,7 @@ data Attempt { fallback: Int where 1 <= it <= 3, lag: Lag? }
 
 // Server 1 holds the student throughout, and the others say so.
 fn answer_from(server: ServerId) -> Status {
-  if server == 1 { :waiting(none) } else { :assigned(1) }
+  if server == 1 { :waiting(1, none) } else { :assigned(1) }
 }
 
 test "a tab tries its own server at least every 5 seconds, whichever answers are lost or late" (
@@ -64,7 +71,8 @@ test "a tab tries its own server at least every 5 seconds, whichever answers are
 
     now = tab.due
     expect now - tried_own <= 5s
-    if tab.check_in(attempt.fallback, now) is :to_server(server, _) {
+    for envelope in tab.check_in(attempt.fallback, now) {
+      :to_server(server, _) = envelope else panic("a tab talks only to servers")
       if server == 1 { tried_own = now }
       if attempt.lag is some(lag) { answers.add(now + lag * 1s, answer_from(server)) }
     }
