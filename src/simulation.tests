@@ -191,16 +191,24 @@ test "nobody who stays at the keyboard is passed, while the line moves through s
   expect simulation.audit.histories.any((_, history) => history.moves > 0)
 }
 
+// How far out each student's first estimate was, if they were shown one.
+fn Simulation.estimate_errors(self) -> List<Duration> {
+  @registrar.line.admissions.filter_map(admission => {
+    first = try @audit.histories[admission.receipt.student].first_estimate
+    (first.shown + first.outlook.wait - admission.at).abs()
+  })
+}
+
 test "on a calm morning, everyone's first estimate comes true to within 15 seconds" {
   simulation = finished(Options { students: 600, rush: 5s, interval: 200ms, churn: 0 })
-  var estimated = 0
-  for admission in simulation.registrar.line.admissions {
-    first = simulation.audit.histories[admission.receipt.student].first_estimate else continue
-    expect (first.shown + first.outlook.wait - admission.at).abs() < 15s
-    estimated += 1
-  }
+  errors = simulation.estimate_errors()
+  expect errors.size > 550 and errors.max() is some(worst) and worst < 15s
+}
 
-  expect estimated > 550
+test "on a slow morning with hardly any line, estimates come true to within a minute" {
+  simulation = finished(Options { students: 100, rush: 1h, interval: 10s, churn: 0 })
+  errors = simulation.estimate_errors()
+  expect errors.size > 50 and errors.max() is some(worst) and worst < 1m
 }
 
 test "a slow network isn't mistaken for one lost server after another" {
