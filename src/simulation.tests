@@ -211,6 +211,32 @@ test "on a slow morning with hardly any line, estimates come true to within a mi
   expect errors.size > 50 and errors.max() is some(worst) and worst < 1m
 }
 
+type Bunch = List<Group> where 1 <= it.size <= 4
+type Pace = Int where 2 <= it <= 20
+
+// The same bunch of students arrives again and again, at a third of the rate of admission.
+test "when the line keeps clearing, no estimate is out by more than it takes to clear" (
+  bunch: Bunch,
+  seconds: Pace,
+  seed: u8,
+) {
+  set_time_limit(120s)
+  interval = seconds * 1s
+  clears_in = interval * bunch.size
+  var people = List<Person>()
+  for round in 1..=6 {
+    for group in bunch {
+      people.push(Person { group, arrives: clears_in * 3 * round })
+    }
+  }
+
+  var simulation = Simulation.of(Options { servers: 1, interval, loss: 0, seed }, people, plan: [])
+  expect simulation.run() == :everyone_done
+
+  // An estimate counts from a snapshot, which takes up to 3 seconds to be replaced on a tab.
+  for error in simulation.estimate_errors() { expect error <= clears_in + 3s }
+}
+
 test "a slow network isn't mistaken for one lost server after another" {
   var simulation =
     Simulation(Options { students: 300, rush: 5s, churn: 0, quit: 20, delay: 10s, interval: 1s })
