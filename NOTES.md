@@ -24,7 +24,7 @@
 - Each move starts a whole grace period again. The line needn't wait it out if the student reconnects, but it still protects them if they then leave again.
 - If no server is left, everyone keeps their place, and their grace period starts again when one appears.
 - There's one admission slot in each interval. A slot that nobody can use is lost, and isn't made up by a burst.
-- An estimate allows for higher groups that are still arriving, and leaves out students who are known to be absent. It doesn't foresee server changes or grace periods.
+- An estimate allows for higher groups that are still arriving, at their pace over the last 300 intervals (9 seconds at least). It leaves out absent students only once they're near the front. It doesn't foresee server changes or grace periods, and runs long by the age of the snapshot that it came from, usually a second.
 - The report's waits and estimates count from a student's first tab. Its estimate is the first that they were shown, or a dash if they went in before they were shown one.
 - A run ends when every tab knows its turn or has been abandoned, and changes planned for later don't happen. It's stuck if nobody goes in for 10 minutes plus a grace period and an interval, after the last admission or planned event.
 - A change to a server that's already down is ignored. One to a server that hasn't started is refused.

@@ -2,8 +2,10 @@
 
 part of registrar
 
-// The pace of arrivals is measured across this many snapshots.
-const remembered_boards = 10
+// The pace of arrivals is measured across the time for this many admissions, and for at least
+// `least_window`. In only a few, a student or two would look like a flood that takes every turn.
+const window_slots = 300
+const least_window = 9s
 
 // How many places had been given out at some time.
 type Mark { at: Duration, issued: Size }
@@ -12,7 +14,8 @@ type Mark { at: Duration, issued: Size }
 pub fn Registrar.publish(edit self, now: Duration) {
   entries = @line.entries
   @marks.push_back(Mark { at: now, issued: entries.size })
-  if @marks.size > remembered_boards { _ = @marks.pop_front() }
+  longest_window = max(@line.interval * window_slots, least_window)
+  while now - @marks[0].at > longest_window { _ = @marks.pop_front() }
 
   var queues = List.filled(Group.all.size, List<Place>())
   var inflows = Group.all.map(group => Inflow { group, recent: 0, expected: 0 })

@@ -152,3 +152,15 @@ test "a board merges every server's students, and leaves out those who are in or
   expect board.line == [receipt_of(3).place, receipt_of(4).place]
   expect board.inflows.has(Inflow { group: :senior, recent: 0, expected: 5 })
 }
+
+test "an arrival counts toward the pace for as long as 300 admissions take" {
+  var registrar = registrar_with([1])
+  registrar.publish(0s)
+  _ = registrar.knock(1, server: 1)
+  for second in 1..=301 {
+    registrar.publish(second * 1s)
+    board = registrar.board else panic("no board was published")
+    expect board.window == min(second, 300) * 1s
+    expect board.inflows.sum(inflow => inflow.recent) == if second <= 300 { 1 } else { 0 }
+  }
+}
