@@ -263,3 +263,25 @@ test "lost or late answers don't get a student passed while they're at the keybo
 
   expect passed == []
 }
+
+// The estimates on record that came after the student went in, or while their tabs were dead.
+fn Simulation.unseen_estimates(self) -> List<(Student, Duration)> {
+  var unseen = List<(Student, Duration)>()
+  for student, history in @audit.histories {
+    went_in = history.turn.map(turn => @registrar.line.admissions[turn - 1].at)
+    for recorded in [history.first_estimate, history.last_estimate] {
+      shown = recorded?.shown else continue
+      if (went_in is some(at) and at < shown) or @crowd[student - 1].absence_at(shown) is not none {
+        unseen.push((student, shown))
+      }
+    }
+  }
+
+  unseen
+}
+
+test "an answer that comes too late isn't reported as a student's estimate" {
+  var simulation = Simulation(Options { students: 200, rush: 10s, delay: 2s, quit: each(0, 100) })
+  expect simulation.run() == :everyone_done
+  expect simulation.unseen_estimates() == []
+}
