@@ -172,6 +172,7 @@ test "whatever goes wrong, no rule is broken and everyone who stays gets in" (
   var simulation = Simulation.of(chosen, crowd.generate(chosen, edit rng), plan_of(mishaps))
   expect simulation.run() == :everyone_done
   expect simulation.audit.breaches.is_empty()
+  expect simulation.unseen_estimates() == []
 
   order = simulation.admitted()
   expect Set.of(order).size == order.size
