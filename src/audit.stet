@@ -198,14 +198,14 @@ pub fn Audit.told(edit self, student: Student, notice: Notice, now: Duration) {
   history = @histories.get(student) else return @breach(:same_receipt, student, now)
   if notice.receipt != history.receipt { @breach(:same_receipt, student, now) }
   if notice.status is :admitted(turn) and history.turn != turn { @breach(:one_turn, student, now) }
-  if notice.status is :waiting(_, some(outlook)) {
-    @histories[student].show(Estimate { shown: now, outlook })
-  }
 }
 
-fn History.show(edit self, estimate: Estimate) {
-  @first_estimate = @first_estimate else estimate
-  @last_estimate = estimate
+// A tab showed this estimate. One that was overtaken by the student's turn is about no wait.
+pub fn Audit.showed(edit self, student: Student, estimate: Estimate) {
+  if edit @histories.get(student) is some(history) and history.turn is none {
+    history.first_estimate = history.first_estimate else estimate
+    history.last_estimate = estimate
+  }
 }
 
 fn Audit.breach(edit self, rule: Rule, student: Student, now: Duration) {

@@ -2,7 +2,7 @@
 
 import random
 import ./agenda { Agenda }
-import ./audit { Audit }
+import ./audit { Audit, Estimate }
 import ./changes { Action, Change }
 import ./crowd { Absence, Person }
 import ./network { Faults, Network }
@@ -212,6 +212,10 @@ fn Simulation.deliver(edit self, envelope: Envelope, now: Duration) {
 fn Simulation.notify(edit self, id: TabId, notice: Notice, now: Duration) {
   @audit.told(@tabs[id].student, notice, now)
   if @tabs[id].turn is not none or @absence_of(id, now) is not none { return }
+
+  if notice.status is :waiting(_, some(outlook)) {
+    @audit.showed(@tabs[id].student, Estimate { shown: now, outlook })
+  }
 
   edit node = @tabs[id]
   was_due = node.due
