@@ -49,3 +49,7 @@ test "random changes name only servers that are up, and leave as many as there w
     expect up.size >= 2
   }
 }
+
+test "a server can be added to the most that the command line can ask for" {
+  expect parse_all(["add@1s"], Int.max_value()) == [Change { at: 1s, action: :add }]
+}
