@@ -18,6 +18,8 @@ pub type BadChange = unreadable(Text) | no_such_server(ServerId, at: Duration)
 // Reads changes such as `add@1m`, `retire:2@90s`, `crash:1@2m` and `cut:3@4m+20s`, and sorts them
 // by time.
 pub fn parse_all(words: [Text], first_servers: Int) -> List<Change> {
+  claim never panics
+
   var plan = words.map(word => parse(word) else fail BadChange.unreadable(word))
   plan.sort_by(change => change.at)
 
