@@ -23,11 +23,11 @@ pub fn parse_all(words: [Text], first_servers: Int) -> List<Change> {
   var plan = words.map(word => parse(word) else fail BadChange.unreadable(word))
   plan.sort_by(change => change.at)
 
-  var started = first_servers
+  var added = 0
   for change in plan {
     match change.action {
-      :add => started += 1
-      :retire(server) | :crash(server) | :cut(server, _) => if server > started {
+      :add => added += 1
+      :retire(server) | :crash(server) | :cut(server, _) => if server - added > first_servers {
         fail BadChange.no_such_server(server, change.at)
       }
     }
