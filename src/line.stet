@@ -245,6 +245,11 @@ pub fn Line.admit(edit self, offers: Offers, now: Duration) -> Receipt? {
     }
   }
 
+  // No slot is spent on a student who isn't there.
+  claim if result is some(admitted) {
+    any entry in old @entries { entry.receipt == admitted and is_present(entry, offers) }
+  }
+
   // When an admission is due, and the next student is there, they do go in.
   claim every entry in old @entries {
     if ((old @admissions).last() is not some(last) or now - last.at >= @interval)

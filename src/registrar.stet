@@ -155,6 +155,18 @@ pub fn Registrar.receive(edit self, message: ToRegistrar, now: Duration, edit ou
 
   claim out.size >= (old out).size and @has_numbered(out[(old out).size..])
   claim if message is :report(report) { @has_heard(report, old self, now) }
+
+  // A lookup is answered only to the tab that asked, and with its student's own receipt.
+  claim if message is :lookup(server, check_in) {
+    every envelope in out[(old out).size..] {
+      envelope is :to_server(to, :relay(tab, notice))
+        and to == server
+        and tab == check_in.tab
+        and notice.receipt.student == check_in.student
+        and @line.entries.any(entry => entry.receipt == notice.receipt)
+    }
+  }
+
   claim every server: ServerId {
     (message is :report(report) and report.server == server) or @has_no_news_of(server, old self)
   }

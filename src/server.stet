@@ -190,6 +190,7 @@ fn Server.apply(edit self, order: Order, now: Duration, edit out: List<Envelope>
 
   claim if order is :release(place, _) | :admit(place, _) { @seat_at(place) is none }
   claim if order is :welcome(receipt, _) { @seat_at(receipt.place)?.heard == now }
+  claim if order is :adopt(receipt) { @seat_at(receipt.place)?.heard is none }
   claim every place: Place {
     order.is_about(place) or @seat_at(place) == (old self).seat_at(place)
   }
