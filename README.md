@@ -28,8 +28,9 @@ It exits with 1 if the audit found a broken rule, 2 for a bad command line, 3 if
 and 4 if the report couldn't be written. If several apply, 4 comes before 1, and 1 before 3. Sizes
 have no limit but memory, and it exits with 102 if that runs out.
 
-The default run takes about half a second, and one with 15,000 students about five. The time grows
-faster than the square of the crowd, since every tab keeps checking in for as long as it waits.
+The default run takes about half a second, and one with 15,000 students five to ten. The time
+grows faster than the square of the crowd, since every tab keeps checking in for as long as it waits.
+Each slot also looks through the whole ledger, so an `--interval` of a few milliseconds is slow too.
 
 ## How it works
 
@@ -66,7 +67,8 @@ Each proof is about one node, whatever messages reach it and in whatever order.
   server acknowledges the order that seats them there, and says that they aren't connected. No later
   order unseats a student who's still waiting there.
 - Admissions are at least `--interval` apart. When the ledger is asked to admit and one is due, the
-  next student does go in if they're there.
+  next student does go in if they're there. A student only goes in if their server offers them, or
+  has yet to acknowledge them as a newcomer.
 
 **A server**
 
@@ -100,8 +102,10 @@ The audit itself is only tested, on made-up histories and with a registrar that 
 
 - That everyone who stays gets in. That takes newcomers getting places, new servers being put to
   use, orders being sent until they arrive, and grace periods ending on time. The tests lose up to
-  half of all messages, with generated server changes. At about 70% loss the line sticks, and the
-  command says so.
+  half of all messages, with generated server changes. At a little over 70% loss the line sticks,
+  and the command says so. NOTES.md has another way that it can.
 - Which students a split takes, and which server each moved student is given.
 - That tabs reconnect, and show the right receipt and turn.
+- That a student at the keyboard keeps their server hearing from them. The proofs and the audit let
+  them be passed if nothing gets through for 20 seconds, which begins to happen at about 50% loss.
 - Positions, estimates, the simulated network, the printed report and exit codes 0 to 4.
