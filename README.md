@@ -29,14 +29,14 @@ and 4 if the report couldn't be written. If several apply, 4 comes before 1, and
 have no limit but memory, and it exits with 102 if that runs out.
 
 The default run takes about half a second, and one with 15,000 students five to ten. The time
-grows faster than the square of the crowd, since every tab keeps checking in for as long as it waits.
-Each slot also looks through the whole ledger, so an `--interval` of a few milliseconds is slow too.
+grows faster than the square of the crowd, since every tab keeps checking in for as long as it
+waits. Each slot also looks through the whole ledger, so a very short `--interval` is slow too.
 
 ## How it works
 
 - A **tab** (src/tab.stet) carries the student's receipt, which has their group and arrival number.
-  It checks in with its server at least every 5 seconds, is told how many are ahead and how long that
-  may take, and tries other servers as well if it gets no answer.
+  It checks in with its server at least every 5 seconds, is told how many are ahead and how long
+  that may take, and tries other servers as well if it gets no answer.
 - A **server** (src/server.stet) holds part of the line in memory, with one seat for all of a
   student's tabs. Four times a second it offers the registrar its first connected students.
 - The **registrar** (src/registrar.stet) keeps the ledger of places (src/line.stet), and admits by
