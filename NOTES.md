@@ -1,11 +1,7 @@
 # Notes
 
 ## Open questions about the spec
-- **Does a server change also protect a student who had already walked away?** The spec gives a grace period to a server's "waiting students", so it does. The price is that one student who never comes back can hold up the whole line for a grace period each time they're moved. A server that drops out and rejoins more often than once in a grace period can so hold it up for as long as that goes on, even if the others are healthy, which puts rule 4 above rule 7. The alternatives are to give no grace to a student who was already absent, or to keep such a server out of service for a while.
-- **When does a grace period start?** A crash can't be told from a slow network, so it starts when the registrar moves the student. Until then, the students that the server last reported as connected keep their turn, and those that it last reported as absent can still be passed. That's about 3 seconds, or 30 admissions at the default rate. The alternative is to pass a student only on a very recent report, which would shorten that time but not end it, and slow the line on a bad network.
-- **What happens to a student whose grace period runs out?** They keep their place, others may pass them while they're absent, and they go ahead of every later place once they're back.
-- **Should an early estimate be cautious?** While only a few students have come, their pace is a guess. If it's near the rate of admission, someone can be told 25 minutes and go in after 9 seconds. Discounting a small sample would stop most of that, but would tell more students too little.
-- **Can the registrar fail?** No. Its messages are lost, repeated and delayed like any others, but only servers crash.
+None.
 
 ## Rules that must always hold
 1. My priority group and arrival number never change, whichever server I'm on.
@@ -23,9 +19,14 @@
 - Admission belongs to the student and not to a tab. All of their tabs show the same turn.
 - A student counts as connected until 20 seconds after their own server last heard from any of their tabs, so one who has just left may still be admitted. Their turn is there when they come back. After a move, only the new server's word counts.
 - Each move starts a whole grace period again. The line needn't wait it out if the student reconnects, but it still protects them if they then leave again.
+- A move protects a student who was already absent, so one who never comes back can hold up the line for a grace period each time they're moved.
+- A grace period starts when the registrar moves the student, which is about 3 seconds after a crash. Until then, those that the server last reported as connected keep their turn, and those that it last reported as absent can still be passed.
+- A student keeps their place when their grace period runs out. Others may pass them while they're absent, and they go ahead of every later place once they're back.
+- The registrar doesn't fail. Its messages are lost, repeated and delayed like any others, but only servers crash.
 - If no server is left, everyone keeps their place, and their grace period starts again when one appears.
 - There's one admission slot in each interval. A slot that nobody can use is lost, and isn't made up by a burst.
 - An estimate allows for higher groups that are still arriving, at their pace over the last 300 intervals (9 seconds at least). It leaves out absent students only once they're near the front. It doesn't foresee server changes or grace periods, and runs long by the age of the snapshot that it came from, usually a second.
+- An early estimate takes the pace of the first few arrivals as it is, and isn't made cautious.
 - The report's waits and estimates count from a student's first tab. Its estimate is the first that they were shown, or a dash if they went in before they were shown one.
 - A group's median estimate is over those who were shown one, and its median wait over all who went in. Of two middle values, a median is the larger.
 - The report counts every student and tab of the morning, even if `--until` stops it before they come. `--away` is a share of those who don't `--quit`.

@@ -28,6 +28,9 @@ It exits with 1 if the audit found a broken rule, 2 for a bad command line, 3 if
 and 4 if the report couldn't be written. If several apply, 4 comes before 1, and 1 before 3. Sizes
 have no limit but memory, and it exits with 102 if that runs out.
 
+Early estimates can be far out. While only a few students have come, their pace is a guess, and if
+it's near the rate of admission, someone can be told 25 minutes and go in after 9 seconds.
+
 The default run takes about half a second, and one with 15,000 students five to ten. The time
 grows faster than the square of the crowd, since every tab keeps checking in for as long as it
 waits. Each slot also looks through the whole ledger, so a very short `--interval` is slow too.
