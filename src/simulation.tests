@@ -182,6 +182,42 @@ test "whatever goes wrong, no rule is broken and everyone who stays gets in" (
   }
 }
 
+type Grace = Int where 5 <= it <= 20
+
+data Rhythm { up: Int where 1 <= it <= 100, down: Int where 1 <= it <= 10 }
+
+// The first three changes of server may cost a grace period each. From then on, the line has to
+// move for at least half of the time.
+test "those who stay get in soon, however often another server drops out" (
+  rhythm: Rhythm,
+  others: Few,
+  grace: Grace,
+  seed: u8,
+) {
+  set_time_limit(120s)
+  chosen = Options {
+    students: 30,
+    servers: others + 1,
+    rush: 1s,
+    interval: 2s,
+    grace: grace * 1s,
+    away: 0,
+    quit: 40,
+    seed,
+  }
+
+  period = (rhythm.up + rhythm.down) * 1s
+  plan = List.filled_by(10m / period, round => {
+    Change { at: 2s + period * round, action: :cut(1, rhythm.down * 1s) }
+  })
+
+  var rng = random.new(seed)
+  var simulation = Simulation.of(chosen, crowd.generate(chosen, edit rng), plan)
+  expect simulation.run() == :everyone_done
+  expect simulation.audit.breaches.is_empty()
+  expect simulation.agenda.now <= chosen.grace * 3 + chosen.expected_length() * 2
+}
+
 test "nobody who stays at the keyboard is passed, while the line moves through server changes" (
   seed: u8,
 ) {
