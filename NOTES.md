@@ -10,8 +10,9 @@ None.
 4. If my server changes, nobody with a later place goes in ahead of me until my grace period has ended.
 5. Nobody with a later place goes in ahead of me unless my own server says that I'm not connected.
 6. Students never go in faster than the registrar's rate.
-7. If I stay, and the network and at least one server keep working, I get in.
+7. If I stay, and the network and at least one server keep working, I get in, however often another server drops out.
 8. If my server retires or is given up as lost, I'm moved to one that's in service, as soon as there is one.
+9. A server that has been lost twice is given no student until it has stayed up for four grace periods, unless no other server is in service.
 
 ## Other rules
 - The groups go in this order: priority, senior, junior, sophomore, first-year. A later arrival in a higher group has an earlier place, so it may go in during someone's grace period.
@@ -24,6 +25,9 @@ None.
 - A student keeps their place when their grace period runs out. Others may pass them while they're absent, and they go ahead of every later place once they're back.
 - The registrar doesn't fail. Its messages are lost, repeated and delayed like any others, but only servers crash.
 - If no server is left, everyone keeps their place, and their grace period starts again when one appears.
+- A server that's kept out isn't in service, so its silence isn't another loss. Its reports and lookups are answered, with the orders that it's owed and the snapshot of the line. A newcomer who tries it gets no place there, and tries again. If it retires, the timeline shows a merge of 0 students.
+- Any report shows that a server is up, even one that was overtaken, but only a new one brings it in. A lookup does neither.
+- The timeline says that a server must stay up only if it's kept out at the report that starts its count. It doesn't if that report asks to retire, or comes while no server is in service.
 - There's one admission slot in each interval. A slot that nobody can use is lost, and isn't made up by a burst.
 - An estimate allows for higher groups that are still arriving, at their pace over the last 300 intervals (9 seconds at least). It leaves out absent students only once they're near the front. It doesn't foresee server changes or grace periods, and runs long by the age of the snapshot that it came from, usually a second.
 - An early estimate takes the pace of the first few arrivals as it is, and isn't made cautious.

@@ -23,6 +23,13 @@ Build it with `stet build`, and then:
 | `crash:SERVER@TIME` | After 3 seconds of silence, the other servers inherit them. |
 | `cut:SERVER@TIME+LENGTH` | The same, but the server is still running, and rejoins afterward. |
 
+A server that has been lost once rejoins as soon as it's heard from. After its second loss, and each
+later one, it's kept out until it has stayed up for four grace periods, and then rejoins by the usual
+split. That counts from when the registrar first hears from it again, and any 3 seconds of silence
+start the count afresh. It doesn't wait with `--grace 0s`, or if no server is in service. The rule
+has limits: a server that stays up long enough still costs grace periods each time that it drops
+out, and so does one that's the only server.
+
 Times print as minutes and seconds. The same options give the same run, and `--seed` gives another.
 It exits with 1 if the audit found a broken rule, 2 for a bad command line, 3 if the line got stuck,
 and 4 if the report couldn't be written. If several apply, 4 comes before 1, and 1 before 3. Sizes

@@ -55,7 +55,7 @@ pub type Audit {
 }
 
 pub fn Audit.new(servers: [ServerId], interval: Duration, grace: Duration) -> Audit {
-  Audit { interval, grace, fleet: Fleet(servers) }
+  Audit { interval, grace, fleet: Fleet(servers, grace) }
 }
 
 pub fn Audit.joined(

@@ -7,25 +7,34 @@ import ./protocol { Report }
 type Record {
   is_in_service: Bool = false,
   heard: Duration = 0s,
-  latest: Report? = none,  // of those that have reached the registrar
+  times_dropped: Size = 0,
+  steady_from: Duration = 0s,  // when it will have been up for long enough, if it stays up
+  latest: Report? = none,      // of those that have reached the registrar
   reports_made: Size = 0,
   orders_received: Size = 0,
 }
 
-pub type Fleet { records: Map<ServerId, Record> }
+pub type Fleet { grace: Duration, records: Map<ServerId, Record> }
 
-pub fn Fleet.new(servers: [ServerId]) -> Fleet {
-  Fleet { records: Map.of(servers, server => (server, Record { is_in_service: true })) }
+pub fn Fleet.new(servers: [ServerId], grace: Duration) -> Fleet {
+  Fleet { grace, records: Map.of(servers, server => (server, Record { is_in_service: true })) }
 }
 
 // Returns true if the report brings its server into service, or takes it out.
 pub fn Fleet.hear(edit self, report: Report, now: Duration) -> Bool {
+  is_needed = @can_hold(none)
   edit record = @records.get_or_insert(report.server, Record {})
+  if record.heard + protocol.server_timeout <= now {
+    record.steady_from = now + @grace * protocol.probation_graces
+  }
+
   record.heard = now
   if record.latest is some(latest) and latest.round >= report.round { return false }
 
   record.latest = report
-  was_in_service = replace(edit record.is_in_service, not report.is_leaving)
+  is_steady = record.times_dropped < protocol.unsteady_losses or record.steady_from <= now
+  was_in_service = record.is_in_service
+  record.is_in_service = not report.is_leaving and (was_in_service or is_steady or is_needed)
   was_in_service != record.is_in_service
 }
 
@@ -35,6 +44,7 @@ pub fn Fleet.drop_silent(edit self, now: Duration) -> Bool {
   for _, edit record in @records {
     if record.is_in_service and record.heard + protocol.server_timeout <= now {
       record.is_in_service = false
+      record.times_dropped += 1
       has_dropped = true
     }
   }

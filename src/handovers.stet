@@ -9,6 +9,7 @@ pub type HandoverKind =
   | restart                 // it joined when there was no other, and took the whole line
   | merge(into: ServerId?)  // it retired
   | loss(heirs: Size)       // it fell silent
+  | kept_out(Duration)      // it came back, but has to stay up for this long first
 
 // The student is waiting on this server, or has none if that's none.
 spec fn waits_on(entry: Entry, server: ServerId?) -> Bool {
@@ -107,6 +108,7 @@ pub fn Registrar.watch(edit self, now: Duration) {
     }
 
     @dismiss(server, :idle)
+    @members[server].losses += 1
   }
 
   for done, server in silent {
@@ -146,6 +148,18 @@ fn Registrar.share_out(edit self, lost: ServerId, now: Duration) {
     moved: students.size,
   })
 }
+
+// Each loss and each return may hold up the whole line for a grace period. So a server that keeps
+// dropping out has to show that it can stay up, unless there's no other.
+fn Registrar.is_kept_out(self, server: ServerId, now: Duration) -> Bool {
+  member = @members[server]
+  member.duty == :idle
+    and member.losses >= protocol.unsteady_losses
+    and now - member.up_since < @probation()
+    and @members.any((_, other) => other.duty == :serving)
+}
+
+fn Registrar.probation(self) -> Duration { @line.grace * protocol.probation_graces }
 
 fn Registrar.enlist(edit self, server: ServerId, now: Duration) {
   claim if (old self).strands_nobody() { @strands_nobody() }

@@ -14,6 +14,11 @@ pub const poll_period = 5s       // between a tab's check-ins, while they're ans
 pub const retry_period = 1s      // and while they aren't
 pub const max_tries = 3          // unanswered check-ins, before a tab tries other servers too
 
+// A server that has been lost this often has to stay up for so many grace periods before it
+// rejoins.
+pub const unsteady_losses = 2
+pub const probation_graces = 4
+
 pub type TabId = Size
 
 pub type Envelope =

@@ -9,13 +9,16 @@ import ./receipt { Arrival, Group, Place, Receipt, Student, is_earlier }
 
 part boards, handovers
 
-// An idle server is new, or was given up as lost. It's put to use as soon as it's heard from.
+// An idle server is new, or was given up as lost. Its next new report puts it to use, unless it's
+// kept out.
 type Duty = serving | idle | retired
 
 // What the registrar knows of a server.
 type Member {
   duty: Duty,
   heard: Duration = 0s,
+  up_since: Duration = 0s,  // when it was first heard from after its latest silence
+  losses: Size = 0,
   has_board: Bool = false,
   round: Size = 0,            // of its latest report
   acknowledged: Size = 0,     // how many orders it has carried out
@@ -191,11 +194,20 @@ fn Registrar.hear(edit self, report: Report, now: Duration, edit out: List<Envel
   claim every other: ServerId { other == report.server or @has_no_news_of(other, old self) }
 
   server = report.server
-  edit member = @members.get_or_insert(server, Member { duty: :idle })
+  edit sender = @members.get_or_insert(server, Member { duty: :idle })
+
+  is_back = now - sender.heard >= protocol.server_timeout
+  if is_back { sender.up_since = now }
 
   // A report that was overtaken is still a sign of life. On a slow network most are, and without
   // them servers would be given up so often that grace periods would never end.
-  member.heard = now
+  sender.heard = now
+  is_kept_out = @is_kept_out(server, now)
+  if is_back and is_kept_out and not report.is_leaving {
+    @handovers.push(Handover { at: now, server, kind: :kept_out(@probation()), moved: 0 })
+  }
+
+  edit member = @members[server]
   if report.round <= member.round { return }
 
   member.round = report.round
@@ -207,7 +219,7 @@ fn Registrar.hear(edit self, report: Report, now: Duration, edit out: List<Envel
   match duty {
     :retired => {}
     :serving | :idle if report.is_leaving => @retire(server, now)
-    :idle => @enlist(server, now)
+    :idle => if not is_kept_out { @enlist(server, now) }
     :serving => {}
   }
 

@@ -44,6 +44,7 @@ fn describe_handover(handover: Handover) -> Text {
     :merge(none) => "{server} retires, and leaves {moved} with no server"
     :loss(0) => "{server} is silent, and leaves {moved} with no server"
     :loss(heirs) => "inherit: {server} is silent, and leaves {moved} to {counted(heirs, "server")}"
+    :kept_out(wait) => "{server} is back, but must stay up for {clock(wait)} first"
   }
 }
 
