@@ -178,3 +178,181 @@ test "a server that keeps dropping out doesn't stop admission" with scenarios {
     first-year         1           1:20.0       1:20.0        1:20.0      1       0
     """)
 }
+
+const six_who_stay = "{two_servers} --students 6 --quit 0"
+const two_losses = "cut:2@5s+5s cut:2@15s+5s"
+
+test "a server that was lost twice rejoins after four grace periods" with scenarios {
+  arguments = "{six_who_stay} --grace 5s {two_losses}"
+  expect_report(arguments, exit_code: 0, """
+    At 1:00.0, everyone who stayed knows that they're in.
+    6 students in 6 tabs: 6 admitted, 0 still in line, 0 without a place.
+    736 messages: 0 lost, 0 repeated.
+
+    Timeline
+      0:05.0  server 2 is cut off for 0:05.0
+      0:08.0  inherit: server 2 is silent, and leaves 2 students to 1 server
+      0:10.0  split: server 2 takes 2 students from server 1
+      0:15.0  server 2 is cut off for 0:05.0
+      0:18.0  inherit: server 2 is silent, and leaves 2 students to 1 server
+      0:20.0  server 2 is back, but must stay up for 0:20.0 first
+      0:40.0  split: server 2 takes 1 student from server 1
+
+    Admission order
+    turn      at  student  group       arrival  estimate  waited  notes
+       1  0:10.0        3  senior            3    0:10.0  0:10.0  1 move
+       2  0:20.0        5  senior            5    0:20.0  0:20.0  2 moves
+       3  0:30.0        1  junior            1    0:30.0  0:30.0
+       4  0:40.0        6  sophomore         6    0:40.0  0:40.0
+       5  0:50.0        2  first-year        2    0:50.0  0:50.0  2 moves
+       6  1:00.0        4  first-year        4    1:00.0  1:00.0  2 moves
+
+    Waits
+    group       admitted  median estimate  median wait  longest wait  moved  passed
+    senior             2           0:20.0       0:20.0        0:20.0      2       0
+    junior             1           0:30.0       0:30.0        0:30.0      0       0
+    sophomore          1           0:40.0       0:40.0        0:40.0      0       0
+    first-year         2           1:00.0       1:00.0        1:00.0      2       0
+    """)
+}
+
+test "a long silence starts its count afresh, and a short one doesn't" with scenarios {
+  arguments = "{six_who_stay} --grace 5s cut:2@2s+5s cut:2@12s+5s cut:2@22s+1s cut:2@26s+4s"
+  expect_report(arguments, exit_code: 0, """
+    At 1:00.0, everyone who stayed knows that they're in.
+    6 students in 6 tabs: 6 admitted, 0 still in line, 0 without a place.
+    708 messages: 0 lost, 0 repeated.
+
+    Timeline
+      0:02.0  server 2 is cut off for 0:05.0
+      0:05.0  inherit: server 2 is silent, and leaves 2 students to 1 server
+      0:07.0  split: server 2 takes 3 students from server 1
+      0:12.0  server 2 is cut off for 0:05.0
+      0:15.0  inherit: server 2 is silent, and leaves 3 students to 1 server
+      0:17.0  server 2 is back, but must stay up for 0:20.0 first
+      0:22.0  server 2 is cut off for 0:01.0
+      0:26.0  server 2 is cut off for 0:04.0
+      0:30.0  server 2 is back, but must stay up for 0:20.0 first
+      0:50.0  split: server 2 takes 0 students from server 1
+
+    Admission order
+    turn      at  student  group       arrival  estimate  waited  notes
+       1  0:10.0        3  senior            3    0:10.0  0:10.0  1 move
+       2  0:20.0        5  senior            5    0:20.0  0:20.0
+       3  0:30.0        1  junior            1    0:30.0  0:30.0
+       4  0:40.0        6  sophomore         6    0:40.0  0:40.0  2 moves
+       5  0:50.0        2  first-year        2    0:50.0  0:50.0  2 moves
+       6  1:00.0        4  first-year        4    1:00.0  1:00.0  3 moves
+
+    Waits
+    group       admitted  median estimate  median wait  longest wait  moved  passed
+    senior             2           0:20.0       0:20.0        0:20.0      1       0
+    junior             1           0:30.0       0:30.0        0:30.0      0       0
+    sophomore          1           0:40.0       0:40.0        0:40.0      1       0
+    first-year         2           1:00.0       1:00.0        1:00.0      2       0
+    """)
+}
+
+test "it stops waiting when no other server is in service" with scenarios {
+  arguments = "{six_who_stay} {two_losses} crash:1@25s"
+  expect_report(arguments, exit_code: 0, """
+    At 1:00.0, everyone who stayed knows that they're in.
+    6 students in 6 tabs: 6 admitted, 0 still in line, 0 without a place.
+    569 messages: 0 lost, 0 repeated.
+
+    Timeline
+      0:05.0  server 2 is cut off for 0:05.0
+      0:08.0  inherit: server 2 is silent, and leaves 2 students to 1 server
+      0:10.0  split: server 2 takes 2 students from server 1
+      0:15.0  server 2 is cut off for 0:05.0
+      0:18.0  inherit: server 2 is silent, and leaves 2 students to 1 server
+      0:20.0  server 2 is back, but must stay up for 2:00.0 first
+      0:25.0  server 1 crashes
+      0:28.0  server 1 is silent, and leaves 4 students with no server
+      0:28.0  inherit: server 2, the only one, takes 4 students
+
+    Admission order
+    turn      at  student  group       arrival  estimate  waited  notes
+       1  0:10.0        3  senior            3    0:10.0  0:10.0  1 move
+       2  0:20.0        5  senior            5    0:20.0  0:20.0  2 moves
+       3  0:30.0        1  junior            1    0:30.0  0:30.0  2 moves
+       4  0:40.0        6  sophomore         6    0:40.0  0:40.0  2 moves
+       5  0:50.0        2  first-year        2    0:50.0  0:50.0  4 moves
+       6  1:00.0        4  first-year        4    1:00.0  1:00.0  3 moves
+
+    Waits
+    group       admitted  median estimate  median wait  longest wait  moved  passed
+    senior             2           0:20.0       0:20.0        0:20.0      2       0
+    junior             1           0:30.0       0:30.0        0:30.0      1       0
+    sophomore          1           0:40.0       0:40.0        0:40.0      1       0
+    first-year         2           1:00.0       1:00.0        1:00.0      2       0
+    """)
+}
+
+test "it can retire while it waits" with scenarios {
+  arguments = "{six_who_stay} {two_losses} retire:2@25s"
+  expect_report(arguments, exit_code: 0, """
+    At 1:00.0, everyone who stayed knows that they're in.
+    6 students in 6 tabs: 6 admitted, 0 still in line, 0 without a place.
+    558 messages: 0 lost, 0 repeated.
+
+    Timeline
+      0:05.0  server 2 is cut off for 0:05.0
+      0:08.0  inherit: server 2 is silent, and leaves 2 students to 1 server
+      0:10.0  split: server 2 takes 2 students from server 1
+      0:15.0  server 2 is cut off for 0:05.0
+      0:18.0  inherit: server 2 is silent, and leaves 2 students to 1 server
+      0:20.0  server 2 is back, but must stay up for 2:00.0 first
+      0:25.0  server 2 is asked to retire
+      0:25.0  merge: server 2 hands 0 students to server 1
+
+    Admission order
+    turn      at  student  group       arrival  estimate  waited  notes
+       1  0:10.0        3  senior            3    0:10.0  0:10.0  1 move
+       2  0:20.0        5  senior            5    0:20.0  0:20.0  2 moves
+       3  0:30.0        1  junior            1    0:30.0  0:30.0
+       4  0:40.0        6  sophomore         6    0:40.0  0:40.0
+       5  0:50.0        2  first-year        2    0:50.0  0:50.0  2 moves
+       6  1:00.0        4  first-year        4    1:00.0  1:00.0  1 move
+
+    Waits
+    group       admitted  median estimate  median wait  longest wait  moved  passed
+    senior             2           0:20.0       0:20.0        0:20.0      2       0
+    junior             1           0:30.0       0:30.0        0:30.0      0       0
+    sophomore          1           0:40.0       0:40.0        0:40.0      0       0
+    first-year         2           1:00.0       1:00.0        1:00.0      2       0
+    """)
+}
+
+test "with no grace, it doesn't wait" with scenarios {
+  arguments = "{six_who_stay} --grace 0s {two_losses}"
+  expect_report(arguments, exit_code: 0, """
+    At 1:00.0, everyone who stayed knows that they're in.
+    6 students in 6 tabs: 6 admitted, 0 still in line, 0 without a place.
+    735 messages: 0 lost, 0 repeated.
+
+    Timeline
+      0:05.0  server 2 is cut off for 0:05.0
+      0:08.0  inherit: server 2 is silent, and leaves 2 students to 1 server
+      0:10.0  split: server 2 takes 2 students from server 1
+      0:15.0  server 2 is cut off for 0:05.0
+      0:18.0  inherit: server 2 is silent, and leaves 2 students to 1 server
+      0:20.0  split: server 2 takes 2 students from server 1
+
+    Admission order
+    turn      at  student  group       arrival  estimate  waited  notes
+       1  0:10.0        3  senior            3    0:10.0  0:10.0  1 move
+       2  0:20.0        5  senior            5    0:20.0  0:20.0  2 moves
+       3  0:30.0        1  junior            1    0:30.0  0:30.0
+       4  0:40.0        6  sophomore         6    0:40.0  0:40.0  1 move
+       5  0:50.0        2  first-year        2    0:50.0  0:50.0  3 moves
+       6  1:00.0        4  first-year        4    1:00.0  1:00.0  1 move
+
+    Waits
+    group       admitted  median estimate  median wait  longest wait  moved  passed
+    senior             2           0:20.0       0:20.0        0:20.0      2       0
+    junior             1           0:30.0       0:30.0        0:30.0      0       0
+    sophomore          1           0:40.0       0:40.0        0:40.0      1       0
+    first-year         2           1:00.0       1:00.0        1:00.0      2       0
+    """)
+}
