@@ -102,6 +102,20 @@ test "an overtaken report keeps a server in service, but doesn't bring it back" 
   expect audit.findings() == []
 }
 
+test "a server that was lost twice is in service only once it has stayed up, or if it's needed" {
+  var fleet = Fleet([1], grace: 1s)
+  expect fleet.drop_silent(3s) and fleet.hear(report_of(1, round: 1), 3s)
+  expect fleet.drop_silent(6s) and fleet.hear(report_of(1, round: 2), 6s)
+  expect fleet.drop_silent(9s) and fleet.hear(report_of(2, round: 1), 9s)
+
+  // The silence before 15s starts the count afresh.
+  for round, now in [10s, 12s, 15s, 17s, 19s - 1us] {
+    expect not fleet.hear(report_of(1, round + 3), now) and not fleet.can_hold(1)
+  }
+
+  expect fleet.hear(report_of(1, round: 9), 19s) and fleet.can_hold(1)
+}
+
 // Server 1 makes a report, which reaches the registrar at once.
 fn Audit.offered(edit self, now: Duration, ready: [Place] = [], cutoff: Place? = none) {
   @reported(1)

@@ -142,6 +142,53 @@ test "when every server is lost, the grace period starts again with the next one
   expect registrar.line.admissions.map(admission => admission.receipt) == [receipt_of(2)]
 }
 
+// Server 2 is lost at 3s and again at 7s, while server 1 stays. Its latest report was its 5th.
+fn twice_lost() -> Registrar {
+  var registrar = registrar_holding([1, 2], homes: [1, 2])
+  _ = registrar.orders_after(report_of(1, round: 1, applied: 0), 3s)
+  registrar.watch(3s)
+  _ = registrar.orders_after(report_of(2, round: 5, applied: 0), 4s)
+  _ = registrar.orders_after(report_of(1, round: 2, applied: 0), 7s)
+  registrar.watch(7s)
+  registrar
+}
+
+fn Registrar.kept_out_at(self) -> List<Duration> {
+  @handovers.filter(handover => handover.kind == :kept_out(2m)).map(handover => handover.at)
+}
+
+test "a server that's kept out gets its orders, the board and answers, but no newcomer" {
+  var registrar = twice_lost(), out = List<Envelope>()
+  registrar.publish(8s)
+  registrar.receive(:report(report_of(2, round: 6, applied: 3)), 8s, edit out)
+  expect out is [:to_server(2, :board(_)), :to_server(2, :orders(3, [:release(_, some(1))]))]
+  expect registrar.knock(2, server: 2) == Notice { receipt: receipt_of(2), status: :assigned(1) }
+  expect registrar.knock(3, server: 2) is none
+  expect registrar.homes() == [1, 1]
+}
+
+test "overtaken reports start and keep up the count, but only a new one ends the wait" {
+  var registrar = twice_lost()
+  for second in 10..=130 {
+    _ = registrar.orders_after(report_of(2, round: 1, applied: 0), second * 1s)
+  }
+
+  expect registrar.kept_out_at() == [10s] and registrar.homes() == [1, 1]
+  now = each(130s, 133s - 1us, 133s)
+  _ = registrar.orders_after(report_of(2, round: 6, applied: 0), now)
+  expect registrar.homes() == if now < 133s { [1, 2] } else { [1, 1] }
+  expect registrar.kept_out_at() == if now < 133s { [10s] } else { [10s, 133s] }
+}
+
+test "a server isn't said to be kept out if it comes back to retire, or as the only one" {
+  var registrar = twice_lost()
+  is_leaving = each(true, false)
+  if not is_leaving { registrar.watch(10s) }
+  _ = registrar.orders_after(Report { ..report_of(2, round: 6, applied: 0), is_leaving }, 10s)
+  expect registrar.kept_out_at() == []
+  expect registrar.homes() == if is_leaving { [1, 1] } else { [2, 2] }
+}
+
 test "a board merges every server's students, and leaves out those who are in or absent" {
   var registrar = registrar_holding([1, 2], homes: [1, 2, 1, 2])
   _ = registrar.orders_after(report_of(1, round: 1, applied: 2, ready: [1, 3]))
