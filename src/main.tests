@@ -356,3 +356,67 @@ test "with no grace, it doesn't wait" with scenarios {
     first-year         2           1:00.0       1:00.0        1:00.0      2       0
     """)
 }
+
+test "the line isn't stuck when everyone is in, though a late tab finds no server" with scenarios {
+  arguments = "--students 3 --servers 1 --extra-tabs 100 --quit 0 crash:1@5s"
+  expect_report(arguments, exit_code: 0, """
+    At 12:22.0, everyone who stayed is in, but not every tab was told.
+    3 students in 10 tabs: 3 admitted, 0 still in line, 0 without a place.
+    102 messages: 0 lost, 0 repeated.
+
+    Timeline
+      0:05.0  server 1 crashes
+      0:08.0  server 1 is silent, and leaves 0 students with no server
+
+    Admission order
+    turn      at  student  group       arrival  estimate  waited  notes
+       1  0:00.1        2  senior            2         -  0:00.1  3 tabs
+       2  0:00.2        1  junior            1         -  0:00.2  4 tabs
+       3  0:00.3        3  first-year        3         -  0:00.3  3 tabs
+
+    Waits
+    group       admitted  median estimate  median wait  longest wait  moved  passed
+    senior             1                -       0:00.1        0:00.1      0       0
+    junior             1                -       0:00.2        0:00.2      0       0
+    first-year         1                -       0:00.3        0:00.3      0       0
+    """)
+}
+
+test "nor is it when the network is too slow to tell them" with scenarios {
+  with_tool(() => {
+    run = run_command("--students 10 --delay 1h")
+    expect run.exit_code == 0
+    expect run.stdout.lines()[0].ends_with("everyone who stayed is in, but not every tab was told.")
+  })
+}
+
+test "it is stuck when someone who stayed isn't in" with scenarios {
+  arguments = "{six_who_stay} crash:1@15s crash:2@15s"
+  expect_report(arguments, exit_code: 3, """
+    At 10:55.0, the line is stuck.
+    6 students in 6 tabs: 1 admitted, 5 still in line, 0 without a place.
+    3,437 messages: 0 lost, 0 repeated.
+
+    Timeline
+      0:15.0  server 1 crashes
+      0:15.0  server 2 crashes
+      0:18.0  server 1 is silent, and leaves 4 students with no server
+      0:18.0  server 2 is silent, and leaves 1 student with no server
+
+    Admission order
+    turn      at  student  group   arrival  estimate  waited  notes
+       1  0:10.0        3  senior        3    0:10.0  0:10.0
+
+    Still in line
+    student  group       arrival  last told  ahead  to wait  notes
+          5  senior            5     0:11.0      0   0:09.0  1 move
+          1  junior            1     0:11.0      1   0:19.0  1 move
+          6  sophomore         6     0:11.0      2   0:29.0  1 move
+          2  first-year        2     0:11.0      3   0:39.0  1 move
+          4  first-year        4     0:11.0      4   0:49.0  1 move
+
+    Waits
+    group   admitted  median estimate  median wait  longest wait  moved  passed
+    senior         1           0:10.0       0:10.0        0:10.0      0       0
+    """)
+}
