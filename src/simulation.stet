@@ -106,7 +106,17 @@ fn Simulation.plan(edit self, at: Duration, take event: Event) {
   @last_planned = max(@last_planned, at)
 }
 
+// Some student hasn't been admitted, and hasn't left for good.
+spec fn Simulation.owes_a_turn(self) -> Bool {
+  any at, person in @crowd {
+    not @registrar.line.admissions.any(admission => admission.receipt.student == at + 1)
+      and not (person.absence is some(left) and left.back is none and left.from <= @agenda.now)
+  }
+}
+
 pub fn Simulation.run(edit self) -> Ending {
+  claim if result == :stalled { @owes_a_turn() }
+
   while not @open_tabs.is_empty() {
     last_admission = @registrar.line.admissions.last()?.at else 0s
     give_up = max(last_admission, @last_planned) + @options.grace + @options.interval + patience

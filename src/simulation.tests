@@ -182,6 +182,37 @@ test "whatever goes wrong, no rule is broken and everyone who stays gets in" (
   }
 }
 
+type Handful = Int where 1 <= it <= 6
+
+test "when the last server goes, the line is stuck just if someone who stayed isn't in" (
+  students: Handful,
+  crash: Seconds,
+  quit: Percent,
+  seed: u8,
+) {
+  set_time_limit(120s)
+  var simulation = Simulation(Options {
+    changes: ["crash:1@{crash}s"],
+    students,
+    servers: 1,
+    rush: 2s,
+    interval: 4s,
+    extra_tabs: 100,
+    away: 30,
+    quit,
+    seed,
+  })
+
+  ending = simulation.run()
+  var is_anyone_left_out = false
+  for at, person in simulation.crowd {
+    quits = person.absence is some(absence) and absence.back is none
+    if not quits and not simulation.admitted().has(at + 1) { is_anyone_left_out = true }
+  }
+
+  expect (ending == :stalled) == is_anyone_left_out
+}
+
 type Grace = Int where 5 <= it <= 20
 
 data Rhythm { up: Int where 1 <= it <= 100, down: Int where 1 <= it <= 10 }
