@@ -13,6 +13,7 @@ None.
 7. If I stay, and the network and at least one server keep working, I get in, however often another server drops out.
 8. If my server retires or is given up as lost, I'm moved to one that's in service, as soon as there is one.
 9. A server that has been lost twice is given no student until it has stayed up for four grace periods, unless no other server is in service.
+10. The command never calls the line stuck when everyone who stayed is in.
 
 ## Other rules
 - The groups go in this order: priority, senior, junior, sophomore, first-year. A later arrival in a higher group has an earlier place, so it may go in during someone's grace period.
@@ -34,5 +35,5 @@ None.
 - The report's waits and estimates count from a student's first tab. Its estimate is the first that they were shown, or a dash if they went in before they were shown one.
 - A group's median estimate is over those who were shown one, and its median wait over all who went in. Of two middle values, a median is the larger.
 - The report counts every student and tab of the morning, even if `--until` stops it before they come. `--away` is a share of those who don't `--quit`.
-- A run ends when every tab knows its turn or has been abandoned, and changes planned for later don't happen. It's stuck if nobody goes in for 10 minutes plus a grace period and an interval, after the last admission or planned event. That's so even if everyone is in, and a late tab just can't find a server to tell it.
+- A run ends when every tab knows its turn or has been abandoned, and changes planned for later don't happen. It's given up if nobody goes in for 10 minutes plus a grace period and an interval, after the last admission or planned event. A student has left for good only once they've really gone, so one who would have quit later still makes the line stuck.
 - A change to a server that's already down is ignored. One to a server that hasn't started is refused.

@@ -35,6 +35,10 @@ It exits with 1 if the audit found a broken rule, 2 for a bad command line, 3 if
 and 4 if the report couldn't be written. If several apply, 4 comes before 1, and 1 before 3. Sizes
 have no limit but memory, and it exits with 102 if that runs out.
 
+The line is only stuck if the run gives up while someone who stayed isn't in. If every student is in
+or has left for good, it says `everyone who stayed is in, but not every tab was told`, and that's no
+failure.
+
 Early estimates can be far out. While only a few students have come, their pace is a guess, and if
 it's near the rate of admission, someone can be told 25 minutes and go in after 9 seconds.
 

@@ -29,6 +29,7 @@ fn section(title: Str, body: Str) -> Text {
 table describe_ending(ending: Ending) -> Str {
   :everyone_done => "everyone who stayed knows that they're in"
   :out_of_time   => "time is up"
+  :tabs_untold   => "everyone who stayed is in, but not every tab was told"
   :stalled       => "the line is stuck"
 }
 

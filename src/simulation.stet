@@ -27,7 +27,11 @@ type Event =
   | wake(TabId)
   | change(Action)
 
-pub type Ending = everyone_done | out_of_time | stalled
+pub type Ending =
+  | everyone_done
+  | out_of_time
+  | tabs_untold  // it was given up, but everyone who stayed is in
+  | stalled      // it was given up, and someone who stayed isn't in
 
 pub data ChangeMade { at: Duration, action: Action, server: ServerId }
 
@@ -116,18 +120,29 @@ spec fn Simulation.owes_a_turn(self) -> Bool {
 
 pub fn Simulation.run(edit self) -> Ending {
   claim if result == :stalled { @owes_a_turn() }
+  claim if result == :tabs_untold { not @owes_a_turn() }
 
   while not @open_tabs.is_empty() {
     last_admission = @registrar.line.admissions.last()?.at else 0s
     give_up = max(last_admission, @last_planned) + @options.grace + @options.interval + patience
     deadline = min(give_up, @options.until else give_up)
     event = @agenda.next(deadline)
-      else return if deadline == give_up { :stalled } else { :out_of_time }
+      else return if deadline == give_up { @ending_if_given_up() } else { :out_of_time }
     @handle(event, @agenda.now)
     @audit_ledger(@agenda.now)
   }
 
   :everyone_done
+}
+
+fn Simulation.ending_if_given_up(self) -> Ending {
+  for at, person in @crowd {
+    is_in = @registrar.line.find(at + 1)?.turn is not none
+    has_quit = person.absence_at(@agenda.now) is some(absence) and absence.back is none
+    if not is_in and not has_quit { return :stalled }
+  }
+
+  :tabs_untold
 }
 
 // Tells the audit of the places and admissions that the last event added to the ledger.

@@ -63,6 +63,19 @@ test "a run ends when its time is up, or when nothing gets through" {
   expect cut_off.run() == :stalled and cut_off.admitted().is_empty()
 }
 
+test "a student who's shut out makes the line stuck, unless they've left for good by then" {
+  from = each(1m, 1h)
+  people = [
+    Person { group: :senior, arrives: 0s, extra_tabs: [20s] },
+    Person { group: :senior, arrives: 20s, absence: Absence { from, back: none } },
+  ]
+
+  plan = [Change { at: 10s, action: :crash(1) }]
+  var simulation = Simulation.of(Options { servers: 1, loss: 0 }, people, plan)
+  expect simulation.run() == if from == 1m { :tabs_untold } else { :stalled }
+  expect simulation.admitted() == [1] and simulation.agenda.now == 650.1s
+}
+
 test "servers are added, retired, crashed and cut off without disturbing the order" (seed: u8) {
   plan: List<Text> = [
     "add@21s", "crash:1@39.9s", "cut:2@55s+40s", "retire:3@58s", "crash:4@59s", "add@2m",
