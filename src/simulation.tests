@@ -262,6 +262,27 @@ test "those who stay get in soon, however often another server drops out" (
   expect simulation.agenda.now <= chosen.grace * 3 + chosen.expected_length() * 2
 }
 
+// Server 2 rejoins at 72:20, and takes a senior who has left. Their grace lasts past the slot at
+// 90:00, so nobody goes in for 45 minutes.
+test "a run isn't given up during the grace that a server's late return starts" {
+  set_time_limit(120s)
+  people = [
+    Person { group: :first_year, arrives: 0s },
+    Person { group: :senior, arrives: 1s, absence: Absence { from: 3s, back: none } },
+    Person { group: :junior, arrives: 2s },
+    Person { group: :junior, arrives: 2s },
+    Person { group: :junior, arrives: 2s },
+  ]
+
+  plan = [5s, 15s].map(at => Change { at, action: :cut(2, 5s) })
+  chosen = Options { servers: 2, interval: 15m, grace: 18m, loss: 0 }
+  var simulation = Simulation.of(chosen, people, plan)
+  expect simulation.run() == :everyone_done
+  expect simulation.audit.breaches.is_empty()
+  expect simulation.registrar.line.admissions.map(admission => admission.at)
+    == [30m, 45m, 60m, 105m]
+}
+
 test "nobody who stays at the keyboard is passed, while the line moves through server changes" (
   seed: u8,
 ) {
