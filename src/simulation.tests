@@ -283,6 +283,25 @@ test "a run isn't given up during the grace that a server's late return starts" 
     == [30m, 45m, 60m, 105m]
 }
 
+type Minutes = Int where 11 <= it <= 14
+
+// Every queue has seniors who have left, so each return holds up the line for a grace period.
+test "on a working network, long waits for two unsteady servers never end a run" (
+  grace: Minutes,
+  interval: Minutes,
+  second_loss: Minutes,
+) {
+  set_time_limit(120s)
+  leaver = Person { group: :senior, arrives: 0s, absence: Absence { from: 3s, back: none } }
+  people = List.filled(6, leaver) + List.filled(4, Person { group: :junior, arrives: 2s })
+  cuts: List<(ServerId, Duration)> = [(2, 5s), (3, 5s), (2, 15s), (3, second_loss * 1m)]
+  plan = cuts.map(((id, at)) => Change { at, action: :cut(id, 5s) })
+  chosen = Options { servers: 3, interval: interval * 1m, grace: grace * 1m, loss: 0 }
+  var simulation = Simulation.of(chosen, people, plan)
+  expect simulation.run() == :everyone_done
+  expect simulation.audit.breaches.is_empty() and simulation.audit.admitted == 4
+}
+
 test "nobody who stays at the keyboard is passed, while the line moves through server changes" (
   seed: u8,
 ) {
