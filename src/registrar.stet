@@ -233,7 +233,9 @@ fn Registrar.hear(edit self, report: Report, now: Duration, edit out: List<Envel
   }
 }
 
-fn Registrar.is_serving(self, server: ServerId) -> Bool { @members.get(server)?.duty == :serving }
+pub fn Registrar.is_serving(self, server: ServerId) -> Bool {
+  @members.get(server)?.duty == :serving
+}
 
 // A student who has a place is told of it, whichever tab asks and whatever receipt it shows. A
 // newcomer gets a place on the server that asked. With no answer, the tab tries another server.

@@ -51,6 +51,7 @@ pub type Simulation {
   balancer: random.Rng,
   open_tabs: Set<TabId> = Set(),  // those that are still waiting, or have yet to be opened
   last_planned: Duration = 0s,    // when the last thing that's planned from outside happens
+  last_return: Duration = 0s,     // when a server that was kept out last rejoined after a cut
 }
 
 // Each use of chance has its own stream, so that other faults don't make a different crowd.
@@ -124,7 +125,8 @@ pub fn Simulation.run(edit self) -> Ending {
 
   while not @open_tabs.is_empty() {
     last_admission = @registrar.line.admissions.last()?.at else 0s
-    give_up = max(last_admission, @last_planned) + @options.grace + @options.interval + patience
+    waits_from = max(max(last_admission, @last_planned) + patience, @last_return)
+    give_up = waits_from + @options.grace + @options.interval
     deadline = min(give_up, @options.until else give_up)
     event = @agenda.next(deadline)
       else return if deadline == give_up { @ending_if_given_up() } else { :out_of_time }
@@ -210,6 +212,17 @@ fn Simulation.is_cut_off(self, id: ServerId) -> Bool {
   @cut_until.get(id) is some(until) and @agenda.now < until
 }
 
+// A server that was kept out rejoins long after its cut, and the line may then wait for those that
+// it takes. That counts only once for each cut, or a bad network could keep a run going for good.
+fn Simulation.note_return(edit self, id: ServerId, now: Duration) {
+  if not @cut_until.has(id) or @is_cut_off(id) or not @registrar.is_serving(id) { return }
+
+  _ = @cut_until.swap_remove(id)
+  if @registrar.handovers.any(past => past.server == id and past.kind is :kept_out(_)) {
+    @last_return = now
+  }
+}
+
 fn Simulation.send(edit self, envelope: Envelope) {
   @network.carry(delay => @agenda.add(@agenda.now + delay, :deliver(envelope)))
 }
@@ -221,6 +234,7 @@ fn Simulation.deliver(edit self, envelope: Envelope, now: Duration) {
       @registrar.receive(message, now, edit replies)
       if message is :report(report) {
         @audit.heard(report, now, held => @registrar.line.server_of(held))
+        @note_return(report.server, now)
       }
     }
     :to_server(id, message) => if not @is_cut_off(id) and edit @servers.get(id) is some(node) {
