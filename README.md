@@ -21,7 +21,7 @@ Build it with `stet build`, and then:
 | `add@TIME` | The new server takes every second student of the longest queue. |
 | `retire:SERVER@TIME` | Its queue merges into the shortest one, and then it stops. |
 | `crash:SERVER@TIME` | After 3 seconds of silence, the other servers inherit them. |
-| `cut:SERVER@TIME+LENGTH` | The same, but the server is still running, and rejoins afterward. |
+| `cut:SERVER@TIME+LENGTH` | The same, but the server is still running, and can rejoin afterward. |
 
 A server that has been lost once rejoins as soon as it's heard from. After its second loss, and each
 later one, it's kept out until it has stayed up for four grace periods, and then rejoins by the usual
@@ -63,7 +63,7 @@ The nodes use no clock or network of their own. src/simulation.stet delivers the
 
 ## What's proved
 
-Each proof is about one node, whatever messages reach it and in whatever order.
+Each proof of a node is about that node alone, whatever messages reach it and in whatever order.
 
 **The registrar and its ledger**
 
@@ -74,6 +74,9 @@ Each proof is about one node, whatever messages reach it and in whatever order.
   3 seconds. It lets a server in service go as soon as a new report from it asks to retire.
 - In that same step, every student who waits on such a server is moved. Each waiting student always
   has a server that's in service, unless none is.
+- A server that has been lost twice isn't put in service, and so is given no student, until it has
+  stayed up for four grace periods, unless no other is in service. Its first new report after that
+  brings it in, unless it has retired or asks to. One with fewer losses doesn't wait.
 - A student whose server changes, for any reason, gets at least a whole grace period from the time
   of that move. Nothing cuts it short, and nobody with a later place is admitted while they wait and
   it lasts. After a crash, that time is when the registrar notices (see NOTES.md).
@@ -92,6 +95,12 @@ Each proof is about one node, whatever messages reach it and in whatever order.
 - An offer never calls a student absent if the server holds them and has heard from them in the last
   20 seconds. It lists only such students, and lists at least one if there are any.
 
+**The end of a run**
+
+- A run only ends as stuck if some student is neither in nor gone for good, and only ends with
+  everyone in but a tab untold if there's no such student. The words and the exit code that the
+  command gives for each are only tested.
+
 **Where the proofs stop.** No proof covers the nodes together. They fit only if each node is told
 the right time, its timers fire, and the messages that it gets are ones that were really sent to it.
 That's the simulation's job, and the audit checks the result.
@@ -100,8 +109,8 @@ That's the simulation's job, and the audit checks the result.
 
 An audit (src/audit.stet) keeps its own books. From the messages that arrive, it works out which
 servers are in service, whom each was told to hold, and who has checked in. It takes places,
-admissions and the choice of a student's server from the ledger, and shares the nodes' timeouts.
-It reports:
+admissions and the choice of a student's server from the ledger, and shares the nodes' timeouts
+and their numbers for keeping a server out. It reports:
 
 - a wrong receipt or turn, in the ledger or in any notice that reaches a tab
 - a second place, a second admission, or an admission that comes too soon
@@ -118,6 +127,8 @@ The audit itself is only tested, on made-up histories and with a registrar that 
   use, orders being sent until they arrive, and grace periods ending on time. The tests lose up to
   half of all messages, with generated server changes. At a little over 70% loss the line sticks,
   and the command says so. NOTES.md has another way that it can.
+- That the line keeps moving while one server drops out again and again, and what the timeline says
+  of a server that's kept out.
 - Which students a split takes, and which server each moved student is given.
 - That tabs reconnect, and show the right receipt and turn.
 - That a student at the keyboard keeps their server hearing from them. The proofs and the audit let

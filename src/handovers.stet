@@ -82,6 +82,12 @@ pub fn Registrar.watch(edit self, now: Duration) {
     @is_serving(server) == ((old self).is_serving(server) and not (old self).is_silent(server, now))
   }
 
+  // Each time counts as one loss.
+  claim every server: ServerId {
+    @losses_of(server)
+      == (old self).losses_of(server) + if (old self).is_silent(server, now) { 1 } else { 0 }
+  }
+
   // Everyone who waits on one is moved, with a grace period that counts from now. Nobody else is.
   claim @line.entries.size == (old @line.entries).size
   claim every at, was in old @line.entries {
@@ -102,9 +108,15 @@ pub fn Registrar.watch(edit self, now: Duration) {
 
   // All of them are dismissed first, so that none inherits from another.
   prove every server: ServerId { silent.has(server) == @is_silent(server, now) }
+  prove every at, server in silent { not silent[..at].has(server) }
   for done, server in silent {
     invariant every other: ServerId {
       @is_serving(other) == ((old self).is_serving(other) and not silent[..done].has(other))
+    }
+
+    invariant every other: ServerId {
+      @losses_of(other)
+        == (old self).losses_of(other) + if silent[..done].has(other) { 1 } else { 0 }
     }
 
     @dismiss(server, :idle)

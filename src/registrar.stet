@@ -84,16 +84,23 @@ pub type Registrar {
     line.keeps_homes(old @line.entries, @line.entries)
   }
 
+  // Only those two put a server in service or take it out, and only `watch` counts a loss.
+  claim every pub method except [receive, watch] { @has_servers_of(old self) }
+  claim every method except [watch] {
+    every server: ServerId { @losses_of(server) == (old self).losses_of(server) }
+  }
+
   // Nobody goes in by another way than `admit`, whose claim says who may be passed.
   claim every method except [admit] { @line.admissions == old @line.admissions }
 
   // Only a message gives a server a new offer, or counts as a sign of its life.
-  claim every method except [receive, hear] {
+  claim every method except [receive, hear, note_life] {
     every server: ServerId { @has_no_news_of(server, old self) }
   }
 
 spec fn Registrar.has_no_news_of(self, server: ServerId, before: Registrar) -> Bool {
   @members.get(server)?.heard == before.members.get(server)?.heard
+    and @members.get(server)?.up_since == before.members.get(server)?.up_since
     and @members.get(server)?.round == before.members.get(server)?.round
     and (@offers.get(server) == before.offers.get(server) or not @is_serving(server))
 }
@@ -137,6 +144,41 @@ spec fn Registrar.has_heard(self, report: Report, before: Registrar, now: Durati
     }
 }
 
+spec fn Registrar.losses_of(self, server: ServerId) -> Size { @members.get(server)?.losses else 0 }
+
+// When a server that's heard from now came up. Any 3 seconds of silence start its count afresh.
+spec fn Member.count_starts(self, now: Duration) -> Duration {
+  if now - @heard >= 3s { now } else { @up_since }
+}
+
+// NOTES.md's rule for a server that has been lost twice, and is heard from now.
+spec fn Registrar.must_wait(self, server: ServerId, now: Duration) -> Bool {
+  @members.get(server) is some(member)
+    and member.losses >= 2
+    and now - member.count_starts(now) < @line.grace * 4
+    and not @can_hold(none)
+}
+
+spec fn Registrar.may_serve(self, server: ServerId, now: Duration) -> Bool {
+  @is_serving(server) or (@members.get(server)?.duty != :retired and not @must_wait(server, now))
+}
+
+// Only a new report brings its server into service, or takes it out.
+spec fn Registrar.has_judged(self, report: Report, before: Registrar, now: Duration) -> Bool {
+  @is_serving(report.server)
+    == if before.is_news(report) {
+      not report.is_leaving and before.may_serve(report.server, now)
+    } else {
+      before.is_serving(report.server)
+    }
+}
+
+spec fn Registrar.has_timed(self, server: ServerId, before: Registrar, now: Duration) -> Bool {
+  if before.members.get(server) is some(was) {
+    @members.get(server)?.up_since == was.count_starts(now)
+  }
+}
+
 // Orders go out under the numbers that the registrar has for them.
 spec fn Registrar.has_numbered(self, sent: [Envelope]) -> Bool {
   every envelope in sent {
@@ -158,6 +200,16 @@ pub fn Registrar.receive(edit self, message: ToRegistrar, now: Duration, edit ou
 
   claim out.size >= (old out).size and @has_numbered(out[(old out).size..])
   claim if message is :report(report) { @has_heard(report, old self, now) }
+
+  // Only its own report brings a server in, and only by the rule for those that were lost twice.
+  claim if message is :report(report) {
+    @has_judged(report, old self, now) and @has_timed(report.server, old self, now)
+  }
+
+  claim every server: ServerId {
+    (message is :report(report) and report.server == server)
+      or @is_serving(server) == (old self).is_serving(server)
+  }
 
   // A lookup is answered only to the tab that asked, and with its student's own receipt.
   claim if message is :lookup(server, check_in) {
@@ -192,37 +244,23 @@ fn Registrar.hear(edit self, report: Report, now: Duration, edit out: List<Envel
   claim out.size >= (old out).size and @has_numbered(out[(old out).size..])
   claim @has_heard(report, old self, now)
   claim every other: ServerId { other == report.server or @has_no_news_of(other, old self) }
-
-  server = report.server
-  edit sender = @members.get_or_insert(server, Member { duty: :idle })
-
-  is_back = now - sender.heard >= protocol.server_timeout
-  if is_back { sender.up_since = now }
-
-  // A report that was overtaken is still a sign of life. On a slow network most are, and without
-  // them servers would be given up so often that grace periods would never end.
-  sender.heard = now
-  is_kept_out = @is_kept_out(server, now)
-  if is_back and is_kept_out and not report.is_leaving {
-    @handovers.push(Handover { at: now, server, kind: :kept_out(@probation()), moved: 0 })
+  claim @has_judged(report, old self, now) and @has_timed(report.server, old self, now)
+  claim every other: ServerId {
+    other == report.server or @is_serving(other) == (old self).is_serving(other)
   }
 
+  server = report.server
+  @note_life(report, now)
   edit member = @members[server]
   if report.round <= member.round { return }
 
   member.round = report.round
   member.pending.remove_range(0, report.offer.applied - member.acknowledged)
   member.acknowledged = report.offer.applied
-  duty = member.duty
   prove @has_servers_of(old self)
   prove if (old self).strands_nobody() { @strands_nobody() }
-  match duty {
-    :retired => {}
-    :serving | :idle if report.is_leaving => @retire(server, now)
-    :idle => if not is_kept_out { @enlist(server, now) }
-    :serving => {}
-  }
-
+  prove @may_serve(server, now) == (old self).may_serve(server, now)
+  @review_duty(server, report.is_leaving, now)
   if @is_serving(server) { @offers[server] = report.offer }
 
   prove if (old self).strands_nobody() { @strands_nobody() }
@@ -230,6 +268,50 @@ fn Registrar.hear(edit self, report: Report, now: Duration, edit out: List<Envel
   pending = @members[server].pending
   if not pending.is_empty() {
     out.push(:to_server(server, :orders(report.offer.applied, pending)))
+  }
+}
+
+// A report that was overtaken is still a sign of life. On a slow network most are, and without them
+// servers would be given up so often that grace periods would never end.
+fn Registrar.note_life(edit self, report: Report, now: Duration) {
+  claim @has_servers_of(old self) and @has_timed(report.server, old self, now)
+  claim every other: ServerId { other == report.server or @has_no_news_of(other, old self) }
+  claim identical(@line, old @line) and identical(@offers, old @offers)
+  claim @members.get(report.server) is some(member)
+    and member.heard == now
+    and member.round == ((old @members).get(report.server)?.round else 0)
+    and member.duty == ((old @members).get(report.server)?.duty else :idle)
+
+  server = report.server
+  edit member = @members.get_or_insert(server, Member { duty: :idle })
+  silence = now - replace(edit member.heard, now)
+  if silence < protocol.server_timeout { return }
+
+  member.up_since = now
+  if @is_kept_out(server, now) and not report.is_leaving {
+    @handovers.push(Handover { at: now, server, kind: :kept_out(@probation()), moved: 0 })
+  }
+}
+
+// Takes a server out of service or brings it in, as its new report calls for.
+fn Registrar.review_duty(edit self, server: ServerId, is_leaving: Bool, now: Duration) {
+  proved require @members.get(server)?.heard == now
+  claim if (old self).strands_nobody() { @strands_nobody() }
+  claim @protects_moved(old @line.entries, now)
+  claim if is_leaving and (old self).is_serving(server) {
+    @has_cleared(server, old @line.entries, now)
+  }
+
+  claim @is_serving(server) == (not is_leaving and (old self).may_serve(server, now))
+  claim every other: ServerId {
+    other == server or @is_serving(other) == (old self).is_serving(other)
+  }
+
+  match @members[server].duty {
+    :retired => {}
+    :serving | :idle if is_leaving => @retire(server, now)
+    :idle => if not @is_kept_out(server, now) { @enlist(server, now) }
+    :serving => {}
   }
 }
 
