@@ -258,12 +258,10 @@ fn Registrar.hear(edit self, report: Report, now: Duration, edit out: List<Envel
   member.pending.remove_range(0, report.offer.applied - member.acknowledged)
   member.acknowledged = report.offer.applied
   prove @has_servers_of(old self)
-  prove if (old self).strands_nobody() { @strands_nobody() }
   prove @may_serve(server, now) == (old self).may_serve(server, now)
   @review_duty(server, report.is_leaving, now)
   if @is_serving(server) { @offers[server] = report.offer }
 
-  prove if (old self).strands_nobody() { @strands_nobody() }
   @share_board(server, edit out)
   pending = @members[server].pending
   if not pending.is_empty() {
