@@ -35,5 +35,5 @@ None.
 - The report's waits and estimates count from a student's first tab. Its estimate is the first that they were shown, or a dash if they went in before they were shown one.
 - A group's median estimate is over those who were shown one, and its median wait over all who went in. Of two middle values, a median is the larger.
 - The report counts every student and tab of the morning, even if `--until` stops it before they come. `--away` is a share of those who don't `--quit`.
-- A run ends when every tab knows its turn or has been abandoned, and changes planned for later don't happen. It's given up if nobody goes in for 10 minutes plus a grace period and an interval, after the last admission or planned event. But it isn't given up within a grace period and an interval of when a server that was kept out first rejoins after a cut. A student has left for good only once they've really gone, so one who would have quit later still makes the line stuck.
+- A run ends when every tab knows its turn or has been abandoned, and changes planned for later don't happen. It's given up if nobody goes in for 10 minutes plus a grace period and an interval, after the last admission or planned event. But it isn't given up within a grace period and an interval of when a server that has been lost twice first rejoins after a cut. A student has left for good only once they've really gone, so one who would have quit later still makes the line stuck.
 - A change to a server that's already down is ignored. One to a server that hasn't started is refused.

@@ -189,6 +189,18 @@ test "a server isn't said to be kept out if it comes back to retire, or as the o
   expect registrar.homes() == if is_leaving { [1, 1] } else { [2, 2] }
 }
 
+test "a count that starts with no server in service isn't told of, but still holds" {
+  var registrar = twice_lost()
+  registrar.watch(10s)
+  _ = registrar.orders_after(report_of(2, round: 1, applied: 0), 10s)
+  _ = registrar.orders_after(report_of(1, round: 3, applied: 0), 11s)
+  for round in 6..=7 {
+    _ = registrar.orders_after(report_of(2, round, applied: 0), round * 2s)
+  }
+
+  expect registrar.homes() == [1, 1] and registrar.kept_out_at() == []
+}
+
 test "a board merges every server's students, and leaves out those who are in or absent" {
   var registrar = registrar_holding([1, 2], homes: [1, 2, 1, 2])
   _ = registrar.orders_after(report_of(1, round: 1, applied: 2, ready: [1, 3]))

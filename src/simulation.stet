@@ -51,7 +51,7 @@ pub type Simulation {
   balancer: random.Rng,
   open_tabs: Set<TabId> = Set(),  // those that are still waiting, or have yet to be opened
   last_planned: Duration = 0s,    // when the last thing that's planned from outside happens
-  last_return: Duration = 0s,     // when a server that was kept out last rejoined after a cut
+  last_return: Duration = 0s,     // when a server that was lost twice last rejoined after a cut
 }
 
 // Each use of chance has its own stream, so that other faults don't make a different crowd.
@@ -212,15 +212,14 @@ fn Simulation.is_cut_off(self, id: ServerId) -> Bool {
   @cut_until.get(id) is some(until) and @agenda.now < until
 }
 
-// A server that was kept out rejoins long after its cut, and the line may then wait for those that
-// it takes. That counts only once for each cut, or a bad network could keep a run going for good.
+// An unsteady server may rejoin long after its cut, and the line may then wait for those that it
+// takes. That counts only once for each cut, or a bad network could keep a run going for good.
 fn Simulation.note_return(edit self, id: ServerId, now: Duration) {
   if not @cut_until.has(id) or @is_cut_off(id) or not @registrar.is_serving(id) { return }
 
   _ = @cut_until.swap_remove(id)
-  if @registrar.handovers.any(past => past.server == id and past.kind is :kept_out(_)) {
-    @last_return = now
-  }
+  losses = @registrar.handovers.count(past => past.server == id and past.kind is :loss(_))
+  if losses >= protocol.unsteady_losses { @last_return = now }
 }
 
 fn Simulation.send(edit self, envelope: Envelope) {
