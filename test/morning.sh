@@ -32,6 +32,11 @@ if admissions | grep passed; then exit 1; fi
 check_order 5000
 grep -q '^Audit: no receipt changed' report
 
+# A server that drops out every 20 seconds for an hour doesn't keep the morning past ten minutes.
+"$PROGRAM" $(seq -f 'cut:2@%gs+5s' 20 20 3600) --all > report
+check_order 4950
+grep -q "^At 9:.*everyone who stayed knows that they're in" report
+
 # A reader that goes away gets exit code 4. This report is longer than a pipe can hold.
 { "$PROGRAM" --all 2> complaint || echo $? > code; } | true
 test "$(cat code)" = 4
