@@ -1,7 +1,7 @@
 # Notes
 
 ## Open questions about the spec
-None.
+- **Should a server's wait have a least length?** Four grace periods leave the line most of its time at the defaults, but may leave it no slot if the grace is short. With `--grace 0s` there's no wait, and the line stands still for the 3 seconds that each loss takes to notice. With `--grace 4s --interval 30s`, a server that drops out just before every slot has stayed up long enough each time. Several unsteady servers can also take turns, since each has its own count. In such runs, rule 7 is met only once the dropping out stops, because rules 4 and 5 come first, and the owner has fixed the wait. The alternative is a wait that also covers a few intervals, or that grows with each loss.
 
 ## Rules that must always hold
 1. My priority group and arrival number never change, whichever server I'm on.

@@ -24,11 +24,12 @@ Build it with `stet build`, and then:
 | `cut:SERVER@TIME+LENGTH` | The same, but the server is still running, and can rejoin afterward. |
 
 A server that has been lost once rejoins as soon as it's heard from. After its second loss, and each
-later one, it's kept out until it has stayed up for four grace periods, and then rejoins by the usual
-split. That counts from when the registrar first hears from it again, and any 3 seconds of silence
-start the count afresh. It doesn't wait with `--grace 0s`, or if no server is in service. The rule
-has limits: a server that stays up long enough still costs grace periods each time that it drops
-out, and so does one that's the only server.
+later one, it's kept out until it has stayed up for four grace periods, and then rejoins by the
+usual split. That counts from when the registrar first hears from it again, and any 3 seconds of
+silence start the count afresh. It doesn't wait with `--grace 0s`, or if no server is in service.
+The rule has limits: a server that stays up long enough still costs grace periods each time that it
+drops out, and so does one that's the only server. With a very short grace, or several unsteady
+servers that take turns, that can still hold up the line for as long as it goes on (see NOTES.md).
 
 Times print as minutes and seconds. The same options give the same run, and `--seed` gives another.
 It exits with 1 if the audit found a broken rule, 2 for a bad command line, 3 if the line got stuck,
@@ -126,9 +127,9 @@ The audit itself is only tested, on made-up histories and with a registrar that 
 - That everyone who stays gets in. That takes newcomers getting places, new servers being put to
   use, orders being sent until they arrive, and grace periods ending on time. The tests lose up to
   half of all messages, with generated server changes. At a little over 70% loss the line sticks,
-  and the command says so. NOTES.md has another way that it can.
-- That the line keeps moving while one server drops out again and again, and what the timeline says
-  of a server that's kept out.
+  and the command says so. NOTES.md has other ways to hold it up.
+- That the line keeps moving while one server drops out again and again, with 5 to 20 seconds of
+  grace and a 2-second interval, and what the timeline says of a server that's kept out.
 - Which students a split takes, and which server each moved student is given.
 - That tabs reconnect, and show the right receipt and turn.
 - That a student at the keyboard keeps their server hearing from them. The proofs and the audit let
