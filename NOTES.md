@@ -1,7 +1,7 @@
 # Notes
 
 ## Open questions about the spec
-- **Should a server's wait have a least length?** Four grace periods leave the line most of its time at the defaults, but may leave it no slot if the grace is short. With `--grace 0s` there's no wait, and the line stands still for the 3 seconds that each loss takes to notice. With `--grace 4s --interval 30s`, a server that drops out just before every slot has stayed up long enough each time. Several unsteady servers can also take turns, since each has its own count. In such runs, rule 7 is met only once the dropping out stops, because rules 4 and 5 come first, and the owner has fixed the wait. The alternative is a wait that also covers a few intervals, or that grows with each loss.
+None.
 
 ## Rules that must always hold
 1. My priority group and arrival number never change, whichever server I'm on.
@@ -9,11 +9,16 @@
 3. I'm admitted once.
 4. If my server changes, nobody with a later place goes in ahead of me until my grace period has ended.
 5. Nobody with a later place goes in ahead of me unless my own server says that I'm not connected.
-6. Students never go in faster than the registrar's rate.
-7. If I stay, and the network and at least one server keep working, I get in, however often another server drops out.
+6. Two admissions are never closer than the interval in force at the later one.
+7. If I stay, and the network and at least one server keep working, I get in, however often another server drops out. This has limits, because rules 4 and 5 come first and an unsteady server's wait is fixed at four grace periods. In these cases I may get in only once the dropping out stops:
+   - With `--grace 0s` there's no wait, and the line stands still for the 3 seconds that each loss takes to notice.
+   - If the wait is shorter than the interval, as with `--grace 4s --interval 30s`, a server that drops out just before every slot has stayed up long enough each time.
+   - Several unsteady servers can take turns, since each has its own count.
 8. If my server retires or is given up as lost, I'm moved to one that's in service, as soon as there is one.
 9. A server that has been lost twice is given no student until it has stayed up for four grace periods, unless no other server is in service.
 10. The command never calls the line stuck when everyone who stayed is in.
+11. Nobody goes in before their group opens, or during a pause.
+12. I'm never shown an estimate that ends before my group opens.
 
 ## Other rules
 - The groups go in this order: priority, senior, junior, sophomore, first-year. A later arrival in a higher group has an earlier place, so it may go in during someone's grace period.
@@ -29,11 +34,15 @@
 - A server that's kept out isn't in service, so its silence isn't another loss. Its reports and lookups are answered, with the orders that it's owed and the snapshot of the line. A newcomer who tries it gets no place there, and tries again. If it retires, the timeline shows a merge of 0 students.
 - Any report shows that a server is up, even one that was overtaken, but only a new one brings it in. A lookup does neither.
 - The timeline says that a server must stay up only if it's kept out at the report that starts its count. It doesn't if that report asks to retire, or comes while no server is in service.
-- There's one admission slot in each interval. A slot that nobody can use is lost, and isn't made up by a burst.
-- An estimate allows for higher groups that are still arriving, at their pace over the last 300 intervals (9 seconds at least). It leaves out absent students only once they're near the front. It doesn't foresee server changes or grace periods, and runs long by the age of the snapshot that it came from, usually a second.
+- There's one admission slot in each interval. A slot that nobody can use is lost, and isn't made up by a burst. Openings and pauses don't shift the slots, or hold up anything but admission.
+- An opening, a pause or an interval change takes effect before anything else at its time, and comes first among the timeline's lines for that exact time. Ties go in the order given, so an interval that's replaced at its own time is never in force.
+- Within a few seconds of an interval change, the line keeps the new pace.
+- "admission resumes after" needs a gap at least 2 seconds longer than the longest interval in force during it.
+- An estimate is for the slot that the student would get if everyone ahead went in turn, given all openings, and the pause and interval in force at the snapshot. It foresees no later pause or interval change.
+- An estimate allows for higher groups that are still arriving, at their pace over the last 300 intervals (9 seconds at least). That stretch shrinks at once when the interval does, and grows only as time passes. Those who arrive may use slots before the student's group opens, if their own is open. It leaves out absent students only once they're near the front. It doesn't foresee server changes or grace periods, and runs long by the age of the snapshot that it came from, usually a second.
 - An early estimate takes the pace of the first few arrivals as it is, and isn't made cautious.
 - The report's waits and estimates count from a student's first tab. Its estimate is the first that they were shown, or a dash if they went in before they were shown one.
 - A group's median estimate is over those who were shown one, and its median wait over all who went in. Of two middle values, a median is the larger.
 - The report counts every student and tab of the morning, even if `--until` stops it before they come. `--away` is a share of those who don't `--quit`.
-- A run ends when every tab knows its turn or has been abandoned, and changes planned for later don't happen. It's given up if nobody goes in for 10 minutes plus a grace period and an interval, after the last admission or planned event. But it isn't given up within a grace period and an interval of when a server that has been lost twice first rejoins after a cut. A student has left for good only once they've really gone, so one who would have quit later still makes the line stuck.
+- A run ends when every tab knows its turn or has been abandoned, and changes planned for later don't happen. It's given up if nobody goes in for 10 minutes plus a grace period and the interval then in force, after the last admission or planned event. Openings, interval changes and the ends of pauses are planned events. But it isn't given up within a grace period and an interval of when a server that has been lost twice first rejoins after a cut. A student has left for good only once they've really gone, so one who would have quit later still makes the line stuck.
 - A change to a server that's already down is ignored. One to a server that hasn't started is refused.
