@@ -54,7 +54,7 @@ fn parse(word: Str) -> Change? {
   Change { at, action }
 }
 
-fn parse_span(text: Str) -> Duration? {
+pub fn parse_span(text: Str) -> Duration? {
   span = try time.parse_duration(text)
   if span >= 0s { span } else { none }
 }

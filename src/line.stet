@@ -4,7 +4,7 @@
 // Here and in every node, a time is the Duration since the doors opened.
 
 import ./offer { Offers, ServerId }
-import ./receipt { Arrival, Group, Place, Receipt, Student, is_earlier }
+import ./receipt { Arrival, Group, Openings, Place, Receipt, Student, is_earlier }
 
 // The server that holds a student, and the number of the order that told it to, counted from 0. An
 // offer from before that order can't speak for the student, even if they were there once before.
@@ -27,6 +27,7 @@ pub type Standing = ready | held | absent
 pub type Line {
   pub readonly interval: Duration,  // the least time between two admissions
   pub readonly grace: Duration,
+  pub readonly opens: Openings,
   pub readonly admissions: List<Admission> = [],
   pub readonly entries: List<Entry> = [],  // in order of arrival
   pub readonly arrivals: Map<Student, Arrival> = Map(),
@@ -66,7 +67,13 @@ pub type Line {
   // Admission never runs faster than its rate.
   claim every at in 1..@admissions.size { @admissions[at].at - @admissions[at - 1].at >= @interval }
 
+  // Nobody goes in before their group opens.
+  claim every admission in @admissions {
+    admission.at >= @opens[admission.receipt.place.group.rank]
+  }
+
   claim every method { @interval == old @interval and @grace == old @grace }
+  claim every method { @opens == old @opens }
 
   // No receipt or admission is ever changed or withdrawn.
   claim every method { keeps_receipts(old @entries, @entries) }
@@ -138,11 +145,11 @@ pub fn Entry.standing(self, offers: Offers, now: Duration) -> Standing {
   if @grace_ends is some(ends) and now < ends { :held } else { :absent }
 }
 
-pub fn Line.new(interval: Duration, grace: Duration) -> Line {
-  claim result.interval == interval and result.grace == grace
+pub fn Line.new(interval: Duration, grace: Duration, opens: Openings = receipt.all_open) -> Line {
+  claim result.interval == interval and result.grace == grace and result.opens == opens
   claim result.entries.is_empty() and result.admissions.is_empty()
 
-  Line { interval, grace }
+  Line { interval, grace, opens }
 }
 
 pub fn Line.find(self, student: Student) -> Entry? {
@@ -250,9 +257,10 @@ pub fn Line.admit(edit self, offers: Offers, now: Duration) -> Receipt? {
     any entry in old @entries { entry.receipt == admitted and is_present(entry, offers) }
   }
 
-  // When an admission is due, and the next student is there, they do go in.
+  // When an admission is due, and the next student is there and their group is open, they do go in.
   claim every entry in old @entries {
     if ((old @admissions).last() is not some(last) or now - last.at >= @interval)
+        and now >= @opens[entry.receipt.place.group.rank]
         and is_next(old @entries, entry, offers, now)
         and is_present(entry, offers) {
       result == entry.receipt
@@ -270,6 +278,8 @@ pub fn Line.admit(edit self, offers: Offers, now: Duration) -> Receipt? {
   if @entries[next].standing(offers, now) != :ready { return none }
 
   receipt = @entries[next].receipt
+  if now < @opens[receipt.place.group.rank] { return none }
+
   @admissions.push(Admission { receipt, at: now })
   @entries[next].turn = @admissions.size
   receipt

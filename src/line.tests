@@ -105,3 +105,15 @@ test "a student with no server isn't passed" {
   line.move(1, none, 0s)
   expect line.admit(line.offers(), 1h) is none
 }
+
+test "a group waits for its opening, even while everyone above it is absent" {
+  var line = Line(interval: 1s, grace: 30s, opens: [0s, 0s, 1m, 1m, 1m])
+  for at, group in [Group.junior, Group.senior] {
+    _ = line.join(at + 1, group, Home { server: 1, order: 0 })
+  }
+
+  expect line.admit(line.offers(without: [2]), 0s) is none
+  expect line.next_student(line.offers(), 1s) == 2
+  expect line.admit(line.offers(), 1m - 1us) is none
+  expect line.next_student(line.offers(), 1m) == 1
+}

@@ -111,6 +111,11 @@ test "a bad command line is refused" with scenarios {
       ("explode@1m", "isn't a change"),
       ("crash:5@1s", "there is no server 5 at 1s"),
       ("add@1s --churn 2", "--churn can't be used with a CHANGE"),
+      ("open:junior@1s add@1s --churn 2", "--churn can't be used with a CHANGE"),
+      ("open:junior@-1s", "open:junior@-1s"),
+      ("open:staff@1m", "open:staff@1m"),
+      ("open:junior@1m open:junior@2m", "open:junior@2m"),
+      ("open:senior@10m open:junior@5m", "open:junior@5m"),
     ] {
       run = run_command(arguments)
       expect run.exit_code == 2 and run.stdout == "" and run.stderr.contains(message)

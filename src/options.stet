@@ -1,5 +1,6 @@
 import cli
 import ./network { Percent, Period }
+import ./timetable
 
 pub type Count = Int where it >= 0, "can't be negative"
 pub type Span = Duration where it >= 0s, "can't be negative"
@@ -8,7 +9,8 @@ pub type Span = Duration where it >= 0s, "can't be negative"
 pub data Options {
   // add@TIME, retire:SERVER@TIME, crash:SERVER@TIME or cut:SERVER@TIME+LENGTH
   changes: List<Text> = [],
-  churn: Count? = none,      // how many random changes to make if no CHANGE is given (5 by default)
+  // how many random changes to make if no CHANGE is to a server (5 by default)
+  churn: Count? = none,
   students: Count = 5000,    // how many students come
   servers: Count = 4,        // how many servers there are at first, numbered from 1
   rush: Span = 1m,           // how long students keep arriving
@@ -23,7 +25,9 @@ pub data Options {
   until: Span? = none,       // stop the clock at this time
   seed: Int = 1,             // the same seed gives the same morning
   all: Bool = false,         // list every student, and not a sample
-} where changes.is_empty() or churn is none, "--churn can't be used with a CHANGE"
+}
+  where churn is none or changes.all(word => timetable.is_step(word)),
+    "--churn can't be used with a CHANGE"
 
 pub Options is cli.Cli {
   changes as "CHANGE",

@@ -15,6 +15,11 @@ pub table Group | rank: Int | title: Str {
 // So a rank can index a list that follows `Group.all`.
 claim every group: Group { group.rank == Int(group) }
 
+// When each group opens, by rank.
+pub type Openings = [Duration; 5]
+
+pub const all_open: Openings = [0s; 5]
+
 pub data Place { group: Group, arrival: Arrival }
 pub data Receipt { student: Student, place: Place }
 

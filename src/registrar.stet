@@ -5,7 +5,7 @@ import ./forecast { Board, Inflow }
 import ./line { Entry, Home, Line }
 import ./offer { Offers, ServerId }
 import ./protocol { CheckIn, Envelope, Notice, Order, Report, ToRegistrar }
-import ./receipt { Arrival, Group, Place, Receipt, Student, is_earlier }
+import ./receipt { Arrival, Group, Openings, Place, Receipt, Student, is_earlier }
 
 part boards, handovers
 
@@ -72,6 +72,7 @@ pub type Registrar {
   claim every method {
     @line.interval == old @line.interval and @line.grace == old @line.grace
   }
+  claim every method { @line.opens == old @line.opens }
 
   // Nobody is ever left waiting on a server that's lost or retired. This isn't a claim on every
   // value, since it doesn't hold partway through a handover.
@@ -110,13 +111,15 @@ pub fn Registrar.new(
   servers: [ServerId],
   interval: Duration,
   grace: Duration,
+  opens: Openings = receipt.all_open,
 ) -> Registrar {
   claim result.line.interval == interval and result.line.grace == grace
+  claim result.line.opens == opens
   claim result.strands_nobody()
   claim result.roster == old roster
 
   Registrar {
-    line: Line(interval, grace),
+    line: Line(interval, grace, opens),
     roster,
     members: Map.of(servers, id => (id, Member { duty: :serving })),
   }

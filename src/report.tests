@@ -1,4 +1,5 @@
 import ./changes
+import ./options { Options }
 
 // The report on three seniors, of whom the first leaves at 10s.
 fn report_if_first_is(back: Duration?, plan: List<Text> = []) -> Text {
@@ -28,4 +29,15 @@ test "a spell with no server shows in the timeline, and as two moves for each st
   expect report.contains("server 1 retires, and leaves 3 students with no server")
   expect report.contains("inherit: server 2, the only one, takes 3 students")
   expect rows_with("2 moves", report).size == 3
+}
+
+test "the timetable's lines come first at their time, in the order given, once they've happened" {
+  words: List<Text> = ["add@5s", "open:junior@5s", "open:senior@5s", "open:first-year@1m"]
+  var morning = Simulation(Options { changes: words, students: 3, until: 5s })
+  _ = morning.run()
+  expect timeline.lines(morning) == [
+    "  0:05.0  admission opens to junior students",
+    "  0:05.0  admission opens to senior students",
+    "  0:05.0  server 5 starts",
+  ]
 }

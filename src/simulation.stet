@@ -13,6 +13,7 @@ import ./receipt { Group, Student }
 import ./registrar { Registrar }
 import ./server { Server }
 import ./tab { Tab }
+import ./timetable { Measure, Step, Timetable, is_step }
 
 // A run is given up once nobody has gone in for this long, beyond all that it could be waiting for.
 const patience = 10m
@@ -26,6 +27,7 @@ type Event =
   | report(ServerId)
   | wake(TabId)
   | change(Action)
+  | step(Measure)
 
 pub type Ending =
   | everyone_done
@@ -38,12 +40,14 @@ pub data ChangeMade { at: Duration, action: Action, server: ServerId }
 pub type Simulation {
   pub readonly options: Options,
   pub readonly crowd: List<Person>,
+  pub readonly schedule: Timetable,
   pub readonly registrar: Registrar,
   pub readonly servers: Map<ServerId, Server> = Map(),  // those that are up
   pub readonly tabs: List<Tab> = [],
   pub readonly network: Network,
   pub readonly agenda: Agenda<Event> = Agenda.new(),
   pub readonly changes_made: List<ChangeMade> = [],
+  pub readonly steps_taken: List<Step> = [],
   pub readonly audit: Audit,
   audited_places: Size = 0,
   servers_started: Size = 0,
@@ -57,17 +61,24 @@ pub type Simulation {
 // Each use of chance has its own stream, so that other faults don't make a different crowd.
 pub fn Simulation.new(options: Options) -> Simulation {
   var crowd_rng = random.stream(options.seed, 0), churn_rng = random.stream(options.seed, 3)
-  plan = if options.changes.is_empty() {
+  schedule = timetable.parse_all(options.changes.filter(word => is_step(word)))
+  server_changes = options.changes.filter(word => not is_step(word))
+  plan = if server_changes.is_empty() {
     count = options.churn else default_churn
     changes.generate(count, options.servers, options.expected_length(), edit churn_rng)
   } else {
-    changes.parse_all(options.changes, options.servers)
+    changes.parse_all(server_changes, options.servers)
   }
 
-  Simulation.of(options, crowd.generate(options, edit crowd_rng), plan)
+  Simulation.of(options, crowd.generate(options, edit crowd_rng), plan, schedule)
 }
 
-fn Simulation.of(options: Options, people: [Person], plan: [Change]) -> Simulation {
+fn Simulation.of(
+  options: Options,
+  people: [Person],
+  plan: [Change],
+  schedule: Timetable = Timetable {},
+) -> Simulation {
   var roster = Map<Student, Group>()
   for at, person in people { roster[at + 1] = person.group }
 
@@ -76,12 +87,21 @@ fn Simulation.of(options: Options, people: [Person], plan: [Change]) -> Simulati
   var simulation = Simulation {
     options,
     crowd: people,
-    registrar: Registrar(roster, first_servers, options.interval, options.grace),
+    schedule,
+    registrar: Registrar(
+      roster,
+      first_servers,
+      options.interval,
+      options.grace,
+      schedule.openings(),
+    ),
     network: Network(faults, random.stream(options.seed, 1)),
     audit: Audit(first_servers, options.interval, options.grace),
     balancer: random.stream(options.seed, 2),
   }
 
+  // The steps are added first, so that each comes before anything else at its time.
+  for step in schedule.steps { simulation.plan(step.at, :step(step.measure)) }
   for timer in [Event.admit, Event.watch, Event.publish] { simulation.agenda.add(0s, timer) }
   for _ in first_servers { _ = simulation.start_server() }
   for change in plan { simulation.plan(change.at, :change(change.action)) }
@@ -167,6 +187,7 @@ fn Simulation.handle(edit self, take event: Event, now: Duration) {
     :change(action) => if @change(action, now) is some(id) {
       @changes_made.push(ChangeMade { at: now, action, server: id })
     }
+    :step(measure) => @steps_taken.push(Step { at: now, measure })
     :admit => {
       @registrar.admit(now)
       @agenda.add(now + @options.interval, :admit)

@@ -406,3 +406,33 @@ test "an answer that comes too late isn't reported as a student's estimate" {
   expect simulation.run() == :everyone_done
   expect simulation.unseen_estimates() == []
 }
+
+// A senior and two juniors wait from the start, and one may go in every 10 seconds.
+fn timetabled(words: [Text]) -> Simulation {
+  people = [Group.senior, Group.junior, Group.junior].map(group => Person { group, arrives: 0s })
+  chosen = Options { servers: 1, interval: 10s, loss: 0 }
+  Simulation.of(chosen, people, plan: [], schedule: timetable.parse_all(words))
+}
+
+fn admission_times(words: [Text]) -> List<Duration> {
+  var simulation = timetabled(words)
+  expect simulation.run() == :everyone_done
+  expect simulation.audit.breaches.is_empty()
+  simulation.registrar.line.admissions.map(admission => admission.at)
+}
+
+test "a group goes in from the first slot after it opens, however long that takes" {
+  expect admission_times(["open:junior@40s"]) == [10s, 40s, 50s]
+  expect admission_times(["open:junior@40001ms"]) == [10s, 50s, 60s]
+  expect admission_times(["open:priority@30m"]) == [30m, 30m + 10s, 30m + 20s]
+}
+
+test "a timetable changes neither the crowd nor the random server changes" {
+  chosen = Options { students: 20, interval: 2s, rush: 10s, churn: each(none, 3), until: 40s }
+  var plain = Simulation(chosen)
+  var timed = Simulation(Options { ..chosen, changes: ["open:junior@30s"] })
+  _ = plain.run()
+  _ = timed.run()
+  expect timed.crowd == plain.crowd
+  expect timed.changes_made == plain.changes_made and plain.changes_made.size >= 3
+}

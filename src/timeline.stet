@@ -1,14 +1,17 @@
-// The story of a run: what was done to the servers, and what the registrar did about it.
+// The story of a run: the timetable's steps, what was done to the servers, and what the registrar
+// did about it.
 
 import ./registrar { Handover }
 import ./simulation { ChangeMade, Simulation }
+import ./timetable { Measure }
 
 // A gap between admissions is worth a line if it's this much longer than the interval.
 const notable_pause = 2s
 
 pub fn lines(morning: Simulation) -> List<Text> {
   var events: List<(Duration, Text)> =
-    morning.changes_made.map(made => (made.at, describe_change(made)))
+    morning.steps_taken.map(step => (step.at, describe_measure(step.measure)))
+  for made in morning.changes_made { events.push((made.at, describe_change(made))) }
   for handover in morning.registrar.handovers {
     events.push((handover.at, describe_handover(handover)))
   }
@@ -23,6 +26,12 @@ pub fn lines(morning: Simulation) -> List<Text> {
 
   events.sort_by(event => event.0)
   events.map(((at, what)) => "{clock(at).pad_start(8)}  {what}")
+}
+
+fn describe_measure(measure: Measure) -> Text {
+  match measure {
+    :open(group) => "admission opens to {group.title} students"
+  }
 }
 
 fn describe_change(made: ChangeMade) -> Text {

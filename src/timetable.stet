@@ -1,0 +1,76 @@
+// The registrar's timetable for the morning, as the user wrote it.
+
+import ./changes { parse_span }
+import ./receipt { Group, Openings }
+
+pub data Step { at: Duration, measure: Measure }
+
+pub type Measure = open(Group)
+
+// The steps are in order of time, and then in the order given.
+pub data Timetable { steps: List<Step> = [] }
+
+// Each has the word that's at fault.
+pub type BadStep =
+  | malformed(Text)
+  | no_such_group(Text)
+  | opened_twice(Text, first: Text)
+  | opens_early(Text, higher: Group)
+
+// Whether a CHANGE is meant for the timetable, and not for a server.
+pub fn is_step(word: Str) -> Bool { word.cut('@').0.cut(':').0 is "open" }
+
+// Reads steps such as `open:junior@5m`.
+pub fn parse_all(words: [Text]) -> Timetable {
+  claim never panics
+
+  var steps = words.map(word => parse(word))
+  check_openings(words, steps)
+  steps.sort_by(step => step.at)
+  Timetable { steps }
+}
+
+fn parse(word: Str) -> Step {
+  (what, some(when)) = word.cut('@') else fail BadStep.malformed(word)
+  (start, length) = when.cut('+')
+  at = parse_span(start) else fail BadStep.malformed(word)
+  (verb, subject) = what.cut(':')
+  measure: Measure = match (verb, subject, length) {
+    ("open", some(title), none) => :open(
+      Group.all.first_where(group => group.title == title) else fail BadStep.no_such_group(word)
+    )
+    else => fail BadStep.malformed(word)
+  }
+
+  Step { at, measure }
+}
+
+// The line goes in by group, so a higher group that opened later would hold up a lower one.
+fn check_openings(words: [Text], steps: [Step]) {
+  proved require words.size == steps.size
+
+  for index, step in steps {
+    :open(group) = step.measure else continue
+    for other_index, other in steps {
+      :open(other_group) = other.measure else continue
+      if other_group == group and other_index < index {
+        fail BadStep.opened_twice(words[index], words[other_index])
+      }
+
+      if other_group.rank < group.rank and step.at < other.at {
+        fail BadStep.opens_early(words[index], other_group)
+      }
+    }
+  }
+}
+
+// A group with no opening of its own opens with the one above it, and the first at 0s.
+pub fn Timetable.openings(self) -> Openings {
+  var opens = receipt.all_open
+  for step in @steps {
+    :open(group) = step.measure else continue
+    for rank in group.rank..opens.size { opens[rank] = max(opens[rank], step.at) }
+  }
+
+  opens
+}
