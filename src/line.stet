@@ -28,6 +28,7 @@ pub type Line {
   pub readonly interval: Duration,  // the least time between two admissions
   pub readonly grace: Duration,
   pub readonly opens: Openings,
+  pub readonly paused_until: Duration = 0s,
   pub readonly admissions: List<Admission> = [],
   pub readonly entries: List<Entry> = [],  // in order of arrival
   pub readonly arrivals: Map<Student, Arrival> = Map(),
@@ -74,6 +75,7 @@ pub type Line {
 
   claim every method { @interval == old @interval and @grace == old @grace }
   claim every method { @opens == old @opens }
+  claim every method except [pause] { @paused_until == old @paused_until }
 
   // No receipt or admission is ever changed or withdrawn.
   claim every method { keeps_receipts(old @entries, @entries) }
@@ -191,6 +193,13 @@ pub fn Line.move(edit self, arrival: Arrival, home: Home?, now: Duration) {
   entry.grace_ends = max(now + @grace, entry.grace_ends else now)
 }
 
+// Nobody goes in until this time. It doesn't cut short a longer pause.
+pub fn Line.pause(edit self, until: Duration) {
+  claim @paused_until == max(old @paused_until, until)
+
+  @paused_until = max(@paused_until, until)
+}
+
 spec fn keeps_turn(entry: Entry, offers: Offers, now: Duration) -> Bool {
   entry.turn is none and (is_in_grace(entry, now) or not is_reported_absent(entry, offers))
 }
@@ -252,6 +261,9 @@ pub fn Line.admit(edit self, offers: Offers, now: Duration) -> Receipt? {
     }
   }
 
+  // Nobody goes in during a pause.
+  claim result is none or now >= old @paused_until
+
   // No slot is spent on a student who isn't there.
   claim if result is some(admitted) {
     any entry in old @entries { entry.receipt == admitted and is_present(entry, offers) }
@@ -260,6 +272,7 @@ pub fn Line.admit(edit self, offers: Offers, now: Duration) -> Receipt? {
   // When an admission is due, and the next student is there and their group is open, they do go in.
   claim every entry in old @entries {
     if ((old @admissions).last() is not some(last) or now - last.at >= @interval)
+        and now >= @paused_until
         and now >= @opens[entry.receipt.place.group.rank]
         and is_next(old @entries, entry, offers, now)
         and is_present(entry, offers) {
@@ -273,6 +286,7 @@ pub fn Line.admit(edit self, offers: Offers, now: Duration) -> Receipt? {
 
   claim if result is none { identical(self, old self) }
 
+  if now < @paused_until { return none }
   if @admissions.last() is some(last) and now - last.at < @interval { return none }
   next = try find_next(@entries, offers, now)
   if @entries[next].standing(offers, now) != :ready { return none }

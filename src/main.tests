@@ -113,6 +113,7 @@ test "a bad command line is refused" with scenarios {
       ("add@1s --churn 2", "--churn can't be used with a CHANGE"),
       ("open:junior@1s add@1s --churn 2", "--churn can't be used with a CHANGE"),
       ("open:junior@-1s", "open:junior@-1s"),
+      ("pause@1m+-1s", "pause@1m+-1s"),
       ("open:staff@1m", "open:staff@1m"),
       ("open:junior@1m open:junior@2m", "open:junior@2m"),
       ("open:senior@10m open:junior@5m", "open:junior@5m"),
@@ -423,5 +424,72 @@ test "it is stuck when someone who stayed isn't in" with scenarios {
     Waits
     group   admitted  median estimate  median wait  longest wait  moved  passed
     senior         1           0:10.0       0:10.0        0:10.0      0       0
+    """)
+}
+
+const six_on_one = "--extra-tabs 0 --quit 0 --students 6 --interval 10s --servers 1 --churn 0"
+
+test "pauses may overlap, and an earlier estimate doesn't foresee them" with scenarios {
+  arguments = "{six_on_one} pause@20s+15s pause@30s+20s"
+  expect_report(arguments, exit_code: 0, """
+    At 1:30.0, everyone who stayed knows that they're in.
+    6 students in 6 tabs: 6 admitted, 0 still in line, 0 without a place.
+    663 messages: 0 lost, 0 repeated.
+
+    Timeline
+      0:20.0  admission is paused for 0:15.0
+      0:30.0  admission is paused for 0:20.0
+      0:50.0  admission resumes after 0:40.0
+
+    Admission order
+    turn      at  student  group       arrival  estimate  waited  notes
+       1  0:10.0        3  senior            3    0:10.0  0:10.0
+       2  0:50.0        5  senior            5    0:20.0  0:50.0
+       3  1:00.0        1  junior            1    0:30.0  1:00.0
+       4  1:10.0        6  sophomore         6    0:40.0  1:10.0
+       5  1:20.0        2  first-year        2    0:50.0  1:20.0
+       6  1:30.0        4  first-year        4    1:00.0  1:30.0
+
+    Waits
+    group       admitted  median estimate  median wait  longest wait  moved  passed
+    senior             2           0:20.0       0:50.0        0:50.0      0       0
+    junior             1           0:30.0       1:00.0        1:00.0      0       0
+    sophomore          1           0:40.0       1:10.0        1:10.0      0       0
+    first-year         2           1:00.0       1:30.0        1:30.0      0       0
+    """)
+}
+
+test "servers change and grace periods run during a pause" with scenarios {
+  arguments = "{two_servers} --students 8 --quit 30 pause@65s+20s retire:1@72s"
+  expect_report(arguments, exit_code: 0, """
+    At 1:50.0, everyone who stayed knows that they're in.
+    8 students in 8 tabs: 7 admitted, 1 still in line, 0 without a place.
+    1,144 messages: 0 lost, 0 repeated.
+
+    Timeline
+      1:05.0  admission is paused for 0:20.0
+      1:12.0  server 1 is asked to retire
+      1:12.0  merge: server 1 hands 2 students to server 2
+      1:50.0  admission resumes after 0:50.0
+
+    Admission order
+    turn      at  student  group       arrival  estimate  waited  notes
+       1  0:10.0        3  senior            3    0:10.0  0:10.0
+       2  0:20.0        6  senior            6    0:20.0  0:20.0
+       3  0:30.0        8  senior            8    0:30.0  0:30.0
+       4  0:40.0        1  junior            1    0:40.0  0:40.0
+       5  0:50.0        4  junior            4    0:50.0  0:50.0
+       6  1:00.0        7  junior            7    1:00.0  1:00.0
+       7  1:50.0        2  first-year        2    1:20.0  1:50.0  1 move
+
+    Still in line
+    student  group      arrival  last told  ahead  to wait  notes
+          5  sophomore        5     0:16.0      5   0:54.0  1 move, passed, gave up
+
+    Waits
+    group       admitted  median estimate  median wait  longest wait  moved  passed
+    senior             3           0:20.0       0:20.0        0:30.0      0       0
+    junior             3           0:50.0       0:50.0        1:00.0      0       0
+    first-year         1           1:20.0       1:50.0        1:50.0      1       0
     """)
 }

@@ -73,6 +73,7 @@ pub type Registrar {
     @line.interval == old @line.interval and @line.grace == old @line.grace
   }
   claim every method { @line.opens == old @line.opens }
+  claim every method except [pause] { @line.paused_until == old @line.paused_until }
 
   // Nobody is ever left waiting on a server that's lost or retired. This isn't a claim on every
   // value, since it doesn't hold partway through a handover.
@@ -346,6 +347,13 @@ fn notice_for(entry: Entry) -> Notice? {
   Notice { receipt: entry.receipt, status: :assigned(home.server) }
 }
 
+// The slots go on during a pause, and are lost.
+pub fn Registrar.pause(edit self, lasts: Duration, now: Duration) {
+  claim @line.paused_until == max(old @line.paused_until, now + lasts)
+
+  @line.pause(now + lasts)
+}
+
 // Call this once in each admission interval. A slot that nobody can use is lost.
 pub fn Registrar.admit(edit self, now: Duration) {
   // Nobody is passed in their grace period, or unless their own server's offer calls them absent.
@@ -356,6 +364,9 @@ pub fn Registrar.admit(edit self, now: Duration) {
       }
     }
   }
+
+  // Nobody goes in during a pause.
+  claim if now < old @line.paused_until { @line.admissions == old @line.admissions }
 
   @last_slot = now
   receipt = @line.admit(@offers, now) else return

@@ -187,7 +187,7 @@ fn Simulation.handle(edit self, take event: Event, now: Duration) {
     :change(action) => if @change(action, now) is some(id) {
       @changes_made.push(ChangeMade { at: now, action, server: id })
     }
-    :step(measure) => @steps_taken.push(Step { at: now, measure })
+    :step(measure) => @take_step(measure, now)
     :admit => {
       @registrar.admit(now)
       @agenda.add(now + @options.interval, :admit)
@@ -208,6 +208,18 @@ fn Simulation.handle(edit self, take event: Event, now: Duration) {
       @agenda.add(now + protocol.report_period, :report(id))
     }
   }
+}
+
+fn Simulation.take_step(edit self, measure: Measure, now: Duration) {
+  match measure {
+    :open(_) => {}  // The registrar has known of it from the start.
+    :pause(lasts) => {
+      @registrar.pause(lasts, now)
+      @last_planned = max(@last_planned, now + lasts)
+    }
+  }
+
+  @steps_taken.push(Step { at: now, measure })
 }
 
 // Returns the server that was changed, or none if it's already down. Nobody tells the registrar.

@@ -436,3 +436,14 @@ test "a timetable changes neither the crowd nor the random server changes" {
   expect timed.crowd == plain.crowd
   expect timed.changes_made == plain.changes_made and plain.changes_made.size >= 3
 }
+
+test "a pause takes the slot at its start, and leaves the one at its end" {
+  expect admission_times(["pause@20s+10s"]) == [10s, 30s, 40s]
+  expect admission_times(["pause@20s+0s"]) == [10s, 20s, 30s]
+  expect admission_times(["pause@21s+8s"]) == [10s, 20s, 30s]
+  expect admission_times(["pause@0s+30m"]) == [30m, 30m + 10s, 30m + 20s]
+}
+
+test "a short pause doesn't end a longer one" {
+  expect admission_times(["pause@15s+1m", "pause@20s+5s"]) == [10s, 80s, 90s]
+}

@@ -31,6 +31,7 @@ pub fn lines(morning: Simulation) -> List<Text> {
 fn describe_measure(measure: Measure) -> Text {
   match measure {
     :open(group) => "admission opens to {group.title} students"
+    :pause(lasts) => "admission is paused for {clock(lasts)}"
   }
 }
 

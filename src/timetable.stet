@@ -5,7 +5,7 @@ import ./receipt { Group, Openings }
 
 pub data Step { at: Duration, measure: Measure }
 
-pub type Measure = open(Group)
+pub type Measure = open(Group) | pause(lasts: Duration)
 
 // The steps are in order of time, and then in the order given.
 pub data Timetable { steps: List<Step> = [] }
@@ -18,9 +18,9 @@ pub type BadStep =
   | opens_early(Text, higher: Group)
 
 // Whether a CHANGE is meant for the timetable, and not for a server.
-pub fn is_step(word: Str) -> Bool { word.cut('@').0.cut(':').0 is "open" }
+pub fn is_step(word: Str) -> Bool { word.cut('@').0.cut(':').0 is "open" | "pause" }
 
-// Reads steps such as `open:junior@5m`.
+// Reads steps such as `open:junior@5m` and `pause@2m+30s`.
 pub fn parse_all(words: [Text]) -> Timetable {
   claim never panics
 
@@ -39,6 +39,7 @@ fn parse(word: Str) -> Step {
     ("open", some(title), none) => :open(
       Group.all.first_where(group => group.title == title) else fail BadStep.no_such_group(word)
     )
+    ("pause", none, some(lasts)) => :pause(parse_span(lasts) else fail BadStep.malformed(word))
     else => fail BadStep.malformed(word)
   }
 

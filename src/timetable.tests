@@ -5,8 +5,18 @@ test "a group with no opening of its own opens with the one above it" {
 }
 
 test "a step that makes no sense is refused" {
-  word =
-    each("open", "open:junior", "open@1m", "open:junior@", "open:junior@-1s", "open:junior@1m+1s")
+  word = each(
+    "open",
+    "open:junior",
+    "open@1m",
+    "open:junior@",
+    "open:junior@-1s",
+    "open:junior@1m+1s",
+    "pause@1m",
+    "pause@-1s+5s",
+    "pause@1s+-5s",
+    "pause:junior@1s+5s",
+  )
   expect is_step(word)
   expect parse_all([word]) fails :malformed(_)
 }
