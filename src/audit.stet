@@ -9,6 +9,7 @@ import ./offer { ServerId }
 import ./protocol { Notice, Report, ToServer }
 import ./receipt { Group, Receipt, Student }
 import ./stay { Stay }
+import ./timetable { Timetable }
 
 pub table Rule | broken: Str {
   same_receipt | "was shown a group or an arrival number that isn't theirs"
@@ -42,8 +43,9 @@ type Position = (Int, Int, Student)
 fn position(held: Receipt) -> Position { (Int(held.place.group), held.place.arrival, held.student) }
 
 pub type Audit {
-  interval: Duration,
+  first_interval: Duration,
   grace: Duration,
+  schedule: Timetable,
   pub readonly histories: Map<Student, History> = Map(),
   pub readonly breaches: List<Breach> = [],
   pub readonly admitted: Size = 0,
@@ -54,8 +56,13 @@ pub type Audit {
   passed: SortedSet<Position> = SortedSet.new(),  // the rest of them
 }
 
-pub fn Audit.new(servers: [ServerId], interval: Duration, grace: Duration) -> Audit {
-  Audit { interval, grace, fleet: Fleet(servers, grace) }
+pub fn Audit.new(
+  servers: [ServerId],
+  interval: Duration,
+  grace: Duration,
+  schedule: Timetable = Timetable {},
+) -> Audit {
+  Audit { first_interval: interval, grace, schedule, fleet: Fleet(servers, grace) }
 }
 
 pub fn Audit.joined(
@@ -152,7 +159,8 @@ pub fn Audit.went_in(
   student = shown.student
   if @histories[student].receipt != shown { @breach(:same_receipt, student, now) }
   if @histories[student].turn is not none { @breach(:one_turn, student, now) }
-  if @last_admission is some(last) and now - last < @interval { @breach(:rate, student, now) }
+  interval = @schedule.interval_at(now) else @first_interval
+  if @last_admission is some(last) and now - last < interval { @breach(:rate, student, now) }
 
   @admitted += 1
   @last_admission = now

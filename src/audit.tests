@@ -227,3 +227,15 @@ test "a notice to a student who has no place is found" {
   audit.told(1, Notice { receipt: ann, status: :waiting(1, none) }, 1s)
   expect audit.findings() == [(:same_receipt, 1)]
 }
+
+fn three_waiting_under(words: [Text]) -> Audit {
+  Audit { ..three_waiting(), schedule: timetable.parse_all(words) }
+}
+
+test "the pace is judged by the interval in force at the later admission" {
+  var audit = three_waiting_under(["interval:5s@3s", "interval:100ms@4s"])
+  audit.let_in(cho, 1s)
+  audit.let_in(ann, 3s)
+  audit.let_in(ben, 4s)
+  expect audit.findings() == [(:rate, ann.student)]
+}

@@ -34,7 +34,7 @@ pub fn Registrar.publish(edit self, now: Duration) {
     issued: entries.size,
     line: queues.flat_map(queue => queue),
     interval: @line.interval,
-    next_slot: max(@last_slot + @line.interval - now, 0s),
+    next_slot: max(@next_slot - now, 0s),
     inflows,
     window: now - @marks[0].at,
   })

@@ -19,13 +19,18 @@ pub data Entry {
 
 // A student's number in the order of admission.
 pub type Turn = Int where it >= 1
-pub data Admission { receipt: Receipt, at: Duration }
+
+pub data Admission {
+  receipt: Receipt,
+  at: Duration,
+  interval: Duration,  // the one that was in force
+}
 
 // Whether a waiting student can go in, can't yet but mustn't be passed, or may be passed.
 pub type Standing = ready | held | absent
 
 pub type Line {
-  pub readonly interval: Duration,  // the least time between two admissions
+  pub readonly interval: Duration,  // the least time from the last admission to the next
   pub readonly grace: Duration,
   pub readonly opens: Openings,
   pub readonly paused_until: Duration = 0s,
@@ -65,16 +70,18 @@ pub type Line {
     }
   }
 
-  // Admission never runs faster than its rate.
-  claim every at in 1..@admissions.size { @admissions[at].at - @admissions[at - 1].at >= @interval }
+  // Two admissions are never closer than the interval in force at the later one.
+  claim every at in 1..@admissions.size {
+    @admissions[at].at - @admissions[at - 1].at >= @admissions[at].interval
+  }
 
   // Nobody goes in before their group opens.
   claim every admission in @admissions {
     admission.at >= @opens[admission.receipt.place.group.rank]
   }
 
-  claim every method { @interval == old @interval and @grace == old @grace }
-  claim every method { @opens == old @opens }
+  claim every method { @grace == old @grace and @opens == old @opens }
+  claim every method except [set_interval] { @interval == old @interval }
   claim every method except [pause] { @paused_until == old @paused_until }
 
   // No receipt or admission is ever changed or withdrawn.
@@ -200,6 +207,12 @@ pub fn Line.pause(edit self, until: Duration) {
   @paused_until = max(@paused_until, until)
 }
 
+pub fn Line.set_interval(edit self, interval: Duration) {
+  claim @interval == interval
+
+  @interval = interval
+}
+
 spec fn keeps_turn(entry: Entry, offers: Offers, now: Duration) -> Bool {
   entry.turn is none and (is_in_grace(entry, now) or not is_reported_absent(entry, offers))
 }
@@ -281,7 +294,7 @@ pub fn Line.admit(edit self, offers: Offers, now: Duration) -> Receipt? {
   }
 
   claim if result is some(receipt) {
-    @admissions == old @admissions + [Admission { receipt, at: now }]
+    @admissions == old @admissions + [Admission { receipt, at: now, interval: @interval }]
   }
 
   claim if result is none { identical(self, old self) }
@@ -294,7 +307,7 @@ pub fn Line.admit(edit self, offers: Offers, now: Duration) -> Receipt? {
   receipt = @entries[next].receipt
   if now < @opens[receipt.place.group.rank] { return none }
 
-  @admissions.push(Admission { receipt, at: now })
+  @admissions.push(Admission { receipt, at: now, interval: @interval })
   @entries[next].turn = @admissions.size
   receipt
 }

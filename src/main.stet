@@ -40,8 +40,9 @@ fn explain_change(problem: BadChange) -> LogLine {
 
 fn explain_step(problem: BadStep) -> LogLine {
   match problem {
-    :malformed(word) => "{word} isn't a change like open:junior@5m or pause@2m+30s"
+    :malformed(word) => "{word} isn't a change like open:junior@5m, pause@2m+30s or interval:1s@3m"
     :no_such_group(word) => "{word} doesn't name priority, senior, junior, sophomore or first-year"
+    :too_fast(word) => "{word} has an interval under 1ms"
     :opened_twice(word, first) => "{word} opens the same group as {first}"
     :opens_early(word, higher) => "{word} is earlier than the opening for {higher.title} students"
   }

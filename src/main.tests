@@ -114,6 +114,7 @@ test "a bad command line is refused" with scenarios {
       ("open:junior@1s add@1s --churn 2", "--churn can't be used with a CHANGE"),
       ("open:junior@-1s", "open:junior@-1s"),
       ("pause@1m+-1s", "pause@1m+-1s"),
+      ("interval:0s@1m", "interval:0s@1m"),
       ("open:staff@1m", "open:staff@1m"),
       ("open:junior@1m open:junior@2m", "open:junior@2m"),
       ("open:senior@10m open:junior@5m", "open:junior@5m"),
@@ -491,5 +492,34 @@ test "servers change and grace periods run during a pause" with scenarios {
     senior             3           0:20.0       0:20.0        0:30.0      0       0
     junior             3           0:50.0       0:50.0        1:00.0      0       0
     first-year         1           1:20.0       1:50.0        1:50.0      1       0
+    """)
+}
+
+test "the interval can be changed, and is told of as it was written" with scenarios {
+  arguments = "{six_on_one} interval:30s@20s interval:4s@47s"
+  expect_report(arguments, exit_code: 0, """
+    At 0:59.0, everyone who stayed knows that they're in.
+    6 students in 6 tabs: 6 admitted, 0 still in line, 0 without a place.
+    470 messages: 0 lost, 0 repeated.
+
+    Timeline
+      0:20.0  the interval is now 30s
+      0:47.0  the interval is now 4s
+
+    Admission order
+    turn      at  student  group       arrival  estimate  waited  notes
+       1  0:10.0        3  senior            3    0:10.0  0:10.0
+       2  0:40.0        5  senior            5    0:20.0  0:40.0
+       3  0:47.0        1  junior            1    0:30.0  0:47.0
+       4  0:51.0        6  sophomore         6    0:40.0  0:51.0
+       5  0:55.0        2  first-year        2    0:50.0  0:55.0
+       6  0:59.0        4  first-year        4    1:00.0  0:59.0
+
+    Waits
+    group       admitted  median estimate  median wait  longest wait  moved  passed
+    senior             2           0:20.0       0:40.0        0:40.0      0       0
+    junior             1           0:30.0       0:47.0        0:47.0      0       0
+    sophomore          1           0:40.0       0:51.0        0:51.0      0       0
+    first-year         2           1:00.0       0:59.0        0:59.0      0       0
     """)
 }

@@ -40,6 +40,7 @@ pub type Registrar {
   pub readonly line: Line,
   pub readonly roster: Map<Student, Group>,
   pub readonly handovers: List<Handover> = [],
+  pub readonly next_slot: Duration = 0s,
   members: Map<ServerId, Member>,
   offers: Offers = Map(),
   last_slot: Duration = 0s,
@@ -70,10 +71,14 @@ pub type Registrar {
   }
   claim every method { line.keeps_grace(old @line.entries, @line.entries) }
   claim every method {
-    @line.interval == old @line.interval and @line.grace == old @line.grace
+    @line.grace == old @line.grace and @line.opens == old @line.opens
   }
-  claim every method { @line.opens == old @line.opens }
+  claim every method except [set_interval] { @line.interval == old @line.interval }
   claim every method except [pause] { @line.paused_until == old @line.paused_until }
+
+  // Nothing else shifts the slots.
+  claim every method except [admit, set_interval] { @next_slot == old @next_slot }
+  claim every method except [admit] { @last_slot == old @last_slot }
 
   // Nobody is ever left waiting on a server that's lost or retired. This isn't a claim on every
   // value, since it doesn't hold partway through a handover.
@@ -354,21 +359,33 @@ pub fn Registrar.pause(edit self, lasts: Duration, now: Duration) {
   @line.pause(now + lasts)
 }
 
-// Call this once in each admission interval. A slot that nobody can use is lost.
+pub fn Registrar.set_interval(edit self, interval: Duration, now: Duration) {
+  claim @line.interval == interval and @next_slot == max(@last_slot + interval, now)
+
+  @line.set_interval(interval)
+  @next_slot = max(@last_slot + interval, now)
+}
+
+// Call this at each `next_slot`. A slot that nobody can use is lost.
 pub fn Registrar.admit(edit self, now: Duration) {
   // Nobody is passed in their grace period, or unless their own server's offer calls them absent.
   claim every admission in @line.admissions[(old @line.admissions).size..] {
-    admission.at == now and every entry in old @line.entries {
-      if entry.turn is none and is_earlier(entry.receipt.place, admission.receipt.place) {
-        line.is_reported_absent(entry, old @offers) and not line.is_in_grace(entry, now)
+    admission.at == now
+      and admission.interval == @line.interval
+      and every entry in old @line.entries {
+        if entry.turn is none and is_earlier(entry.receipt.place, admission.receipt.place) {
+          line.is_reported_absent(entry, old @offers) and not line.is_in_grace(entry, now)
+        }
       }
-    }
   }
 
   // Nobody goes in during a pause.
   claim if now < old @line.paused_until { @line.admissions == old @line.admissions }
 
+  claim @last_slot == now and @next_slot == now + @line.interval
+
   @last_slot = now
+  @next_slot = now + @line.interval
   receipt = @line.admit(@offers, now) else return
   home =
     @line.entries[receipt.place.arrival - 1].home else panic("a student went in from no server")

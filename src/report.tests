@@ -41,3 +41,19 @@ test "the timetable's lines come first at their time, in the order given, once t
     "  0:05.0  server 5 starts",
   ]
 }
+
+fn resumptions(words: [Text]) -> List<Text> {
+  var morning = simulation.timetabled(words)
+  _ = morning.run()
+  timeline.lines(morning).filter(event => event.contains("resumes"))
+}
+
+test "a gap is told of only if it's 2 seconds longer than every interval in force during it" {
+  expect resumptions(["interval:1s@21999ms", "interval:1m@11s"]) == []
+  expect resumptions(["pause@11s+11s", "interval:1s@15s"])
+    == ["  0:22.0  admission resumes after 0:12.0"]
+  expect resumptions(["pause@11s+11s", "interval:11s@14s", "interval:1s@15s"]) == []
+
+  // An interval that's replaced at its own time is never in force.
+  expect resumptions(["pause@11s+11s", "interval:1m@15s", "interval:1s@15s"]).size == 1
+}

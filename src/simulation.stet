@@ -96,7 +96,7 @@ fn Simulation.of(
       schedule.openings(),
     ),
     network: Network(faults, random.stream(options.seed, 1)),
-    audit: Audit(first_servers, options.interval, options.grace),
+    audit: Audit(first_servers, options.interval, options.grace, schedule),
     balancer: random.stream(options.seed, 2),
   }
 
@@ -146,7 +146,7 @@ pub fn Simulation.run(edit self) -> Ending {
   while not @open_tabs.is_empty() {
     last_admission = @registrar.line.admissions.last()?.at else 0s
     waits_from = max(max(last_admission, @last_planned) + patience, @last_return)
-    give_up = waits_from + @options.grace + @options.interval
+    give_up = waits_from + @options.grace + @registrar.line.interval
     deadline = min(give_up, @options.until else give_up)
     event = @agenda.next(deadline)
       else return if deadline == give_up { @ending_if_given_up() } else { :out_of_time }
@@ -188,9 +188,10 @@ fn Simulation.handle(edit self, take event: Event, now: Duration) {
       @changes_made.push(ChangeMade { at: now, action, server: id })
     }
     :step(measure) => @take_step(measure, now)
-    :admit => {
+    // A slot's timer isn't canceled when the interval changes, so it may be out of date.
+    :admit => if now == @registrar.next_slot {
       @registrar.admit(now)
-      @agenda.add(now + @options.interval, :admit)
+      @agenda.add(@registrar.next_slot, :admit)
     }
     :watch => {
       @registrar.watch(now)
@@ -216,6 +217,10 @@ fn Simulation.take_step(edit self, measure: Measure, now: Duration) {
     :pause(lasts) => {
       @registrar.pause(lasts, now)
       @last_planned = max(@last_planned, now + lasts)
+    }
+    :interval(length, _) => {
+      @registrar.set_interval(length, now)
+      @agenda.add(@registrar.next_slot, :admit)
     }
   }
 

@@ -408,7 +408,7 @@ test "an answer that comes too late isn't reported as a student's estimate" {
 }
 
 // A senior and two juniors wait from the start, and one may go in every 10 seconds.
-fn timetabled(words: [Text]) -> Simulation {
+pub fn timetabled(words: [Text]) -> Simulation {
   people = [Group.senior, Group.junior, Group.junior].map(group => Person { group, arrives: 0s })
   chosen = Options { servers: 1, interval: 10s, loss: 0 }
   Simulation.of(chosen, people, plan: [], schedule: timetable.parse_all(words))
@@ -446,4 +446,25 @@ test "a pause takes the slot at its start, and leaves the one at its end" {
 
 test "a short pause doesn't end a longer one" {
   expect admission_times(["pause@15s+1m", "pause@20s+5s"]) == [10s, 80s, 90s]
+}
+
+test "a new interval counts from the last slot, used or not, and starts no sooner than it's set" {
+  expect admission_times(["interval:30s@20s"]) == [10s, 40s, 70s]
+  expect admission_times(["interval:2s@17s"]) == [10s, 17s, 19s]
+  expect admission_times(["interval:10s@15s"]) == [10s, 20s, 30s]
+  expect admission_times(["interval:3s@0s"]) == [3s, 6s, 9s]
+  expect admission_times(["pause@15s+10s", "interval:7s@26s"]) == [10s, 27s, 34s]
+}
+
+test "of two intervals for the same time, the later word stands" {
+  expect admission_times(["interval:2s@17s", "interval:30s@17s"]) == [10s, 40s, 70s]
+  expect admission_times(["interval:30s@17s", "interval:2s@17s"]) == [10s, 17s, 19s]
+}
+
+test "giving up allows for the interval then in force" {
+  expect admission_times(["interval:20m@15s"]) == [10s, 20m + 10s, 40m + 10s]
+
+  chosen = Options { students: 1, loss: 100, rush: 0s, extra_tabs: 0, away: 0, quit: 0, churn: 0 }
+  var stuck = Simulation(Options { ..chosen, interval: 1h, changes: ["interval:5s@20m"] })
+  expect stuck.run() == :stalled and stuck.agenda.now == 20m + 10m + 30s + 5s
 }

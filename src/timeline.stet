@@ -5,7 +5,8 @@ import ./registrar { Handover }
 import ./simulation { ChangeMade, Simulation }
 import ./timetable { Measure }
 
-// A gap between admissions is worth a line if it's this much longer than the interval.
+// A gap between admissions is worth a line if it's this much longer than every interval in force
+// during it.
 const notable_pause = 2s
 
 pub fn lines(morning: Simulation) -> List<Text> {
@@ -19,7 +20,8 @@ pub fn lines(morning: Simulation) -> List<Text> {
   admissions = morning.registrar.line.admissions
   for turn in 1..admissions.size {
     gap = admissions[turn].at - admissions[turn - 1].at
-    if gap >= morning.options.interval + notable_pause {
+    longest = longest_interval(morning, admissions[turn - 1].at, admissions[turn].at)
+    if gap >= longest + notable_pause {
       events.push((admissions[turn].at, "admission resumes after {clock(gap)}"))
     }
   }
@@ -28,10 +30,22 @@ pub fn lines(morning: Simulation) -> List<Text> {
   events.map(((at, what)) => "{clock(at).pad_start(8)}  {what}")
 }
 
+fn longest_interval(morning: Simulation, from: Duration, to: Duration) -> Duration {
+  var longest = morning.schedule.interval_at(from) else morning.options.interval
+  for step in morning.schedule.steps {
+    if from < step.at <= to and morning.schedule.interval_at(step.at) is some(interval) {
+      longest = max(longest, interval)
+    }
+  }
+
+  longest
+}
+
 fn describe_measure(measure: Measure) -> Text {
   match measure {
     :open(group) => "admission opens to {group.title} students"
     :pause(lasts) => "admission is paused for {clock(lasts)}"
+    :interval(_, written) => "the interval is now {written}"
   }
 }
 

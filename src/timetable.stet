@@ -1,11 +1,12 @@
 // The registrar's timetable for the morning, as the user wrote it.
 
 import ./changes { parse_span }
+import ./network { Period }
 import ./receipt { Group, Openings }
 
 pub data Step { at: Duration, measure: Measure }
 
-pub type Measure = open(Group) | pause(lasts: Duration)
+pub type Measure = open(Group) | pause(lasts: Duration) | interval(Period, written: Text)
 
 // The steps are in order of time, and then in the order given.
 pub data Timetable { steps: List<Step> = [] }
@@ -14,13 +15,14 @@ pub data Timetable { steps: List<Step> = [] }
 pub type BadStep =
   | malformed(Text)
   | no_such_group(Text)
+  | too_fast(Text)
   | opened_twice(Text, first: Text)
   | opens_early(Text, higher: Group)
 
 // Whether a CHANGE is meant for the timetable, and not for a server.
-pub fn is_step(word: Str) -> Bool { word.cut('@').0.cut(':').0 is "open" | "pause" }
+pub fn is_step(word: Str) -> Bool { word.cut('@').0.cut(':').0 is "open" | "pause" | "interval" }
 
-// Reads steps such as `open:junior@5m` and `pause@2m+30s`.
+// Reads steps such as `open:junior@5m`, `pause@2m+30s` and `interval:1s@3m`.
 pub fn parse_all(words: [Text]) -> Timetable {
   claim never panics
 
@@ -40,6 +42,10 @@ fn parse(word: Str) -> Step {
       Group.all.first_where(group => group.title == title) else fail BadStep.no_such_group(word)
     )
     ("pause", none, some(lasts)) => :pause(parse_span(lasts) else fail BadStep.malformed(word))
+    ("interval", some(written), none) => {
+      span = parse_span(written) else fail BadStep.malformed(word)
+      :interval(Period.of(span) else fail BadStep.too_fast(word), written)
+    }
     else => fail BadStep.malformed(word)
   }
 
@@ -74,4 +80,13 @@ pub fn Timetable.openings(self) -> Openings {
   }
 
   opens
+}
+
+// The interval that's in force at this time, or none if it hasn't been changed yet.
+pub fn Timetable.interval_at(self, now: Duration) -> Duration? {
+  for step in reverse @steps {
+    if step.at <= now and step.measure is :interval(length, _) { return length }
+  }
+
+  none
 }

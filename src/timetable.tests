@@ -16,6 +16,10 @@ test "a step that makes no sense is refused" {
     "pause@-1s+5s",
     "pause@1s+-5s",
     "pause:junior@1s+5s",
+    "interval@1m",
+    "interval:-1s@1m",
+    "interval:1s@-1m",
+    "interval:1s@1m+1s",
   )
   expect is_step(word)
   expect parse_all([word]) fails :malformed(_)
@@ -35,4 +39,9 @@ test "a group can't open twice, or before a higher one" {
   words: List<Text> =
     each(["open:priority@2m", "open:junior@1m"], ["open:junior@1m", "open:priority@2m"])
   expect parse_all(words) fails :opens_early("open:junior@1m", :priority)
+}
+
+test "an interval is at least 1ms" {
+  expect parse_all(["interval:999us@1m"]) fails :too_fast(_)
+  expect parse_all(["interval:1ms@1m"]).interval_at(1m) == 1ms
 }
