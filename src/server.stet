@@ -70,11 +70,16 @@ spec fn Server.are_connected(self, places: [Place], now: Duration) -> Bool {
   }
 }
 
-// An offer has enough students to last for two seconds, in case the next few reports are lost.
+// The server goes by this interval until a board tells it of another.
 pub fn Server.new(id: ServerId, admission_interval: Duration) -> Server {
+  Server { id, offer_size: offer_size_for(admission_interval) }
+}
+
+// An offer has enough students to last for two seconds, in case the next few reports are lost.
+fn offer_size_for(admission_interval: Duration) -> Size {
   require admission_interval > 0s
 
-  Server { id, offer_size: 2s / admission_interval + 1 }
+  2s / admission_interval + 1
 }
 
 // The server goes on serving its students until the registrar has moved them.
@@ -133,6 +138,7 @@ pub fn Server.receive(edit self, message: ToServer, now: Duration, edit out: Lis
     :check_in(check_in) => out.push(@check_in(check_in, now))
     :board(board) => if @board is not some(held) or held.at < board.at {
       @board = board
+      @offer_size = offer_size_for(board.interval)
       @remind_newcomers(now, edit out)
     }
     :relay(tab, notice) => out.push(:to_tab(tab, notice))

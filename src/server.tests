@@ -63,8 +63,8 @@ test "a missing, borrowed, altered or unknown receipt is looked up, and connects
   expect server.offer(0s).ready.is_empty()
 }
 
-fn board_of(at: Duration) -> ToServer {
-  board = Board { at, issued: 0, line: [], interval: 2s, next_slot: 0s, inflows: [], window: 0s }
+fn board_of(at: Duration, interval: Duration = 2s) -> ToServer {
+  board = Board { at, issued: 0, line: [], interval, next_slot: 0s, inflows: [], window: 0s }
   :board(Frozen.of(board))
 }
 
@@ -86,4 +86,13 @@ test "a retiring server asks to leave, and runs until it's told to stop" {
   expect server.phase == :leaving
   _ = server.replies(:orders(1, [:release(ann.place, 2), :stop]))
   expect server.phase == :stopped
+}
+
+test "the size of an offer follows the interval on the newest board" {
+  var server = server_after([:welcome(ann, 1), :welcome(ben, 2), :welcome(cho, 3)])
+  _ = server.replies(board_of(2s, interval: 1s))
+  _ = server.replies(board_of(1s, interval: 10s))
+  expect server.offer(2s).ready.size == 3
+  _ = server.replies(board_of(3s, interval: 10s))
+  expect server.offer(3s).ready.size == 1
 }

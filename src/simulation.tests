@@ -468,3 +468,22 @@ test "giving up allows for the interval then in force" {
   var stuck = Simulation(Options { ..chosen, interval: 1h, changes: ["interval:5s@20m"] })
   expect stuck.run() == :stalled and stuck.agenda.now == 20m + 10m + 30s + 5s
 }
+
+test "within a few seconds of a change, the line really keeps the new pace" (
+  servers: Few,
+  seed: u8,
+) {
+  set_time_limit(120s)
+  plan: List<Text> = ["interval:100ms@30s"]
+  simulation = finished(Options {
+    students: 120,
+    servers,
+    rush: 5s,
+    interval: 10s,
+    churn: 0,
+    changes: plan,
+    seed,
+  })
+
+  expect simulation.registrar.line.admissions.count(admission => 35s <= admission.at < 40s) == 50
+}
