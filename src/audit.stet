@@ -21,6 +21,8 @@ pub table Rule | broken: Str {
   unreported   | "was passed though their server hadn't said that they were absent"
   misreported  | "was passed while connected, on their server's false word"
   rate         | "went in too soon after the one before"
+  unopened     | "went in before their group opened"
+  paused       | "went in during a pause"
 }
 
 pub data Breach { at: Duration, student: Student, rule: Rule }
@@ -161,12 +163,24 @@ pub fn Audit.went_in(
   if @histories[student].turn is not none { @breach(:one_turn, student, now) }
   interval = @schedule.interval_at(now) else @first_interval
   if @last_admission is some(last) and now - last < interval { @breach(:rate, student, now) }
+  if @is_unopened(@histories[student].receipt.place.group, now) { @breach(:unopened, student, now) }
+  if @is_paused(now) { @breach(:paused, student, now) }
 
   @admitted += 1
   @last_admission = now
   @histories[student].turn = @admitted
   @stays[student] = none
   @note_passing(position(@histories[student].receipt), now, server_of)
+}
+
+fn Audit.is_unopened(self, group: Group, now: Duration) -> Bool {
+  @schedule.steps.any(
+    step => step.measure is :open(named) and Int(named) <= Int(group) and now < step.at
+  )
+}
+
+fn Audit.is_paused(self, now: Duration) -> Bool {
+  @schedule.steps.any(step => step.measure is :pause(lasts) and step.at <= now < step.at + lasts)
 }
 
 fn Audit.note_passing(

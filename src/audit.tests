@@ -239,3 +239,17 @@ test "the pace is judged by the interval in force at the later admission" {
   audit.let_in(ben, 4s)
   expect audit.findings() == [(:rate, ann.student)]
 }
+
+test "someone who goes in before their group opens, or the one above it, is found" {
+  var audit = three_waiting_under([each("open:senior@1m", "open:priority@1m"), "open:junior@2m"])
+  now = each(1m - 1us, 1m)
+  audit.let_in(ann, now)
+  expect audit.findings().has((:unopened, ann.student)) == (now < 1m)
+}
+
+test "someone who goes in from the start of a pause up to its end is found" {
+  var audit = three_waiting_under(["pause@10s+20s", "pause@15s+1s"])
+  now = each(10s - 1us, 10s, 30s - 1us, 30s)
+  audit.let_in(cho, now)
+  expect audit.findings() == if 10s <= now < 30s { [(:paused, cho.student)] } else { [] }
+}

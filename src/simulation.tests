@@ -487,3 +487,10 @@ test "within a few seconds of a change, the line really keeps the new pace" (
 
   expect simulation.registrar.line.admissions.count(admission => 35s <= admission.at < 40s) == 50
 }
+
+test "a registrar that doesn't know of an opening is found out" {
+  var simulation = timetabled(["open:junior@25s"])
+  simulation.registrar = Registrar(simulation.registrar.roster, [1], interval: 10s, grace: 30s)
+  _ = simulation.run()
+  expect simulation.audit.breaches.map(found => (found.at, found.rule)) == [(20s, :unopened)]
+}
