@@ -35,6 +35,8 @@ pub fn Registrar.publish(edit self, now: Duration) {
     line: queues.flat_map(queue => queue),
     interval: @line.interval,
     next_slot: max(@next_slot - now, 0s),
+    opens: @line.opens,
+    paused_until: @line.paused_until,
     inflows,
     window: now - @marks[0].at,
   })

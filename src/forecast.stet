@@ -1,18 +1,20 @@
 // Positions and estimated waits. They're only advice, and no admission depends on them.
 
-import ./receipt { Group, Place }
+import ./receipt { Group, Openings, Place }
 
 pub data Outlook { ahead: Size, wait: Duration }
 
 // A snapshot of the whole line, which lets a server place its own students among everyone else's.
 pub data Board {
   at: Duration,
-  issued: Size,           // how many places had been given out
-  line: List<Place>,      // in order, without the students who may be passed
-  interval: Duration,     // between admissions
-  next_slot: Duration,    // how long it was until the next one
-  inflows: List<Inflow>,  // one for each group
-  window: Duration,       // how far back `Inflow.recent` goes
+  issued: Size,         // how many places had been given out
+  line: List<Place>,    // in order, without the students who may be passed
+  interval: Duration,   // between admissions
+  next_slot: Duration,  // how long it was until the next one
+  opens: Openings,
+  paused_until: Duration,  // by the pauses that had begun
+  inflows: List<Inflow>,   // one for each group
+  window: Duration,        // how far back `Inflow.recent` goes
 }
 
 pub data Inflow {
@@ -23,17 +25,63 @@ pub data Inflow {
 
 // Returns none if the student arrived after the snapshot.
 pub fn Board.outlook(self, place: Place) -> Outlook? {
+  // No estimate ends before the student's group opens, or before the pause does.
+  claim if result is some(outlook) {
+    @at + outlook.wait >= @opens[place.group.rank] and @at + outlook.wait >= @paused_until
+  }
+
   if place.arrival > @issued { return none }
 
   ahead = @line.partition_point(other => other.is_before(place))
-  Outlook { ahead, wait: @next_slot + @interval * (ahead + @overtakers(place.group, ahead)) }
+  var start = @first_slot(:priority)
+  var slot = start + @turns_before(place.group, ahead, :priority, start)
+
+  // The line may run dry before a later group opens, and then starts afresh with that group.
+  for front in Group.all[1..place.group.rank + 1] {
+    later = @first_slot(front)
+    if later <= start { continue }
+
+    start = later
+    slot = max(slot, start + @turns_before(place.group, ahead, front, start))
+  }
+
+  Outlook { ahead, wait: @next_slot + @interval * slot }
+}
+
+// The first slot that a group could use. Slots are counted from the next one, which is 0.
+fn Board.first_slot(self, group: Group) -> Int {
+  closed_for = max(@opens[group.rank], @paused_until) - (@at + @next_slot)
+  if closed_for <= 0s { 0 } else { closed_for.micros().ceil_div(@interval.micros()) }
+}
+
+// How many go in before a student from the slot `start` on, if the groups above `front` have used
+// earlier slots. Those of the other higher groups who arrive until then have had to wait.
+fn Board.turns_before(self, group: Group, ahead: Size, front: Group, start: Int) -> Int {
+  gone = @line.partition_point(other => other.group.rank < front.rank)
+  come_and_gone = @arrivals(0, front.rank, start)
+  come_to_wait = @arrivals(front.rank, group.rank, start)
+  waiting = ahead - gone + come_to_wait
+  waiting + @overtakers(group, waiting, come_and_gone + come_to_wait)
+}
+
+// How many students whose rank is in `from..to` are likely to arrive in the time for these slots.
+fn Board.arrivals(self, from: Int, to: Int, slots: Int) -> Int {
+  if slots == 0 { return 0 }
+
+  among = @inflows.filter(inflow => from <= inflow.group.rank < to)
+  recent = among.sum(inflow => inflow.recent)
+  if recent == 0 { return 0 }
+
+  likely = F64(recent) * (@interval * slots).float_seconds() / @window.float_seconds()
+  likely.round().to_int_clamped(0, among.sum(inflow => inflow.expected))
 }
 
 // How many students of higher priority are likely to arrive during the wait, and go first. If they
-// take a share s of the turns, the n who are ahead now take n / (1 - s) turns to go in.
-fn Board.overtakers(self, group: Group, ahead: Size) -> Int {
+// take a share s of the turns, the n who are ahead now take n / (1 - s) turns to go in. Some of
+// those who are expected may have been `counted` already.
+fn Board.overtakers(self, group: Group, ahead: Size, counted: Size) -> Int {
   higher = @inflows.filter(inflow => inflow.group.rank < group.rank)
-  expected = higher.sum(inflow => inflow.expected)
+  expected = higher.sum(inflow => inflow.expected) - counted
   taken = @interval * higher.sum(inflow => inflow.recent)
   if taken == 0s { return 0 }
   if taken >= @window { return expected }

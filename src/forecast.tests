@@ -1,11 +1,21 @@
+import arrays
+
 // Ten juniors are waiting, one goes in each second, and seniors are still arriving.
-fn outlook_of(arrival: Int, recent: Size, expected: Size) -> Outlook? {
+fn outlook_of(
+  arrival: Int,
+  recent: Size,
+  expected: Size,
+  opens: Openings = receipt.all_open,
+  paused_until: Duration = 0s,
+) -> Outlook? {
   board = Board {
     at: 10s,
     issued: 10,
     line: List.filled_by(10, at => Place { group: :junior, arrival: at + 1 }),
     interval: 1s,
     next_slot: 500ms,
+    opens,
+    paused_until,
     inflows: [
       Inflow { group: :senior, recent, expected },
       Inflow { group: :junior, recent: 10, expected: 500 },
@@ -26,4 +36,54 @@ test "it allows for higher groups that are still arriving, up to all who are on 
   expect outlook_of(7, recent: 5, expected: 100) == Outlook { ahead: 6, wait: 12.5s }
   expect outlook_of(7, recent: 5, expected: 2) == Outlook { ahead: 6, wait: 8.5s }
   expect outlook_of(7, recent: 10, expected: 100) == Outlook { ahead: 6, wait: 106.5s }
+}
+
+// A senior arrives every 2 seconds, and 20 slots are closed to the juniors.
+test "higher groups that arrive may use the slots before an opening, but not those in a pause" {
+  opens = [0s, 0s, 30s, 30s, 30s]
+  expect outlook_of(7, recent: 5, expected: 100, opens)?.wait == 20.5s + 12s
+  expect outlook_of(7, recent: 5, expected: 12, opens)?.wait == 20.5s + 8s
+  expect outlook_of(7, recent: 5, expected: 10, opens)?.wait == 20.5s + 6s
+  expect outlook_of(7, recent: 5, expected: 100, paused_until: 30s)?.wait == 20.5s + 32s
+  expect outlook_of(7, recent: 5, expected: 100, opens: [30s; 5])?.wait == 20.5s + 32s
+}
+
+test "a flood of higher groups may outlast the opening" {
+  opens = [0s, 0s, 30s, 30s, 30s]
+  expect outlook_of(7, recent: 20, expected: 30, opens)?.wait == 36.5s
+  expect outlook_of(7, recent: 20, expected: 15, opens)?.wait == 26.5s
+}
+
+type Seconds = Int where 0 <= it <= 60
+type Tenths = Int where 1 <= it <= 50
+
+test "with nobody else to come, an estimate is for the slot that going in by turns would give" (
+  groups: [Group],
+  openings: [Seconds; 5],
+  pause: Seconds,
+  interval: Tenths,
+  next_slot: Tenths,
+) {
+  var line = List.filled_by(groups.size, at => Place { group: groups[at], arrival: at + 1 })
+  line.sort_by(place => place.key())
+  var opens = arrays.map(openings, seconds => seconds * 1s)
+  opens.sort()
+  board = Board {
+    at: 10s,
+    issued: line.size,
+    line,
+    interval: interval * 100ms,
+    next_slot: (next_slot - 1) * 100ms,
+    opens,
+    paused_until: pause * 1s,
+    inflows: Group.all.map(group => Inflow { group, recent: 3, expected: 0 }),
+    window: 9s,
+  }
+
+  var slot = board.at + board.next_slot
+  for ahead, place in line {
+    while slot < opens[place.group.rank] or slot < board.paused_until { slot += board.interval }
+    expect board.outlook(place) == Outlook { ahead, wait: slot - board.at }
+    slot += board.interval
+  }
 }

@@ -64,7 +64,18 @@ test "a missing, borrowed, altered or unknown receipt is looked up, and connects
 }
 
 fn board_of(at: Duration, interval: Duration = 2s) -> ToServer {
-  board = Board { at, issued: 0, line: [], interval, next_slot: 0s, inflows: [], window: 0s }
+  board = Board {
+    at,
+    issued: 0,
+    line: [],
+    interval,
+    next_slot: 0s,
+    opens: receipt.all_open,
+    paused_until: 0s,
+    inflows: [],
+    window: 0s,
+  }
+
   :board(Frozen.of(board))
 }
 
