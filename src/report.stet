@@ -145,15 +145,18 @@ fn waits_by_group(morning: Simulation) -> Text {
   admissions = morning.registrar.line.admissions
   groups =
     Group.all.filter(group => admissions.any(admission => admission.receipt.place.group == group))
-  headings = [
+  var headings: List<Str> = [
     "group", "admitted", "median estimate", "median wait", "longest wait", "moved", "passed",
   ]
+  has_openings = morning.schedule.steps.any(step => step.measure is :open(_))
+  if has_openings { headings.extend(["opens", "last in"]) }
+
   listing("Waits", headings, groups, true, group => {
     members = admissions.filter(admission => admission.receipt.place.group == group)
     histories = members.map(admission => morning.audit.histories[admission.receipt.student])
     waits = members.map(admission => waited(morning, admission))
     estimates = members.filter_map(admission => first_estimate(morning, admission.receipt.student))
-    [
+    var cells: List<Text> = [
       "{group.title}",
       members.size.with_commas(),
       clock_or_dash(median(estimates)),
@@ -162,6 +165,13 @@ fn waits_by_group(morning: Simulation) -> Text {
       histories.count(history => history.moves > 0).with_commas(),
       histories.count(history => history.was_passed).with_commas(),
     ]
+
+    if has_openings {
+      cells.push(clock(morning.registrar.line.opens[group.rank]))
+      cells.push(clock_or_dash(members.last()?.at))
+    }
+
+    cells
   })
 }
 
