@@ -494,3 +494,109 @@ test "a registrar that doesn't know of an opening is found out" {
   _ = simulation.run()
   expect simulation.audit.breaches.map(found => (found.at, found.rule)) == [(20s, :unopened)]
 }
+
+type Tenths = Int where 1 <= it <= 50
+type Ruling = pause(Seconds) | interval(Tenths)
+
+// A group that has a delay opens so long after the last one that has.
+fn words_of(delays: [Seconds?], rulings: [(Seconds, Ruling)]) -> List<Text> {
+  var words = rulings.map(((at, ruling)) => match ruling {
+    :pause(lasts) => "pause@{at}s+{lasts}s"
+    :interval(tenths) => "interval:{tenths}00ms@{at}s"
+  })
+
+  var opens = 0
+  for rank, group in Group.all {
+    opens += delays[rank] else continue
+    words.push("open:{group.title}@{opens}s")
+  }
+
+  words
+}
+
+test "under any timetable, no rule is broken and no estimate ends before its group opens" (
+  delays: [Seconds?; 5],
+  rulings: [(Seconds, Ruling)],
+  mishaps: [(Seconds, Mishap)],
+  weather: Weather,
+  seed: u8,
+) {
+  set_time_limit(120s)
+  chosen = Options {
+    students: 15,
+    servers: 2,
+    rush: 20s,
+    interval: 2s,
+    grace: 10s,
+    away: 30,
+    quit: 15,
+    loss: weather.loss,
+    repeats: weather.repeats,
+    delay: weather.delay * 1ms,
+    seed,
+  }
+
+  var rng = random.new(seed)
+  schedule = timetable.parse_all(words_of(delays, rulings))
+  var simulation =
+    Simulation.of(chosen, crowd.generate(chosen, edit rng), plan_of(mishaps), schedule)
+  expect simulation.run() == :everyone_done
+  expect simulation.audit.breaches.is_empty()
+  for _, history in simulation.audit.histories {
+    opens = delays[..history.receipt.place.group.rank + 1].sum(delay => delay else 0) * 1s
+    for recorded in [history.first_estimate, history.last_estimate] {
+      if recorded is some(estimate) { expect estimate.shown + estimate.outlook.wait >= opens }
+    }
+  }
+}
+
+// The ticket's rules, a tenth of a second at a time, for students who are all there by 100ms. The
+// servers need a moment to learn of an interval under a second, so in its first 2 seconds a slot
+// counts only if it was `used`.
+fn plain_times(
+  groups: [Group],
+  delays: [Seconds?],
+  rulings: [(Seconds, Ruling)],
+  used: [Duration],
+) -> List<Duration> {
+  var times = List<Duration>(), interval = 20, last_slot = 0, tenth = 0
+  ranks = groups.map(group => group.rank).sorted()
+  while times.size < ranks.size {
+    var is_paused = false, is_settling = false
+    for (at, ruling) in rulings {
+      match ruling {
+        :pause(lasts) => if at * 10 <= tenth < (at + lasts) * 10 { is_paused = true }
+        :interval(tenths) => {
+          if at * 10 == tenth { interval = tenths }
+          if at * 10 <= tenth < (at + 2) * 10 and tenths < 10 { is_settling = true }
+        }
+      }
+    }
+
+    if tenth - last_slot >= interval {
+      last_slot = tenth
+      opens = delays[..ranks[times.size] + 1].sum(delay => delay else 0) * 10
+      is_missed = is_settling and not used.has(tenth * 100ms)
+      if not is_paused and tenth >= opens and not is_missed { times.push(tenth * 100ms) }
+    }
+
+    tenth += 1
+  }
+
+  times
+}
+
+test "on a calm morning, students go in just when the timetable says" (
+  groups: Bunch,
+  delays: [Seconds?; 5],
+  rulings: [(Seconds, Ruling)],
+) {
+  set_time_limit(120s)
+  people = groups.map(group => Person { group, arrives: 0s })
+  chosen = Options { servers: 1, interval: 2s, loss: 0, delay: 1ms }
+  schedule = timetable.parse_all(words_of(delays, rulings))
+  var simulation = Simulation.of(chosen, people, plan: [], schedule)
+  expect simulation.run() == :everyone_done
+  times = simulation.registrar.line.admissions.map(admission => admission.at)
+  expect times == plain_times(groups, delays, rulings, used: times)
+}

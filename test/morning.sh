@@ -41,3 +41,20 @@ grep -q "^At 9:.*everyone who stayed knows that they're in" report
 { "$PROGRAM" --all 2> complaint || echo $? > code; } | true
 test "$(cat code)" = 4
 grep -q 'the report was lost' complaint
+
+# On a morning with openings, each later group starts on time, and its median estimate is within
+# 10 seconds of its median wait. The columns are group, admitted, estimate and wait.
+"$PROGRAM" --churn 0 --away 0 --quit 0 --all \
+  open:junior@5m open:sophomore@10m open:first-year@15m > report
+check_order 5000
+test "$(admissions | awk '!seen[$4]++ && $4 !~ /priority|senior/ { printf "%s %s ", $4, $2 }')" \
+  = 'junior 5:00.0 sophomore 10:00.0 first-year 15:00.0 '
+sed -n '/^Waits$/,/^$/p' report | awk '
+  function seconds(time) { split(time, clock, ":"); return clock[1] * 60 + clock[2] }
+  /^(junior|sophomore|first-year) / && (seconds($3) - seconds($4)) ^ 2 <= 100 { near++ }
+  END { exit near != 3 }'
+
+# After a change from 10s to 100ms, the line has its new pace within five seconds.
+"$PROGRAM" --churn 0 --away 0 --quit 0 --interval 10s interval:100ms@2m --all > report
+check_order 5000
+test "$(admissions | awk '$2 ~ /^2:(0[5-9]|[1-5])/' | wc -l)" -eq 550
