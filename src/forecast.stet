@@ -42,7 +42,8 @@ pub fn Board.outlook(self, place: Place) -> Outlook? {
     if later <= start { continue }
 
     start = later
-    slot = max(slot, start + @turns_before(place.group, ahead, front, start))
+    gone = @line.partition_point(other => other.group.rank < front.rank)
+    slot = max(slot, start + @turns_before(place.group, ahead - gone, front, start))
   }
 
   Outlook { ahead, wait: @next_slot + @interval * slot }
@@ -55,12 +56,12 @@ fn Board.first_slot(self, group: Group) -> Int {
 }
 
 // How many go in before a student from the slot `start` on, if the groups above `front` have used
-// earlier slots. Those of the other higher groups who arrive until then have had to wait.
+// earlier slots, and aren't counted in `ahead`. Arrivals in the other higher groups have had to
+// wait.
 fn Board.turns_before(self, group: Group, ahead: Size, front: Group, start: Int) -> Int {
-  gone = @line.partition_point(other => other.group.rank < front.rank)
   come_and_gone = @arrivals(0, front.rank, start)
   come_to_wait = @arrivals(front.rank, group.rank, start)
-  waiting = ahead - gone + come_to_wait
+  waiting = ahead + come_to_wait
   waiting + @overtakers(group, waiting, come_and_gone + come_to_wait)
 }
 
