@@ -12,6 +12,12 @@ type Mark { at: Duration, issued: Size }
 
 // Call this once in each `board_period`. Each server gets the board in reply to its next report.
 pub fn Registrar.publish(edit self, now: Duration) {
+  claim @board is some(board)
+    and board.at == now
+    and board.opens == @line.opens
+    and board.paused_until == @line.paused_until
+    and board.interval == @line.interval
+
   entries = @line.entries
   @marks.push_back(Mark { at: now, issued: entries.size })
   longest_window = max(@line.interval * window_slots, least_window)

@@ -15,7 +15,7 @@ pub data Board {
   paused_until: Duration,  // by the pauses that had begun
   inflows: List<Inflow>,   // one for each group
   window: Duration,        // how far back `Inflow.recent` goes
-}
+} where at >= 0s and interval > 0s and next_slot >= 0s
 
 pub data Inflow {
   group: Group,
@@ -37,15 +37,19 @@ pub fn Board.outlook(self, place: Place) -> Outlook? {
   var slot = start + @turns_before(place.group, ahead, :priority, start)
 
   // The line may run dry before a later group opens, and then starts afresh with that group.
-  for front in Group.all[1..place.group.rank + 1] {
+  for rank in 1..place.group.rank + 1 {
+    invariant slot >= start and start >= @first_slot(Group.all[rank - 1])
+
+    front = Group.all[rank]
     later = @first_slot(front)
     if later <= start { continue }
 
     start = later
-    gone = @line.partition_point(other => other.group.rank < front.rank)
+    gone = @line.partition_point(other => other.group.rank < rank)
     slot = max(slot, start + @turns_before(place.group, ahead - gone, front, start))
   }
 
+  proof @stays_open(place.group, slot)
   Outlook { ahead, wait: @next_slot + @interval * slot }
 }
 
@@ -55,10 +59,15 @@ fn Board.first_slot(self, group: Group) -> Int {
   if closed_for <= 0s { 0 } else { closed_for.micros().ceil_div(@interval.micros()) }
 }
 
+proof fn Board.stays_open(self, group: Group, slot: Int) {
+  require slot >= @first_slot(group)
+  claim @at + (@next_slot + @interval * slot) >= max(@opens[group.rank], @paused_until)
+}
+
 // How many go in before a student from the slot `start` on, if the groups above `front` have used
 // earlier slots, and aren't counted in `ahead`. Arrivals in the other higher groups have had to
 // wait.
-fn Board.turns_before(self, group: Group, ahead: Size, front: Group, start: Int) -> Int {
+fn Board.turns_before(self, group: Group, ahead: Size, front: Group, start: Int) -> Size {
   come_and_gone = @arrivals(0, front.rank, start)
   come_to_wait = @arrivals(front.rank, group.rank, start)
   waiting = ahead + come_to_wait

@@ -71,8 +71,21 @@ fn check_openings(words: [Text], steps: [Step]) {
   }
 }
 
+spec fn Step.holds_back(self, group: Group) -> Bool {
+  @measure is :open(named) and named.rank <= group.rank
+}
+
 // A group with no opening of its own opens with the one above it, and the first at 0s.
 pub fn Timetable.openings(self) -> Openings {
+  claim every group: Group {
+    every step in @steps { not step.holds_back(group) or result[group.rank] >= step.at }
+  }
+
+  claim every group: Group {
+    result[group.rank] == 0s
+      or any step in @steps { step.holds_back(group) and result[group.rank] == step.at }
+  }
+
   var opens = receipt.all_open
   for step in @steps {
     :open(group) = step.measure else continue
