@@ -14,6 +14,7 @@ Build it with `stet build`, and then:
     tmp/main --until 3m             # who's still in line then, and what they were last told
     tmp/main --loss 30 --repeats 50 --delay 2s --extra-tabs 100
     tmp/main add@1m retire:2@90s crash:1@2m cut:3@4m+20s
+    tmp/main open:junior@5m open:sophomore@10m pause@6m+30s interval:250ms@7m
     tmp/main --help
 
 | Change | What happens to the students |
@@ -30,6 +31,23 @@ silence start the count afresh. It doesn't wait with `--grace 0s`, or if no serv
 The rule has limits: a server that stays up long enough still costs grace periods each time that it
 drops out, and so does one that's the only server. With a very short grace, or several unsteady
 servers that take turns, that can still hold up the line for as long as it goes on (see NOTES.md).
+
+Three more kinds of change make up the registrar's timetable:
+
+| Change | What happens to admission |
+|-|-|
+| `open:GROUP@TIME` | Nobody in the group goes in before TIME, though they can take their places. |
+| `pause@TIME+LENGTH` | Nobody goes in from TIME up to, but not including, TIME+LENGTH. |
+| `interval:LENGTH@TIME` | The next slot is LENGTH after the last, or at TIME if that's later. Slots are then LENGTH apart. |
+
+The groups are priority, senior, junior, sophomore and first-year. One with no opening of its own
+opens with the one above it, and priority at 0s. A group can't open twice, or before a higher one.
+Pauses may overlap, and an interval is at least 1ms. A slot that's closed or paused is lost.
+
+The registrar knows the openings from the start, so estimates allow for them. It learns of a pause
+or an interval only at its TIME, so earlier estimates don't. If any opening is given, the report's
+Waits also says when each group opened, and when its last student went in. These three aren't server
+changes: the random ones still happen as the seed has them, unless you add `--churn 0`.
 
 Times print as minutes and seconds. The same options give the same run, and `--seed` gives another.
 It exits with 1 if the audit found a broken rule, 2 for a bad command line, 3 if the line got stuck,
@@ -57,10 +75,13 @@ waits. Each slot also looks through the whole ledger, so a very short `--interva
 - The **registrar** (src/registrar.stet) keeps the ledger of places (src/line.stet), and admits by
   merging the servers' offers. It moves students by numbered orders, which it repeats until they're
   acknowledged. An offer made before a student's latest move can't speak for them, so the line
-  waits for a server that's behind, and doesn't take its word that they're gone.
+  waits for a server that's behind, and doesn't take its word that they're gone. Once a second it
+  takes a snapshot of the line, with the openings, the pause and the interval. Servers work out
+  estimates from that (src/forecast.stet), and how many students to offer.
 
 The nodes use no clock or network of their own. src/simulation.stet delivers their messages
-(src/protocol.stet) and fires their timers.
+(src/protocol.stet), fires their timers and tells the registrar of its timetable's steps
+(src/timetable.stet).
 
 ## What's proved
 
@@ -84,9 +105,15 @@ Each proof of a node is about that node alone, whatever messages reach it and in
 - Outside a grace period, a student is passed only if the latest offer to have come from their own
   server acknowledges the order that seats them there, and says that they aren't connected. No later
   order unseats a student who's still waiting there.
-- Admissions are at least `--interval` apart. When the ledger is asked to admit and one is due, the
-  next student does go in if they're there. A student only goes in if their server offers them, or
+- Nobody goes in before their group opens. That's at the latest opening of that group or a higher
+  one, or at 0s if there's none. Once the registrar is told of a pause, nobody goes in until it ends.
+- Two admissions are never closer than the interval that the registrar had at the later one. Only a
+  new interval shifts the slots, and the next is then that long after the last, or at once if later.
+- When the ledger is asked to admit and one is due, the next student does go in if they're there,
+  their group is open and there's no pause. A student only goes in if their server offers them, or
   has yet to acknowledge them as a newcomer.
+- Each snapshot has the registrar's openings, pause and interval. An estimate that's worked out from
+  one, and counted from its time, never ends before the student's group opens or that pause ends.
 
 **A server**
 
@@ -104,6 +131,7 @@ Each proof of a node is about that node alone, whatever messages reach it and in
 
 **Where the proofs stop.** No proof covers the nodes together. They fit only if each node is told
 the right time, its timers fire, and the messages that it gets are ones that were really sent to it.
+The registrar also has to be given the openings, and told of each pause and interval on time.
 That's the simulation's job, and the audit checks the result.
 
 ## What's checked in every run
@@ -111,16 +139,18 @@ That's the simulation's job, and the audit checks the result.
 An audit (src/audit.stet) keeps its own books. From the messages that arrive, it works out which
 servers are in service, whom each was told to hold, and who has checked in. It takes places,
 admissions and the choice of a student's server from the ledger, and shares the nodes' timeouts
-and their numbers for keeping a server out. It reports:
+and their numbers for keeping a server out. It reads the timetable for itself. It reports:
 
 - a wrong receipt or turn, in the ledger or in any notice that reaches a tab
 - a second place, a second admission, or an admission that comes too soon
+- an admission before the student's group opens, or during a pause
 - a student who's left on a lost or retired server, or without a server while one is in service
 - a student who's passed in a grace period, which they're owed even if nobody moved them
 - a student who's passed without their own server's word that they're absent, or on a word that was
   false, if they've been connected ever since
 
-The audit itself is only tested, on made-up histories and with a registrar that gives no grace.
+The audit itself is only tested, on made-up histories and with registrars that give no grace or
+don't know of an opening.
 
 ## What's only tested
 
@@ -130,8 +160,11 @@ The audit itself is only tested, on made-up histories and with a registrar that 
   and the command says so. NOTES.md has other ways to hold it up.
 - That the line keeps moving while one server drops out again and again, with 5 to 20 seconds of
   grace and a 2-second interval, and what the timeline says of a server that's kept out.
+- How the timetable's words are read or refused, that waiting for one of its steps is never "stuck",
+  and that the line reaches a new pace within a few seconds.
+- That the estimate on a tab is the one that was worked out from a snapshot, and how near it comes.
 - Which students a split takes, and which server each moved student is given.
 - That tabs reconnect, and show the right receipt and turn.
 - That a student at the keyboard keeps their server hearing from them. The proofs and the audit let
   them be passed if nothing gets through for 20 seconds, which begins to happen at about 50% loss.
-- Positions, estimates, the simulated network, the printed report and exit codes 0 to 4.
+- Positions, the simulated network, the printed report and exit codes 0 to 4.

@@ -625,3 +625,12 @@ test "the random server changes still happen under a timetable" with scenarios {
     first-year         2           1:10.0       1:10.0        1:10.0      2       0  0:35.0   1:10.0
     """)
 }
+
+test "the help explains the timetable's words" with scenarios {
+  with_tool(() => {
+    help = run_command("--help").stdout
+    for word in ["open:GROUP@TIME", "pause@TIME+LENGTH", "interval:LENGTH@TIME"] {
+      expect help.contains(word)
+    }
+  })
+}

@@ -7,7 +7,11 @@ pub type Span = Duration where it >= 0s, "can't be negative"
 
 // Simulates a waiting room on registration morning.
 pub data Options {
-  // add@TIME, retire:SERVER@TIME, crash:SERVER@TIME or cut:SERVER@TIME+LENGTH
+  // add@TIME, retire:SERVER@TIME, crash:SERVER@TIME or cut:SERVER@TIME+LENGTH for a server
+  // open:GROUP@TIME keeps that group, and those below it, from going in before TIME
+  // (the groups are priority, senior, junior, sophomore and first-year)
+  // pause@TIME+LENGTH stops admission from TIME, for LENGTH
+  // interval:LENGTH@TIME makes LENGTH the time between admissions, from TIME on
   changes: List<Text> = [],
   // how many random changes to make if no CHANGE is to a server (5 by default)
   churn: Count? = none,
