@@ -1,5 +1,3 @@
-import arrays
-
 // Ten juniors are waiting, one goes in each second, and seniors are still arriving.
 fn outlook_of(
   arrival: Int,
@@ -66,8 +64,8 @@ test "with nobody else to come, an estimate is for the slot that going in by tur
 ) {
   var line = List.filled_by(groups.size, at => Place { group: groups[at], arrival: at + 1 })
   line.sort_by(place => place.key())
-  var opens = arrays.map(openings, seconds => seconds * 1s)
-  opens.sort()
+  var opens = receipt.all_open
+  for rank, seconds in openings.sorted() { opens[rank] = seconds * 1s }
   board = Board {
     at: 10s,
     issued: line.size,
