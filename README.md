@@ -106,7 +106,8 @@ Each proof of a node is about that node alone, whatever messages reach it and in
   server acknowledges the order that seats them there, and says that they aren't connected. No later
   order unseats a student who's still waiting there.
 - Nobody goes in before their group opens. That's at the latest opening of that group or a higher
-  one, or at 0s if there's none. Once the registrar is told of a pause, nobody goes in until it ends.
+  one, or at 0s if there's none. Once the registrar is told of a pause, nobody goes in until it
+  ends.
 - Two admissions are never closer than the interval that the registrar had at the later one. Only a
   new interval shifts the slots, and the next is then that long after the last, or at once if later.
 - When the ledger is asked to admit and one is due, the next student does go in if they're there,
