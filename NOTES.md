@@ -1,7 +1,7 @@
 # Notes
 
 ## Open questions about the spec
-None.
+- Should `--round` ever show a wait that ends before the student's group opens? The ticket says to round to the nearest multiple, and rule 12 forbids that when the nearest is too short. Rule 12 is kept, so just those waits round up: with `--round 1m`, a wait of 4:20.0 for a group that opens in 4:15.0 shows as 5:00.0, and not 4:00.0.
 
 ## Rules that must always hold
 1. My priority group and arrival number never change, whichever server I'm on.
@@ -18,7 +18,9 @@ None.
 9. A server that has been lost twice is given no student until it has stayed up for four grace periods, unless no other server is in service.
 10. The command never calls the line stuck when everyone who stayed is in.
 11. Nobody goes in before their group opens, or during a pause.
-12. I'm never shown an estimate that ends before my group opens.
+12. I'm never shown an estimate that ends before my group opens, even if it's rounded.
+13. With `--round`, every wait that I'm shown is a whole multiple of it.
+14. Rounding never changes my place, my turn or when I go in.
 
 ## Other rules
 - The groups go in this order: priority, senior, junior, sophomore, first-year. A later arrival in a higher group has an earlier place, so it may go in during someone's grace period.
@@ -41,6 +43,7 @@ None.
 - An estimate is for the slot that the student would get if everyone ahead went in turn, given all openings, and the pause and interval in force at the snapshot. It foresees no later pause or interval change.
 - An estimate allows for higher groups that are still arriving, at their pace over the last 300 intervals (9 seconds at least). That stretch shrinks at once when the interval does, and grows only as time passes. Those who arrive may use slots before the student's group opens, if their own is open. It leaves out absent students only once they're near the front. It doesn't foresee server changes or grace periods, and runs long by the age of the snapshot that it came from, usually a second.
 - An early estimate takes the pace of the first few arrivals as it is, and isn't made cautious.
+- With `--round`, each new estimate's wait is rounded to the nearest multiple, and exactly half rounds up. If that would end before the student's group opens, counting from when it's shown, they're shown the next multiple up. A pause gets no such care, so a rounded wait may end during one.
 - The report's waits and estimates count from a student's first tab. Its estimate is the first that they were shown, or a dash if they went in before they were shown one.
 - A group's median estimate is over those who were shown one, and its median wait over all who went in. Of two middle values, a median is the larger.
 - The report counts every student and tab of the morning, even if `--until` stops it before they come. `--away` is a share of those who don't `--quit`.
