@@ -110,8 +110,9 @@ test "a bad command line is refused" with scenarios {
       ("--loss 101", "--loss"),
       ("explode@1m", "isn't a change"),
       ("crash:5@1s", "there is no server 5 at 1s"),
-      ("add@1s --churn 2", "--churn can't be used with a CHANGE"),
-      ("open:junior@1s add@1s --churn 2", "--churn can't be used with a CHANGE"),
+      ("--churn 2 add@1m", "--churn can't be used with a server change"),
+      ("add@1s --churn 2", "--churn can't be used with a server change"),
+      ("open:junior@1s add@1s --churn 2", "--churn can't be used with a server change"),
       ("open:junior@-1s", "open:junior@-1s"),
       ("pause@1m+-1s", "pause@1m+-1s"),
       ("interval:0s@1m", "interval:0s@1m"),

@@ -31,7 +31,7 @@ pub data Options {
   all: Bool = false,         // list every student, and not a sample
 }
   where churn is none or changes.all(word => timetable.is_step(word)),
-    "--churn can't be used with a CHANGE"
+    "--churn can't be used with a server change"
 
 pub Options is cli.Cli {
   changes as "CHANGE",
