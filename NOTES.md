@@ -43,7 +43,7 @@
 - An estimate is for the slot that the student would get if everyone ahead went in turn, given all openings, and the pause and interval in force at the snapshot. It foresees no later pause or interval change.
 - An estimate allows for higher groups that are still arriving, at their pace over the last 300 intervals (9 seconds at least). That stretch shrinks at once when the interval does, and grows only as time passes. Those who arrive may use slots before the student's group opens, if their own is open. It leaves out absent students only once they're near the front. It doesn't foresee server changes or grace periods, and runs long by the age of the snapshot that it came from, usually a second.
 - An early estimate takes the pace of the first few arrivals as it is, and isn't made cautious.
-- With `--round`, each new estimate's wait is rounded to the nearest multiple, and exactly half rounds up. If that would end before the student's group opens, counting from when it's shown, they're shown the next multiple up. A pause gets no such care, so a rounded wait may end during one.
+- With `--round`, each new estimate's wait is rounded to the nearest multiple, and exactly half rounds up. If that would end before the student's group opens, counting from when it's shown, they're shown the next multiple up. A pause gets no such care, so a rounded wait may end during one. An estimate that would round to more than the longest time, about 36,000 years, isn't shown.
 - The report's waits and estimates count from a student's first tab. Its estimate is the first that they were shown, or a dash if they went in before they were shown one.
 - A group's median estimate is over those who were shown one, and its median wait over all who went in. Of two middle values, a median is the larger.
 - The report counts every student and tab of the morning, even if `--until` stops it before they come. `--away` is a share of those who don't `--quit`.

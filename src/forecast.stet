@@ -1,8 +1,19 @@
 // Positions and estimated waits. They're only advice, and no admission depends on them.
 
+import ./network { Period }
 import ./receipt { Group, Openings, Place }
 
 pub data Outlook { ahead: Size, wait: Duration }
+
+// Rounds the wait to the nearest multiple of `step`, and half up, but never to less than the time
+// until the student's group opens. Returns none if that's too long for a Duration, whose own
+// arithmetic would stop short at a time that isn't a multiple.
+pub fn Outlook.rounded(self, step: Period, opens_in: Duration) -> Outlook? {
+  unit = step.micros()
+  nearest = (@wait.micros() + unit / 2).floor_div(unit)
+  least = opens_in.micros().ceil_div(unit)
+  Outlook { ..self, wait: try Duration.checked_from_micros(max(nearest, least) * unit) }
+}
 
 // A snapshot of the whole line, which lets a server place its own students among everyone else's.
 pub data Board {

@@ -85,3 +85,29 @@ test "with nobody else to come, an estimate is for the slot that going in by tur
     slot += board.interval
   }
 }
+
+fn rounded_wait(wait: Duration, step: Period, opens_in: Duration = 0s) -> Duration? {
+  Outlook { ahead: 0, wait }.rounded(step, opens_in)?.wait
+}
+
+test "a wait rounds to the nearest multiple, and exactly half rounds up" {
+  expect Outlook { ahead: 7, wait: 269.9s }.rounded(1m, 0s) == Outlook { ahead: 7, wait: 4m }
+  expect rounded_wait(270s - 1us, 1m) == 4m and rounded_wait(270s, 1m) == 5m
+  expect rounded_wait(4m, 1m) == 4m
+  expect rounded_wait(29s, 1m) == 0s and rounded_wait(0s, 1m) == 0s
+  expect rounded_wait(500us, 1001us) == 0s and rounded_wait(501us, 1001us) == 1001us
+}
+
+test "it rounds up instead just if it would end before the group opens" {
+  expect rounded_wait(260s, 1m, opens_in: 255s) == 5m
+  expect rounded_wait(260s, 1m, opens_in: 4m + 1us) == 5m
+  expect rounded_wait(260s, 1m, opens_in: 4m) == 4m
+  expect rounded_wait(1s, 1m, opens_in: 1s) == 1m
+  expect rounded_wait(1s, 1m, opens_in: -90s) == 0s
+}
+
+test "a wait that would round past the longest time has no round figure" {
+  expect rounded_wait(299_999_999h, 200_000_000h) == 200_000_000h
+  expect rounded_wait(300_000_000h, 200_000_000h) is none
+  expect rounded_wait(250_000_000h, 200_000_000h, opens_in: 250_000_000h) is none
+}
