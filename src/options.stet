@@ -26,9 +26,12 @@ pub data Options {
   loss: Percent = 5,         // how many messages are lost
   repeats: Percent = 5,      // how many messages arrive twice
   delay: Period = 300ms,     // the longest that a message takes
-  until: Span? = none,       // stop the clock at this time
-  seed: Int = 1,             // the same seed gives the same morning
-  all: Bool = false,         // list every student, and not a sample
+  // show students their wait to the nearest multiple of TIME, with exactly half rounding up
+  // (it also rounds up if the nearest would end before their group opens)
+  round: Period? = none,
+  until: Span? = none,  // stop the clock at this time
+  seed: Int = 1,        // the same seed gives the same morning
+  all: Bool = false,    // list every student, and not a sample
 }
   where churn is none or changes.all(word => timetable.is_step(word)),
     "--churn can't be used with a server change"
@@ -44,6 +47,7 @@ pub Options is cli.Cli {
   loss as "--loss PERCENT",
   repeats as "--repeats PERCENT",
   delay as "--delay TIME",
+  round as "--round TIME",
   until as "--until TIME"
 }
 

@@ -5,6 +5,7 @@ import ./agenda { Agenda }
 import ./audit { Audit, Estimate }
 import ./changes { Action, Change }
 import ./crowd { Absence, Person }
+import ./forecast { Outlook }
 import ./network { Faults, Network }
 import ./offer { ServerId }
 import ./options { Options }
@@ -289,7 +290,8 @@ fn Simulation.notify(edit self, id: TabId, notice: Notice, now: Duration) {
   @audit.told(@tabs[id].student, notice, now)
   if @tabs[id].turn is not none or @absence_of(id, now) is not none { return }
 
-  if notice.status is :waiting(_, some(outlook)) {
+  if notice.status is :waiting(_, some(exact))
+      and @as_shown(exact, notice.receipt.place.group, now) is some(outlook) {
     @audit.showed(@tabs[id].student, Estimate { shown: now, outlook })
   }
 
@@ -301,6 +303,12 @@ fn Simulation.notify(edit self, id: TabId, notice: Notice, now: Duration) {
   } else if node.due != was_due {
     @agenda.add(node.due, :wake(id))
   }
+}
+
+// What a student sees of the estimate that reaches their tab. No node acts on it.
+fn Simulation.as_shown(self, exact: Outlook, group: Group, now: Duration) -> Outlook? {
+  step = @options.round else return exact
+  exact.rounded(step, opens_in: @registrar.line.opens[group.rank] - now)
 }
 
 // A wake-up isn't canceled when a tab's timer is set again, so it may be out of date.
