@@ -600,3 +600,52 @@ test "on a calm morning, students go in just when the timetable says" (
   times = simulation.registrar.line.admissions.map(admission => admission.at)
   expect times == plain_times(groups, delays, rulings, used: times)
 }
+
+type Millis = Int where 1 <= it <= 30_000
+
+// Counts up to the figure that a student should see, a step at a time.
+fn plainly_rounded(exact: Estimate, step: Duration, opens: Duration) -> Estimate {
+  var wait = 0s
+  while (exact.outlook.wait - wait) * 2 >= step or exact.shown + wait < opens { wait += step }
+  Estimate { ..exact, outlook: Outlook { ..exact.outlook, wait } }
+}
+
+test "rounding changes the waits that are shown, and nothing else about a morning" (
+  millis: Millis,
+  delays: [Seconds?; 5],
+  rulings: [(Seconds, Ruling)],
+  weather: Weather,
+  seed: u8,
+) {
+  set_time_limit(120s)
+  chosen = Options {
+    changes: words_of(delays, rulings),
+    students: 12,
+    servers: 2,
+    rush: 20s,
+    interval: 2s,
+    grace: 10s,
+    away: 30,
+    quit: 15,
+    loss: weather.loss,
+    repeats: weather.repeats,
+    delay: weather.delay * 1ms,
+    seed,
+  }
+
+  step = millis * 1ms
+  var exact = Simulation(chosen), rounded = Simulation(Options { ..chosen, round: step })
+  expect rounded.run() == exact.run() and rounded.agenda.now == exact.agenda.now
+  expect rounded.audit.breaches.is_empty()
+  expect rounded.network.traffic == exact.network.traffic
+  expect rounded.registrar.line.admissions == exact.registrar.line.admissions
+  expect rounded.tabs == exact.tabs
+  for student, history in exact.audit.histories {
+    opens = delays[..history.receipt.place.group.rank + 1].sum(delay => delay else 0) * 1s
+    expect rounded.audit.histories[student] == audit.History {
+      ..history,
+      first_estimate: history.first_estimate.map(first => plainly_rounded(first, step, opens)),
+      last_estimate: history.last_estimate.map(last => plainly_rounded(last, step, opens)),
+    }
+  }
+}

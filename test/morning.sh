@@ -58,3 +58,19 @@ sed -n '/^Waits$/,/^$/p' report | awk '
 "$PROGRAM" --churn 0 --away 0 --quit 0 --interval 10s interval:100ms@2m --all > report
 check_order 5000
 test "$(admissions | awk '$2 ~ /^2:(0[5-9]|[1-5])/' | wc -l)" -eq 550
+
+# Rounding changes nobody's place, turn or time, and no message. The sixth column is the estimate.
+"$PROGRAM" --until 4m --all open:junior@3m open:first-year@10m > report
+{ head -n 3 report; admissions | awk '{ $6 = ""; print }'; } > exact
+"$PROGRAM" --until 4m --all open:junior@3m open:first-year@10m --round 1m > report
+{ head -n 3 report; admissions | awk '{ $6 = ""; print }'; } | cmp - exact
+check_order 1500
+
+# Everyone who's still in line was shown whole minutes, and none that end before their group opens.
+# The columns are student, group, arrival, last told, ahead and to wait.
+sed -n '/^Still in line$/,/^$/p' report | sed '1,2d;$d' | awk '
+  function seconds(time) { split(time, clock, ":"); return clock[1] * 60 + clock[2] }
+  $6 == "-" { next }
+  $6 !~ /:00\.0$/ || ($2 == "first-year" && seconds($4) + seconds($6) < 600) { print; bad = 1 }
+  { shown++ }
+  END { exit bad || shown < 2000 }'
