@@ -9,6 +9,23 @@ pub data Outlook { ahead: Size, wait: Duration }
 // until the student's group opens. Returns none if that's too long for a Duration, whose own
 // arithmetic would stop short at a time that isn't a multiple.
 pub fn Outlook.rounded(self, step: Period, opens_in: Duration) -> Outlook? {
+  claim if result is some(shown) {
+    shown.ahead == @ahead and shown.wait.micros() % step.micros() == 0 and shown.wait >= opens_in
+  }
+
+  // It's less than half a step short. It's more than half a step long only if the multiple below it
+  // would end too soon.
+  claim if result is some(shown) {
+    excess = shown.wait.micros() - @wait.micros()
+    -step.micros() < 2 * excess
+      and (2 * excess <= step.micros() or shown.wait.micros() - step.micros() < opens_in.micros())
+  }
+
+  // There's always a figure for times of up to 10,000 years.
+  claim if @wait >= 0s and max(max(@wait, opens_in), step) <= 24h * 366 * 10_000 {
+    result is not none
+  }
+
   unit = step.micros()
   nearest = (@wait.micros() + unit / 2).floor_div(unit)
   least = opens_in.micros().ceil_div(unit)

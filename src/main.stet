@@ -1,10 +1,14 @@
 import cli
 import io
+import ./audit
 import ./changes { BadChange }
 import ./options { Options }
 import ./report
 import ./simulation { Ending, Simulation }
 import ./timetable { BadStep }
+
+// Every estimate in the report came by way of the one function that's proved to round it.
+claim never uses audit.Audit.showed except [Simulation.notify]
 
 fn main() -> u8 {
   chosen = cli.read<Options>("waiting-room") catch e { return cli.report(e) }

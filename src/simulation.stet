@@ -287,6 +287,17 @@ fn Simulation.deliver(edit self, envelope: Envelope, now: Duration) {
 }
 
 fn Simulation.notify(edit self, id: TabId, notice: Notice, now: Duration) {
+  require now >= 0s
+
+  // With --round, a student is only shown whole multiples, and none ends before their group opens.
+  claim before Audit.showed(_, _, estimate) {
+    if (old @options).round is some(step) {
+      estimate.outlook.wait.micros() % step.micros() == 0
+        and estimate.shown + estimate.outlook.wait
+          >= (old @registrar).line.opens[notice.receipt.place.group.rank]
+    }
+  }
+
   @audit.told(@tabs[id].student, notice, now)
   if @tabs[id].turn is not none or @absence_of(id, now) is not none { return }
 
