@@ -12,6 +12,7 @@ Build it with `stet build`, and then:
     tmp/main                        # 5,000 students, 4 servers and 5 random server changes
     tmp/main --all                  # the whole admission order, and not a sample
     tmp/main --until 3m             # who's still in line then, and what they were last told
+    tmp/main --until 3m --round 1m  # the same, with students shown whole minutes
     tmp/main --loss 30 --repeats 50 --delay 2s --extra-tabs 100
     tmp/main add@1m retire:2@90s crash:1@2m cut:3@4m+20s
     tmp/main open:junior@5m open:sophomore@10m pause@6m+30s interval:250ms@7m
@@ -49,6 +50,17 @@ or an interval only at its TIME, so earlier estimates don't. If any opening is g
 Waits also says when each group opened, and when its last student went in. These three aren't server
 changes: the random ones still happen as the seed has them, unless you add `--churn 0`.
 
+With `--round TIME`, which is at least 1ms, the wait that a student is shown is rounded to the
+nearest whole multiple of TIME, and exactly half rounds up. With `--round 1m`, 4:29.9 shows as
+4:00.0, 4:30.0 as 5:00.0, and a short wait as 0:00.0. There's one exception: nobody is shown a wait
+that ends before their group opens, so one that would is rounded up instead. A rounded wait may end
+during a pause.
+
+The report goes by what students were shown. `to wait` is the rounded wait, printed to a tenth of a
+second like any time. `estimate` and `median estimate` count from a student's first tab to the end
+of the first wait that they were shown, so they needn't be round. The count of those ahead, the real
+waits and all other times stay exact, and the nodes send the same messages.
+
 Times print as minutes and seconds. The same options give the same run, and `--seed` gives another.
 It exits with 1 if the audit found a broken rule, 2 for a bad command line, 3 if the line got stuck,
 and 4 if the report couldn't be written. If several apply, 4 comes before 1, and 1 before 3. Sizes
@@ -81,7 +93,7 @@ waits. Each slot also looks through the whole ledger, so a very short `--interva
 
 The nodes use no clock or network of their own. src/simulation.stet delivers their messages
 (src/protocol.stet), fires their timers and tells the registrar of its timetable's steps
-(src/timetable.stet).
+(src/timetable.stet). It also rounds an estimate as it's shown, so no node sees the round figure.
 
 ## What's proved
 
@@ -124,6 +136,14 @@ Each proof of a node is about that node alone, whatever messages reach it and in
 - An offer never calls a student absent if the server holds them and has heard from them in the last
   20 seconds. It lists only such students, and lists at least one if there are any.
 
+**Rounding**
+
+- With `--round`, every wait that's recorded as shown is a whole multiple of it, and doesn't end
+  before the registrar's opening for the group on the notice's receipt.
+- Rounding an estimate gives the nearest multiple, with half going up, or else the first that
+  reaches the opening if the nearest doesn't. It keeps the count of those ahead, and always gives a
+  figure for times of up to 10,000 years.
+
 **The end of a run**
 
 - A run only ends as stuck if some student is neither in nor gone for good, and only ends with
@@ -163,7 +183,10 @@ don't know of an opening.
   grace and a 2-second interval, and what the timeline says of a server that's kept out.
 - How the timetable's words are read or refused, that waiting for one of its steps is never "stuck",
   and that the line reaches a new pace within a few seconds.
-- That the estimate on a tab is the one that was worked out from a snapshot, and how near it comes.
+- That the estimate on a tab is the one that was worked out from a snapshot, rounded if that was
+  asked for, and how near it comes.
+- That rounding changes nobody's place, turn or time of admission, and no message. The tests compare
+  generated mornings with and without it.
 - Which students a split takes, and which server each moved student is given.
 - That tabs reconnect, and show the right receipt and turn.
 - That a student at the keyboard keeps their server hearing from them. The proofs and the audit let
