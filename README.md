@@ -108,23 +108,25 @@ Each proof of a node is about that node alone, whatever messages reach it and in
   3 seconds. It lets a server in service go as soon as a new report from it asks to retire.
 - In that same step, every student who waits on such a server is moved. Each waiting student always
   has a server that's in service, unless none is.
-- A server that has been lost twice isn't put in service, and so is given no student, until it has
-  stayed up for four grace periods, unless no other is in service. Its first new report after that
-  brings it in, unless it has retired or asks to. One with fewer losses doesn't wait.
+- A server that has been lost twice is kept out, and given no student, until it has stayed up for
+  four grace periods. Its first new report after that brings it in, unless it has retired or asks
+  to. One with fewer losses doesn't wait. Nor does one that reports while no other is in service,
+  and it then stays in and can be given students, even after others join.
 - A student whose server changes, for any reason, gets at least a whole grace period from the time
   of that move. Nothing cuts it short, and nobody with a later place is admitted while they wait and
   it lasts. After a crash, that time is when the registrar notices (see NOTES.md).
-- Outside a grace period, a student is passed only if the latest offer to have come from their own
-  server acknowledges the order that seats them there, and says that they aren't connected. No later
-  order unseats a student who's still waiting there.
+- Outside a grace period, a student is passed only if their own server says that they aren't
+  connected. Only its newest offer counts, and only if it had been told to hold them by then. No
+  later order takes away the seat of a student who's still waiting there.
 - Nobody goes in before their group opens. That's at the latest opening of that group or a higher
   one, or at 0s if there's none. Once the registrar is told of a pause, nobody goes in until it
   ends.
-- Two admissions are never closer than the interval that the registrar had at the later one. Only a
-  new interval shifts the slots, and the next is then that long after the last, or at once if later.
-- When the ledger is asked to admit and one is due, the next student does go in if they're there,
-  their group is open and there's no pause. A student only goes in if their server offers them, or
-  has yet to acknowledge them as a newcomer.
+- Two admissions are never closer than the interval that the registrar had at the later one.
+- Only a new interval shifts the slots. The next slot is then one new interval after the last, or
+  at once if that time has passed.
+- The ledger admits only a student whom their server offers, or a newcomer whom it has yet to
+  acknowledge. It never refuses the next student if they're there, their group is open, there's no
+  pause and an interval has passed. That the registrar asks it at every slot is only tested.
 - Each snapshot has the registrar's openings, pause and interval. An estimate that's worked out from
   one, and counted from its time, never ends before the student's group opens or that pause ends.
 
@@ -132,28 +134,33 @@ Each proof of a node is about that node alone, whatever messages reach it and in
 
 - Once it acknowledges an order to hold a student, it holds them until a later order names them.
   Repeated orders and other students' messages don't disturb their seat.
-- It records each check-in from a student whom it holds, if they show their own receipt.
+- It records each check-in from a student whom it holds, if they show their own receipt. One from a
+  second tab that has no receipt yet doesn't count as hearing from them.
 - An offer never calls a student absent if the server holds them and has heard from them in the last
   20 seconds. It lists only such students, and lists at least one if there are any.
 
 **Rounding**
 
-- With `--round`, every wait that's recorded as shown is a whole multiple of it, and doesn't end
-  before the registrar's opening for the group on the notice's receipt.
-- Rounding an estimate gives the nearest multiple, with half going up, or else the first that
-  reaches the opening if the nearest doesn't. It keeps the count of those ahead, and always gives a
-  figure for times of up to 10,000 years.
+- With `--round TIME`, every wait that a student is shown is a whole multiple of TIME, and doesn't
+  end before their group opens. Storing and printing it for the report are only tested.
+- Rounding gives the nearest multiple, with half going up. If that would end before the opening, it
+  gives the first multiple that doesn't. It leaves the count of those ahead alone, and always gives
+  a figure for times of up to 10,000 years.
 
 **The end of a run**
 
-- A run only ends as stuck if some student is neither in nor gone for good, and only ends with
-  everyone in but a tab untold if there's no such student. The words and the exit code that the
-  command gives for each are only tested.
+- A run only ends as stuck if some student is neither in nor gone for good. They might still have
+  got in later, since at high loss a run can give up during a long grace period (see REVIEWS.md).
+- It only ends as "in, but not every tab was told" if every student is in or gone for good.
+- The rest is only tested: when a run gives up, that everyone who stayed is in when it ends
+  normally, and the words and exit code for each ending.
 
 **Where the proofs stop.** No proof covers the nodes together. They fit only if each node is told
 the right time, its timers fire, and the messages that it gets are ones that were really sent to it.
 The registrar also has to be given the openings, and told of each pause and interval on time.
-That's the simulation's job, and the audit checks the result.
+That's the simulation's job, and the audit checks the result. Nor do the proofs rule out a panic. A
+message that makes no sense, such as an order to let go of a student whom the server doesn't hold,
+can stop the run.
 
 ## What's checked in every run
 
@@ -177,8 +184,8 @@ don't know of an opening.
 
 - That everyone who stays gets in. That takes newcomers getting places, new servers being put to
   use, orders being sent until they arrive, and grace periods ending on time. The tests lose up to
-  half of all messages, with generated server changes. At a little over 70% loss the line sticks,
-  and the command says so. NOTES.md has other ways to hold it up.
+  half of all messages, with generated server changes. The default morning sticks at a little over
+  80% loss, and the command says so. NOTES.md has other ways to hold it up.
 - That the line keeps moving while one server drops out again and again, with 5 to 20 seconds of
   grace and a 2-second interval, and what the timeline says of a server that's kept out.
 - How the timetable's words are read or refused, that waiting for one of its steps is never "stuck",
