@@ -139,11 +139,15 @@ const clean_audit = """
   them absent, and admission kept to its rate.
   """
 
+fn with_clean_audit(exit_code: u8, report: Str) -> CommandResult {
+  CommandResult { exit_code, stdout: "{report}\n\n{clean_audit}\n" }
+}
+
 // The whole output has to be this report, followed by a clean audit.
 fn expect_report(arguments: Str, exit_code: u8, report: Str) {
   with_tool(() => {
     run = run_command("{calm} {arguments}")
-    expect run == CommandResult { exit_code, stdout: "{report}\n\n{clean_audit}\n" }
+    expect run == with_clean_audit(exit_code, report)
   })
 }
 
@@ -187,6 +191,7 @@ test "a server that keeps dropping out doesn't stop admission" with scenarios {
     group       admitted  median estimate  median wait  longest wait  moved  passed
     senior             3           0:20.0       0:30.0        0:40.0      3       0
     junior             3           0:50.0       1:00.0        1:10.0      2       0
+    sophomore          0                -            -             -      0       1
     first-year         1           1:20.0       1:20.0        1:20.0      1       0
     """)
 }
@@ -428,8 +433,11 @@ test "it is stuck when someone who stayed isn't in" with scenarios {
           4  first-year        4     0:11.0      4   0:49.0  1 move
 
     Waits
-    group   admitted  median estimate  median wait  longest wait  moved  passed
-    senior         1           0:10.0       0:10.0        0:10.0      0       0
+    group       admitted  median estimate  median wait  longest wait  moved  passed
+    senior             1           0:10.0       0:10.0        0:10.0      1       0
+    junior             0                -            -             -      1       0
+    sophomore          0                -            -             -      1       0
+    first-year         0                -            -             -      2       0
     """)
 }
 
@@ -496,6 +504,7 @@ test "servers change and grace periods run during a pause" with scenarios {
     group       admitted  median estimate  median wait  longest wait  moved  passed
     senior             3           0:20.0       0:20.0        0:30.0      0       0
     junior             3           0:50.0       0:50.0        1:00.0      0       0
+    sophomore          0                -            -             -      1       1
     first-year         1           1:20.0       1:50.0        1:50.0      1       0
     """)
 }
@@ -586,8 +595,11 @@ test "an estimate allows for every opening, and for the pause and interval in fo
           4  first-year        4     0:26.0      4   1:53.0
 
     Waits
-    group   admitted  median estimate  median wait  longest wait  moved  passed   opens  last in
-    senior         1           0:10.0       0:10.0        0:10.0      0       0  0:00.0   0:10.0
+    group       admitted  median estimate  median wait  longest wait  moved  passed   opens  last in
+    senior             1           0:10.0       0:10.0        0:10.0      0       0  0:00.0   0:10.0
+    junior             0                -            -             -      0       0  0:00.0        -
+    sophomore          0                -            -             -      0       0  2:00.0        -
+    first-year         0                -            -             -      0       0  2:00.0        -
     """)
 }
 
@@ -685,8 +697,11 @@ test "a short wait may round to nothing, and the count of those ahead stays exac
           4  first-year        4     0:11.0      4   1:00.0
 
     Waits
-    group   admitted  median estimate  median wait  longest wait  moved  passed
-    senior         1           0:01.0       0:10.0        0:10.0      0       0
+    group       admitted  median estimate  median wait  longest wait  moved  passed
+    senior             1           0:01.0       0:10.0        0:10.0      0       0
+    junior             0                -            -             -      0       0
+    sophomore          0                -            -             -      0       0
+    first-year         0                -            -             -      0       0
     """)
 }
 
@@ -705,6 +720,13 @@ test "a wait that's exactly halfway rounds up" with scenarios {
           6  sophomore         6     0:01.0      3   0:40.0
           2  first-year        2     0:01.0      4   0:50.0
           4  first-year        4     0:01.0      5   1:00.0
+
+    Waits
+    group       admitted  median estimate  median wait  longest wait  moved  passed
+    senior             0                -            -             -      0       0
+    junior             0                -            -             -      0       0
+    sophomore          0                -            -             -      0       0
+    first-year         0                -            -             -      0       0
     """)
 }
 
@@ -731,8 +753,11 @@ test "each new estimate is worked out afresh, and then rounded" with scenarios {
           4  first-year        4     0:36.0      3   2:30.0
 
     Waits
-    group   admitted  median estimate  median wait  longest wait  moved  passed
-    senior         2           0:31.0       0:20.0        0:20.0      0       0
+    group       admitted  median estimate  median wait  longest wait  moved  passed
+    senior             2           0:31.0       0:20.0        0:20.0      0       0
+    junior             0                -            -             -      0       0
+    sophomore          0                -            -             -      0       0
+    first-year         0                -            -             -      0       0
     """)
 }
 
@@ -765,6 +790,7 @@ test "waits are rounded through a server change, and for a student who gives up"
     group       admitted  median estimate  median wait  longest wait  moved  passed
     senior             3           0:21.0       0:20.0        0:30.0      0       0
     junior             3           0:41.0       0:50.0        1:00.0      1       0
+    sophomore          0                -            -             -      1       1
     first-year         1           1:21.0       1:10.0        1:10.0      1       0
     """)
 }
@@ -793,5 +819,137 @@ test "the help explains --round" with scenarios {
   with_tool(() => {
     help = run_command("--help").stdout
     expect help.contains("--round TIME") and help.contains("the nearest multiple of TIME")
+  })
+}
+
+test "Waits counts a student who was moved and then gave up" with scenarios {
+  arguments = "{two_servers} --students 8 --quit 50 --seed 2 retire:2@22s"
+  expect_report(arguments, exit_code: 0, """
+    At 1:00.0, everyone who stayed knows that they're in.
+    8 students in 8 tabs: 6 admitted, 2 still in line, 0 without a place.
+    611 messages: 0 lost, 0 repeated.
+
+    Timeline
+      0:22.0  server 2 is asked to retire
+      0:22.0  merge: server 2 hands 1 student to server 1
+
+    Admission order
+    turn      at  student  group      arrival  estimate  waited  notes
+       1  0:10.0        6  senior           6    0:10.0  0:10.0
+       2  0:20.0        8  senior           8    0:20.0  0:20.0
+       3  0:30.0        3  junior           3    0:30.0  0:30.0
+       4  0:40.0        7  junior           7    0:40.0  0:40.0
+       5  0:50.0        1  sophomore        1    0:50.0  0:50.0
+       6  1:00.0        2  sophomore        2    1:00.0  1:00.0
+
+    Still in line
+    student  group       arrival  last told  ahead  to wait  notes
+          4  sophomore         4     0:16.0      5   0:54.0  gave up
+          5  first-year        5     0:23.0      5   0:57.0  1 move, gave up
+
+    Waits
+    group       admitted  median estimate  median wait  longest wait  moved  passed
+    senior             2           0:20.0       0:20.0        0:20.0      0       0
+    junior             2           0:40.0       0:40.0        0:40.0      0       0
+    sophomore          2           1:00.0       1:00.0        1:00.0      0       0
+    first-year         0                -            -             -      1       0
+    """)
+}
+
+test "Waits counts a student once, however often they were moved" with scenarios {
+  arguments = "{two_servers} --students 8 --quit 0 --until 28s retire:1@12s add@22s"
+  expect_report(arguments, exit_code: 0, """
+    At 0:28.0, time is up.
+    8 students in 8 tabs: 2 admitted, 6 still in line, 0 without a place.
+    424 messages: 0 lost, 0 repeated.
+
+    Timeline
+      0:12.0  server 1 is asked to retire
+      0:12.0  merge: server 1 hands 5 students to server 2
+      0:22.0  server 3 starts
+      0:22.0  split: server 3 takes 3 students from server 2
+
+    Admission order
+    turn      at  student  group   arrival  estimate  waited  notes
+       1  0:10.0        3  senior        3    0:10.0  0:10.0
+       2  0:20.0        5  senior        5    0:20.0  0:20.0  1 move
+
+    Still in line
+    student  group       arrival  last told  ahead  to wait  notes
+          1  junior            1     0:27.0      0   0:03.0  1 move
+          6  sophomore         6     0:27.2      1   0:13.0  2 moves
+          7  sophomore         7     0:26.0      2   0:24.0
+          2  first-year        2     0:27.2      3   0:33.0  2 moves
+          4  first-year        4     0:26.0      4   0:44.0
+          8  first-year        8     0:27.2      5   0:53.0  2 moves
+
+    Waits
+    group       admitted  median estimate  median wait  longest wait  moved  passed
+    senior             2           0:20.0       0:20.0        0:20.0      1       0
+    junior             0                -            -             -      1       0
+    sophomore          0                -            -             -      1       0
+    first-year         0                -            -             -      2       0
+    """)
+}
+
+test "a group with nobody in yet has an opening, but no last in" with scenarios {
+  arguments = "{two_servers} --students 8 --quit 0 --until 45s open:junior@2m retire:2@32s"
+  expect_report(arguments, exit_code: 0, """
+    At 0:45.0, time is up.
+    8 students in 8 tabs: 2 admitted, 6 still in line, 0 without a place.
+    602 messages: 0 lost, 0 repeated.
+
+    Timeline
+      0:32.0  server 2 is asked to retire
+      0:32.0  merge: server 2 hands 2 students to server 1
+
+    Admission order
+    turn      at  student  group   arrival  estimate  waited  notes
+       1  0:10.0        3  senior        3    0:10.0  0:10.0
+       2  0:20.0        5  senior        5    0:20.0  0:20.0
+
+    Still in line
+    student  group       arrival  last told  ahead  to wait  notes
+          1  junior            1     0:41.0      0   1:19.0
+          6  sophomore         6     0:41.0      1   1:29.0
+          7  sophomore         7     0:43.0      2   1:37.0  1 move
+          2  first-year        2     0:41.0      3   1:49.0
+          4  first-year        4     0:43.0      4   1:57.0  1 move
+          8  first-year        8     0:41.0      5   2:09.0
+
+    Waits
+    group       admitted  median estimate  median wait  longest wait  moved  passed   opens  last in
+    senior             2           0:20.0       0:20.0        0:20.0      0       0  0:00.0   0:20.0
+    junior             0                -            -             -      0       0  2:00.0        -
+    sophomore          0                -            -             -      1       0  2:00.0        -
+    first-year         0                -            -             -      1       0  2:00.0        -
+    """)
+}
+
+test "a group has a row in Waits only once one of its students has a place" with scenarios {
+  network = "--loss 0 --repeats 0 --delay 1ms"
+  crowd = "--students 8 --rush 2m --extra-tabs 0 --away 0 --quit 0"
+  with_tool(() => {
+    run = run_command("{network} {crowd} --servers 1 --interval 10s --churn 0 --until 25s")
+    expect run == with_clean_audit(exit_code: 0, """
+      At 0:25.0, time is up.
+      8 students in 8 tabs: 2 admitted, 1 still in line, 5 without a place.
+      167 messages: 0 lost, 0 repeated.
+
+      Admission order
+      turn      at  student  group      arrival  estimate  waited  notes
+         1  0:10.0        3  senior           2         -  0:00.3
+         2  0:20.0        6  sophomore        1    0:08.0  0:17.7
+
+      Still in line
+      student  group       arrival  last told  ahead  to wait  notes
+            8  first-year        3          -      -        -
+
+      Waits
+      group       admitted  median estimate  median wait  longest wait  moved  passed
+      senior             1                -       0:00.3        0:00.3      0       0
+      sophomore          1           0:08.0       0:17.7        0:17.7      0       0
+      first-year         0                -            -             -      0       0
+      """)
   })
 }
