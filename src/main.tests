@@ -1,16 +1,11 @@
 // These tests run the real main on a simulated machine.
 import system { FakeStdout }
 import server/scenarios { CommandResult, run_command, start_command }
+import ./report { rows_under }
 
 const small = "--students 6 --servers 2 --rush 2s --interval 10s"
 
 fn with_tool(scene: fn()) { scenarios.run(main, autostart: false, scene) }
-
-// The rows of the table under this title, as words.
-fn rows_under(title: Str, output: Str) -> List<List<Text>> {
-  section = output.split_text("\n\n").first_where(text => text.starts_with(title)) else return []
-  section.lines()[2..].map(row => row.words().map(word => "{word}"))
-}
 
 test "a run tells what happened to the servers, and who went in when" with scenarios {
   with_tool(() => {

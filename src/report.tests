@@ -8,6 +8,12 @@ fn report_if_first_is(back: Duration?, plan: List<Text> = []) -> Text {
   write(morning, ending)
 }
 
+// The rows of the table under this title, as words.
+pub fn rows_under(title: Str, output: Str) -> List<List<Text>> {
+  found = output.split_text("\n\n").first_where(text => text.starts_with(title)) else return []
+  found.lines()[2..].map(row => row.words().map(word => "{word}"))
+}
+
 // The rows that have this note, with single spaces.
 fn rows_with(note: Str, report: Str) -> List<Text> {
   rows = report.lines().filter(row => row.contains("senior") and row.contains(note))
@@ -56,4 +62,43 @@ test "a gap is told of only if it's 2 seconds longer than every interval in forc
 
   // An interval that's replaced at its own time is never in force.
   expect resumptions(["pause@11s+11s", "interval:1m@15s", "interval:1s@15s"]).size == 1
+}
+
+type Seconds = Int where 0 <= it <= 120
+
+test "Waits agrees with the students that --all lists, whenever the run stops" (
+  until: Seconds,
+  seed: u8,
+) {
+  set_time_limit(120s)
+  var morning = Simulation(Options {
+    students: 20,
+    rush: 20s,
+    interval: 4s,
+    grace: 5s,
+    away: 40,
+    quit: 30,
+    until: until * 1s,
+    seed,
+    all: true,
+  })
+
+  ending = morning.run()
+  report = write(morning, ending)
+  var expected = List<Text>()
+  for group in Group.all {
+    admitted = rows_under("Admission order", report).filter(row => row[3] == group.title)
+    listed = admitted + rows_under("Still in line", report).filter(row => row[1] == group.title)
+    if listed.is_empty() { continue }
+
+    moved = listed.count(row => row.any(word => word.starts_with("move")))
+    passed = listed.count(row => row.any(word => word.starts_with("passed")))
+    expected.push("{group.title} {admitted.size} {moved} {passed}")
+  }
+
+  waits = rows_under("Waits", report)
+  expect waits.map(row => "{row[0]} {row[1]} {row[5]} {row[6]}") == expected
+  for row in waits {
+    if row[1] == "0" { expect row[2..5].join(" ") == "- - -" }
+  }
 }
