@@ -21,6 +21,7 @@
 12. I'm never shown an estimate that ends before my group opens, even if it's rounded.
 13. With `--round`, every wait that I'm shown is a whole multiple of it.
 14. Rounding never changes my place, my turn or when I go in.
+15. In Waits, `moved` and `passed` agree with the notes that `--all` lists.
 
 ## Other rules
 - The groups go in this order: priority, senior, junior, sophomore, first-year. A later arrival in a higher group has an earlier place, so it may go in during someone's grace period.
@@ -45,7 +46,7 @@
 - An early estimate takes the pace of the first few arrivals as it is, and isn't made cautious.
 - With `--round`, each new estimate's wait is rounded to the nearest multiple, and exactly half rounds up. If that would end before the student's group opens, counting from when it's shown, they're shown the next multiple up. A pause gets no such care, so a rounded wait may end during one. An estimate that would round to more than the longest time, about 36,000 years, isn't shown.
 - The report's waits and estimates count from a student's first tab. Its estimate is the first that they were shown, or a dash if they went in before they were shown one.
-- A group's median estimate is over those who were shown one, and its median wait over all who went in. Of two middle values, a median is the larger.
+- A group's median estimate is over those who went in and had been shown one, and its median wait over all who went in. Of two middle values, a median is the larger.
 - The report counts every student and tab of the morning, even if `--until` stops it before they come. `--away` is a share of those who don't `--quit`.
 - A run ends when every tab knows its turn or has been abandoned, and changes planned for later don't happen. It's given up if nobody goes in for 10 minutes plus a grace period and the interval then in force, after the last admission or planned event. Openings, interval changes and the ends of pauses are planned events. But it isn't given up within a grace period and an interval of when a server that has been lost twice first rejoins after a cut. A student has left for good only once they've really gone, so one who would have quit later still makes the line stuck.
 - A change to a server that's already down is ignored. One to a server that hasn't started is refused.

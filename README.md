@@ -61,6 +61,10 @@ second like any time. `estimate` and `median estimate` count from a student's fi
 of the first wait that they were shown, so they needn't be round. The count of those ahead, the real
 waits and all other times stay exact, and the nodes send the same messages.
 
+The report's Waits has a row for each group in which someone has a place. `moved` and `passed` count
+each such student once, whether they're in or still in line. The medians, the longest wait and
+`last in` are only about those who went in, and are dashes if nobody did.
+
 Times print as minutes and seconds. The same options give the same run, and `--seed` gives another.
 It exits with 1 if the audit found a broken rule, 2 for a bad command line, 3 if the line got stuck,
 and 4 if the report couldn't be written. If several apply, 4 comes before 1, and 1 before 3. Sizes
@@ -198,4 +202,5 @@ don't know of an opening.
 - That tabs reconnect, and show the right receipt and turn.
 - That a student at the keyboard keeps their server hearing from them. The proofs and the audit let
   them be passed if nothing gets through for 20 seconds, which begins to happen at about 50% loss.
+- That Waits agrees with the students and notes that `--all` lists.
 - Positions, the simulated network, the printed report and exit codes 0 to 4.

@@ -143,8 +143,8 @@ fn first_estimate(morning: Simulation, student: Student) -> Duration? {
 
 fn waits_by_group(morning: Simulation) -> Text {
   admissions = morning.registrar.line.admissions
-  groups =
-    Group.all.filter(group => admissions.any(admission => admission.receipt.place.group == group))
+  placed = morning.audit.histories.values()
+  groups = Group.all.filter(group => placed.any(history => history.receipt.place.group == group))
   var headings: List<Str> = [
     "group", "admitted", "median estimate", "median wait", "longest wait", "moved", "passed",
   ]
@@ -152,13 +152,13 @@ fn waits_by_group(morning: Simulation) -> Text {
   if has_openings { headings.extend(["opens", "last in"]) }
 
   listing("Waits", headings, groups, true, group => {
-    members = admissions.filter(admission => admission.receipt.place.group == group)
-    histories = members.map(admission => morning.audit.histories[admission.receipt.student])
-    waits = members.map(admission => waited(morning, admission))
-    estimates = members.filter_map(admission => first_estimate(morning, admission.receipt.student))
+    histories = placed.filter(history => history.receipt.place.group == group)
+    admitted = admissions.filter(admission => admission.receipt.place.group == group)
+    waits = admitted.map(admission => waited(morning, admission))
+    estimates = admitted.filter_map(admission => first_estimate(morning, admission.receipt.student))
     var cells: List<Text> = [
       "{group.title}",
-      members.size.with_commas(),
+      admitted.size.with_commas(),
       clock_or_dash(median(estimates)),
       clock_or_dash(median(waits)),
       clock_or_dash(waits.max()),
@@ -168,7 +168,7 @@ fn waits_by_group(morning: Simulation) -> Text {
 
     if has_openings {
       cells.push(clock(morning.registrar.line.opens[group.rank]))
-      cells.push(clock_or_dash(members.last()?.at))
+      cells.push(clock_or_dash(admitted.last()?.at))
     }
 
     cells
