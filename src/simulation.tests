@@ -649,3 +649,27 @@ test "rounding changes the waits that are shown, and nothing else about a mornin
     }
   }
 }
+
+// Lost messages can make the registrar give up on a server at any time. This has the same effect,
+// since the run doesn't know to wait for it as it would for a planned change.
+fn Simulation.surprise(edit self, at: Duration, action: Action) { @agenda.add(at, :change(action)) }
+
+const gone_senior = Person {
+  group: :senior,
+  arrives: 0s,
+  absence: Absence { from: 3s, back: none },
+}
+
+// Nobody has gone in by 21:00, when the last move is 3 minutes old.
+test "a line that's waiting out a grace period isn't called stuck" {
+  people = [gone_senior, Person { group: :junior, arrives: 2s }]
+  chosen = Options { servers: 1, interval: 1m, grace: 10m, loss: 0 }
+  var simulation = Simulation.of(chosen, people, plan: [])
+  for server, at in [30s, 9m, 18m] {
+    simulation.surprise(at, :add)
+    simulation.surprise(at, :crash(server + 1))
+  }
+
+  expect simulation.run() == :everyone_done
+  expect simulation.registrar.line.admissions.map(admission => admission.at) == [29m]
+}
