@@ -673,3 +673,66 @@ test "a line that's waiting out a grace period isn't called stuck" {
   expect simulation.run() == :everyone_done
   expect simulation.registrar.line.admissions.map(admission => admission.at) == [29m]
 }
+
+type FewMinutes = Int where 1 <= it <= 14
+
+// So many minutes after the last upset, the only server crashes, and a new one may start.
+data Upset { after: FewMinutes, is_replaced: Bool }
+
+type Upsets = List<Upset> where it.size <= 12
+
+// The ticket's rule, a minute at a time, for two students behind one who has left. There's a slot
+// every `interval` minutes. An upset comes half a minute into its minute, and they're all first
+// moved at 0:30.
+fn plain_ending(upsets: Map<Int, Bool>, grace: Int, interval: Int) -> (Ending, Int) {
+  wait = 10 + grace + interval
+  var waiting = 2, has_server = true, moved = 0, give_up = wait, may_extend = true, minute = 0
+  loop {
+    minute += 1
+    if minute % interval == 0 and has_server and minute > moved + grace {
+      waiting -= 1
+      if waiting == 0 { return (:everyone_done, minute) }
+      give_up = minute + wait
+      may_extend = true
+    }
+
+    if minute == give_up {
+      if not (may_extend and has_server and minute <= moved + grace + interval) {
+        return (:stalled, minute)
+      }
+
+      give_up += wait
+      may_extend = false
+    }
+
+    if upsets.get(minute) is some(is_replaced) {
+      has_server = is_replaced
+      moved = minute
+    }
+  }
+}
+
+test "whenever students are moved, a run gets more time just once for each admission" (
+  upsets: Upsets,
+  grace: FewMinutes,
+  interval: Few,
+) {
+  set_time_limit(120s)
+  junior = Person { group: :junior, arrives: 2s }
+  chosen = Options { servers: 1, interval: interval * 1m, grace: grace * 1m, loss: 0 }
+  var simulation = Simulation.of(chosen, [gone_senior, junior, junior], plan: [])
+  var by_minute = Map<Int, Bool>(), minute = 0, server = 2
+  for action in [Action.crash(1), Action.add] { simulation.surprise(30s, action) }
+  for upset in upsets {
+    minute += upset.after
+    by_minute[minute] = upset.is_replaced
+    simulation.surprise(minute * 1m + 30s, :crash(server))
+    if upset.is_replaced {
+      simulation.surprise(minute * 1m + 30s, :add)
+      server += 1
+    }
+  }
+
+  expect (simulation.run(), simulation.agenda.now / 1m) == plain_ending(by_minute, grace, interval)
+  expect simulation.audit.breaches.is_empty()
+}
