@@ -22,6 +22,7 @@
 13. With `--round`, every wait that I'm shown is a whole multiple of it.
 14. Rounding never changes my place, my turn or when I go in.
 15. In Waits, `moved` and `passed` agree with the notes that `--all` lists.
+16. Every run ends, however bad the network.
 
 ## Other rules
 - The groups go in this order: priority, senior, junior, sophomore, first-year. A later arrival in a higher group has an earlier place, so it may go in during someone's grace period.
@@ -48,5 +49,5 @@
 - The report's waits and estimates count from a student's first tab. Its estimate is the first that they were shown, or a dash if they went in before they were shown one.
 - A group's median estimate is over those who went in and had been shown one, and its median wait over all who went in. Of two middle values, a median is the larger.
 - The report counts every student and tab of the morning, even if `--until` stops it before they come. `--away` is a share of those who don't `--quit`.
-- A run ends when every tab knows its turn or has been abandoned, and changes planned for later don't happen. It's given up if nobody goes in for 10 minutes plus a grace period and the interval then in force, after the last admission or planned event. Openings, interval changes and the ends of pauses are planned events. But it isn't given up within a grace period and an interval of when a server that has been lost twice first rejoins after a cut. A student has left for good only once they've really gone, so one who would have quit later still makes the line stuck.
+- A run ends when every tab knows its turn or has been abandoned, and changes planned for later don't happen. It's given up if nobody goes in for 10 minutes plus a grace period and the interval then in force, after the last admission or planned event. Openings, interval changes and the ends of pauses are planned events. But it isn't given up within a grace period and an interval of when a server that has been lost twice first rejoins after a cut. A run that would be stuck may also get more time for a recent move, as README.md says. A waiting student who has left counts for that, but one with no server doesn't, and a run in which everyone who stayed is in gets none. A student has left for good only once they've really gone, so one who would have quit later still makes the line stuck.
 - A change to a server that's already down is ignored. One to a server that hasn't started is refused.

@@ -70,9 +70,15 @@ It exits with 1 if the audit found a broken rule, 2 for a bad command line, 3 if
 and 4 if the report couldn't be written. If several apply, 4 comes before 1, and 1 before 3. Sizes
 have no limit but memory, and it exits with 102 if that runs out.
 
-The line is only stuck if the run gives up while someone who stayed isn't in. If every student is in
-or has left for good, it says `everyone who stayed is in, but not every tab was told`, and that's no
-failure.
+A run gives up once nobody has gone in, and nothing planned has happened, for 10 minutes plus a
+grace period and an interval. The line is only stuck if someone who stayed isn't in by then. If
+every student is in or has left for good, it says `everyone who stayed is in, but not every tab was
+told`, and that's no failure.
+
+If the line would be stuck, but a waiting student was moved to their server less than a grace period
+plus an interval ago, the run gets another 10 minutes plus a grace period and an interval. That's
+allowed only once until someone next goes in, so that every run ends. A line whose students keep
+being moved for longer than that is still called stuck, though it might have moved again.
 
 Early estimates can be far out. While only a few students have come, their pace is a guess, and if
 it's near the rate of admission, someone can be told 25 minutes and go in after 9 seconds.
@@ -154,10 +160,10 @@ Each proof of a node is about that node alone, whatever messages reach it and in
 **The end of a run**
 
 - A run only ends as stuck if some student is neither in nor gone for good. They might still have
-  got in later, since at high loss a run can give up during a long grace period (see REVIEWS.md).
+  got in later.
 - It only ends as "in, but not every tab was told" if every student is in or gone for good.
-- The rest is only tested: when a run gives up, that everyone who stayed is in when it ends
-  normally, and the words and exit code for each ending.
+- The rest is only tested: that every run ends, when it gives up or gets more time, that everyone
+  who stayed is in when it ends normally, and the words and exit code for each ending.
 
 **Where the proofs stop.** No proof covers the nodes together. They fit only if each node is told
 the right time, its timers fire, and the messages that it gets are ones that were really sent to it.

@@ -57,6 +57,7 @@ pub type Simulation {
   open_tabs: Set<TabId> = Set(),  // those that are still waiting, or have yet to be opened
   last_planned: Duration = 0s,    // when the last thing that's planned from outside happens
   last_return: Duration = 0s,     // when a server that was lost twice last rejoined after a cut
+  last_reprieve: Duration = 0s,   // when the run was last given more time instead of being stuck
 }
 
 // Each use of chance has its own stream, so that other faults don't make a different crowd.
@@ -146,16 +147,39 @@ pub fn Simulation.run(edit self) -> Ending {
 
   while not @open_tabs.is_empty() {
     last_admission = @registrar.line.admissions.last()?.at else 0s
-    waits_from = max(max(last_admission, @last_planned) + patience, @last_return)
+    quiet_from = max(max(last_admission, @last_planned), @last_reprieve)
+    waits_from = max(quiet_from + patience, @last_return)
     give_up = waits_from + @options.grace + @registrar.line.interval
     deadline = min(give_up, @options.until else give_up)
-    event = @agenda.next(deadline)
-      else return if deadline == give_up { @ending_if_given_up() } else { :out_of_time }
+    event = @agenda.next(deadline) else {
+      ending: Ending = if deadline == give_up { @ending_if_given_up() } else { :out_of_time }
+
+      // There's one reprieve until someone next goes in, or a bad network could keep a run going
+      // for good.
+      if ending == :stalled and @last_reprieve <= last_admission and @has_fresh_move() {
+        @last_reprieve = @agenda.now
+        continue
+      }
+
+      return ending
+    }
+
     @handle(event, @agenda.now)
     @audit_ledger(@agenda.now)
   }
 
   :everyone_done
+}
+
+// Whether a waiting student was moved to their server so lately that no slot need have come since
+// their grace period.
+fn Simulation.has_fresh_move(self) -> Bool {
+  @registrar.line.entries.any(entry => {
+    entry.turn is none
+      and entry.home is not none
+      and entry.grace_ends is some(ends)
+      and @agenda.now < ends + @registrar.line.interval
+  })
 }
 
 fn Simulation.ending_if_given_up(self) -> Ending {

@@ -736,3 +736,52 @@ test "whenever students are moved, a run gets more time just once for each admis
   expect (simulation.run(), simulation.agenda.now / 1m) == plain_ending(by_minute, grace, interval)
   expect simulation.audit.breaches.is_empty()
 }
+
+// The junior isn't on the roster, so they never get in. The run would be given up at 16:00, and the
+// senior is moved at 10:00, or a quarter of a second later.
+test "a move earns more time only if it's less than a grace period and an interval old" {
+  (crash, until, ending, ends) = each(
+    (596.9s, 1h, Ending.stalled, 16m),
+    (597.1s, 1h, Ending.stalled, 32m),
+    (597.1s, 16m, Ending.out_of_time, 16m),
+  )
+
+  people = [gone_senior, Person { group: :junior, arrives: 0s }]
+  chosen = Options { servers: 1, interval: 1m, grace: 5m, loss: 0, delay: 1ms, until }
+  var simulation = Simulation.of(chosen, people, plan: [])
+  simulation.registrar = Registrar(Map.of_pairs([(1, :senior)]), [1], interval: 1m, grace: 5m)
+  simulation.surprise(1m, :add)
+  simulation.surprise(crash, :crash(1))
+  expect simulation.run() == ending and simulation.agenda.now == ends
+}
+
+type Heavy = Int where 70 <= it <= 100
+
+test "every run ends, however bad the network" (
+  students: Handful,
+  servers: Few,
+  loss: Heavy,
+  delay: Millis,
+  grace: Seconds,
+  seed: u8,
+) {
+  set_time_limit(120s)
+  chosen = Options {
+    students,
+    servers,
+    rush: 0s,
+    grace: grace * 1s,
+    extra_tabs: 0,
+    away: 0,
+    churn: 0,
+    loss,
+    delay: delay * 1ms,
+    seed,
+  }
+
+  // Each admission may take two waits, and so may the end.
+  longest = (10m + chosen.grace + chosen.interval) * 2 * (students + 1)
+  var simulation = Simulation(Options { ..chosen, until: longest + 1s })
+  expect simulation.run() != :out_of_time
+  expect simulation.audit.breaches.is_empty()
+}
