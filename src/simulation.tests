@@ -785,3 +785,10 @@ test "every run ends, however bad the network" (
   expect simulation.run() != :out_of_time
   expect simulation.audit.breaches.is_empty()
 }
+
+// 600 students take a minute, and a few seconds more for the first to come and the last to be told.
+test "one server keeps the pace on a slow network" {
+  simulation =
+    finished(Options { students: 600, servers: 1, rush: 5s, extra_tabs: 0, churn: 0, delay: 2s })
+  expect simulation.agenda.now < 70s
+}

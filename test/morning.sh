@@ -78,3 +78,8 @@ sed -n '/^Still in line$/,/^$/p' report | sed '1,2d;$d' | awk '
   $6 !~ /:00\.0$/ || ($2 == "first-year" && seconds($4) + seconds($6) < 600) { print; bad = 1 }
   { shown++ }
   END { exit bad || shown < 2000 }'
+
+# One server keeps the pace on a slow network, and ends by 8:40.0.
+"$PROGRAM" --servers 1 --delay 2s --churn 0 --away 0 --quit 0 --all > report
+check_order 5000
+grep -q "^At 8:[0-3].*everyone who stayed knows that they're in" report
