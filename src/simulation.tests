@@ -792,3 +792,37 @@ test "one server keeps the pace on a slow network" {
     finished(Options { students: 600, servers: 1, rush: 5s, extra_tabs: 0, churn: 0, delay: 2s })
   expect simulation.agenda.now < 70s
 }
+
+type Delay = Int where 1 <= it <= 2000
+type Spacing = Int where 50 <= it <= 8000
+
+// The interval changes at 30s. The line gets 10 seconds to settle, both at first and after that.
+test "with delays of up to 2 seconds, no slot is lost while students wait, at any interval" (
+  first: Spacing,
+  second: Spacing,
+  delay: Delay,
+  servers: Few,
+  seed: u8,
+) {
+  set_time_limit(120s)
+  var simulation = Simulation(Options {
+    changes: ["interval:{second}ms@30s"],
+    students: 30_000 / first + 30_000 / second + 2,
+    servers,
+    rush: 1s,
+    interval: first * 1ms,
+    extra_tabs: 0,
+    away: 0,
+    quit: 0,
+    churn: 0,
+    delay: delay * 1ms,
+    until: 1m,
+    seed,
+  })
+
+  expect simulation.run() == :out_of_time
+  times = simulation.registrar.line.admissions.map(admission => admission.at)
+  for (from, to, interval) in [(10s, 30s, first * 1ms), (40s, 1m, second * 1ms)] {
+    expect times.count(at => from <= at < to) >= (to - from) / interval
+  }
+}
