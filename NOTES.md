@@ -40,7 +40,7 @@
 - The timeline says that a server must stay up only if it's kept out at the report that starts its count. It doesn't if that report asks to retire, or comes while no server is in service.
 - There's one admission slot in each interval. A slot that nobody can use is lost, and isn't made up by a burst. Openings and pauses don't shift the slots, or hold up anything but admission.
 - An opening, a pause or an interval change takes effect before anything else at its time, and comes first among the timeline's lines for that exact time. Ties go in the order given, so an interval that's replaced at its own time is never in force.
-- Within a few seconds of an interval change, the line keeps the new pace.
+- Within a few seconds of an interval change, the line keeps the new pace. README.md gives the limit on delays.
 - "admission resumes after" needs a gap at least 2 seconds longer than the longest interval in force during it.
 - An estimate is for the slot that the student would get if everyone ahead went in turn, given all openings, and the pause and interval in force at the snapshot. It foresees no later pause or interval change.
 - An estimate allows for higher groups that are still arriving, at their pace over the last 300 intervals (9 seconds at least). That stretch shrinks at once when the interval does, and grows only as time passes. Those who arrive may use slots before the student's group opens, if their own is open. It leaves out absent students only once they're near the front. It doesn't foresee server changes or grace periods, and runs long by the age of the snapshot that it came from, usually a second.

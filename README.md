@@ -80,6 +80,11 @@ plus an interval ago, the run gets another 10 minutes plus a grace period and an
 allowed only once until someone next goes in, so that every run ends. A line whose students keep
 being moved for longer than that is still called stuck, though it might have moved again.
 
+The line keeps its pace with a `--delay` of up to 2s, even on one server. At that delay it may take
+10 seconds to reach a new pace after an interval change. On a slower network, or one that loses many
+messages, slots may go unused, and waits then run longer than their estimates. More servers help
+with delay.
+
 Early estimates can be far out. While only a few students have come, their pace is a guess, and if
 it's near the rate of admission, someone can be told 25 minutes and go in after 9 seconds.
 
@@ -200,6 +205,7 @@ don't know of an opening.
   grace and a 2-second interval, and what the timeline says of a server that's kept out.
 - How the timetable's words are read or refused, that waiting for one of its steps is never "stuck",
   and that the line reaches a new pace within a few seconds.
+- That no slot goes unused with delays of up to 2s and the default loss, on one to four servers.
 - That the estimate on a tab is the one that was worked out from a snapshot, rounded if that was
   asked for, and how near it comes.
 - That rounding changes nobody's place, turn or time of admission, and no message. The tests compare

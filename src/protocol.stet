@@ -13,6 +13,7 @@ pub const student_timeout = 20s  // a student who's silent for this long isn't c
 pub const poll_period = 5s       // between a tab's check-ins, while they're answered
 pub const retry_period = 1s      // and while they aren't
 pub const max_tries = 3          // unanswered check-ins, before a tab tries other servers too
+pub const tolerated_delay = 2s   // the line keeps its pace if no message takes longer than this
 
 // A server that has been lost this often has to stay up for so many grace periods before it
 // rejoins.

@@ -75,11 +75,12 @@ pub fn Server.new(id: ServerId, admission_interval: Duration) -> Server {
   Server { id, offer_size: offer_size_for(admission_interval) }
 }
 
-// An offer has enough students to last for two seconds, in case the next few reports are lost.
+// An offer starts with students who have gone in since the server last heard, so it has to last for
+// a round trip to the registrar. It lasts two seconds more, in case a few messages are lost.
 fn offer_size_for(admission_interval: Duration) -> Size {
   require admission_interval > 0s
 
-  2s / admission_interval + 1
+  (protocol.tolerated_delay * 2 + 2s) / admission_interval + 1
 }
 
 // The server goes on serving its students until the registrar has moved them.

@@ -10,7 +10,7 @@ fn Server.replies(edit self, message: ToServer, now: Duration = 0s) -> List<Enve
 
 // Its offers have room for two students.
 fn server_after(take orders: List<Order>) -> Server {
-  var server = Server(1, 2s)
+  var server = Server(1, 6s)
   _ = server.replies(:orders(0, orders))
   server
 }
@@ -63,7 +63,7 @@ test "a missing, borrowed, altered or unknown receipt is looked up, and connects
   expect server.offer(0s).ready.is_empty()
 }
 
-fn board_of(at: Duration, interval: Duration = 2s) -> ToServer {
+fn board_of(at: Duration, interval: Duration = 6s) -> ToServer {
   board = Board {
     at,
     issued: 0,
@@ -101,7 +101,7 @@ test "a retiring server asks to leave, and runs until it's told to stop" {
 
 test "the size of an offer follows the interval on the newest board" {
   var server = server_after([:welcome(ann, 1), :welcome(ben, 2), :welcome(cho, 3)])
-  _ = server.replies(board_of(2s, interval: 1s))
+  _ = server.replies(board_of(2s, interval: 3s))
   _ = server.replies(board_of(1s, interval: 10s))
   expect server.offer(2s).ready.size == 3
   _ = server.replies(board_of(3s, interval: 10s))
