@@ -30,7 +30,7 @@ pub fn Registrar.publish(edit self, now: Duration) {
     place = entry.receipt.place
     inflows[place.group.rank].expected -= 1
     if at >= @marks[0].issued { inflows[place.group.rank].recent += 1 }
-    if entry.turn is none and entry.standing(@offers, now) != :absent {
+    if entry.turn is none and not entry.may_be_passed(@offers, now) {
       queues[place.group.rank].push(place)
     }
   }

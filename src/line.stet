@@ -26,9 +26,6 @@ pub data Admission {
   interval: Duration,  // the one that was in force
 }
 
-// Whether a waiting student can go in, can't yet but mustn't be passed, or may be passed.
-pub type Standing = ready | held | absent
-
 pub type Line {
   pub readonly interval: Duration,  // the least time from the last admission to the next
   pub readonly grace: Duration,
@@ -136,22 +133,28 @@ spec fn is_present(entry: Entry, offers: Offers) -> Bool {
     }
 }
 
-pub fn Entry.standing(self, offers: Offers, now: Duration) -> Standing {
-  claim (result == :ready) == is_present(self, offers)
-  claim (result == :absent) == (is_reported_absent(self, offers) and not is_in_grace(self, now))
+fn Entry.is_ready(self, offers: Offers) -> Bool {
+  claim result == is_present(self, offers)
 
-  home = @home else return :held
-  offer = offers.get(home.server) else return :held
+  home = @home else return false
+  offer = offers.get(home.server) else return false
 
   // A newcomer's request shows that they're connected. If the line waited for their server to say
   // so too, a steady flow of high-priority arrivals would keep it from moving for anyone else.
-  if offer.applied <= home.order {
-    return if @grace_ends is none { :ready } else { :held }
-  }
+  if offer.applied <= home.order { @grace_ends is none } else { offer.ready.has(@receipt.place) }
+}
 
-  if offer.ready.has(@receipt.place) { return :ready }
-  if offer.cutoff is some(cutoff) and not @receipt.place.is_before(cutoff) { return :held }
-  if @grace_ends is some(ends) and now < ends { :held } else { :absent }
+pub fn Entry.may_be_passed(self, offers: Offers, now: Duration) -> Bool {
+  claim result == (is_reported_absent(self, offers) and not is_in_grace(self, now))
+
+  home = @home else return false
+  offer = offers.get(home.server) else return false
+  if offer.applied <= home.order { return false }
+  if @grace_ends is some(ends) and now < ends { return false }
+
+  // Each board asks this of the whole line, and the cutoff spares most of it the search.
+  if offer.cutoff is some(cutoff) and not @receipt.place.is_before(cutoff) { return false }
+  not offer.ready.has(@receipt.place)
 }
 
 pub fn Line.new(interval: Duration, grace: Duration, opens: Openings = receipt.all_open) -> Line {
@@ -248,7 +251,7 @@ fn find_next(entries: [Entry], offers: Offers, now: Duration) -> Size? {
       continue
     }
 
-    if entry.standing(offers, now) != :absent { best = at }
+    if not entry.may_be_passed(offers, now) { best = at }
   }
 
   best
@@ -302,7 +305,7 @@ pub fn Line.admit(edit self, offers: Offers, now: Duration) -> Receipt? {
   if now < @paused_until { return none }
   if @admissions.last() is some(last) and now - last.at < @interval { return none }
   next = try find_next(@entries, offers, now)
-  if @entries[next].standing(offers, now) != :ready { return none }
+  if not @entries[next].is_ready(offers) { return none }
 
   receipt = @entries[next].receipt
   if now < @opens[receipt.place.group.rank] { return none }
