@@ -826,3 +826,35 @@ test "with delays of up to 2 seconds, no slot is lost while students wait, at an
     expect times.count(at => from <= at < to) >= (to - from) / interval
   }
 }
+
+// The server is cut off for the start of each period, for ten minutes.
+fn flickering(server: ServerId, from: Duration, period: Duration, down: Duration) -> List<Change> {
+  List.filled_by(10m / period, round => {
+    Change { at: from + period * round, action: :cut(server, down) }
+  })
+}
+
+// Forty students stay at the keyboard, and the last of them could go in at 1:20.
+fn finished_under(plan: [Change], options: Options) -> Simulation {
+  chosen = Options {
+    ..options,
+    students: 40,
+    rush: 5s,
+    interval: 2s,
+    extra_tabs: 0,
+    away: 0,
+    quit: 0,
+  }
+
+  var rng = random.new(chosen.seed)
+  var simulation = Simulation.of(chosen, crowd.generate(chosen, edit rng), plan)
+  expect simulation.run() == :everyone_done
+  expect simulation.audit.breaches.is_empty()
+  simulation
+}
+
+test "students get in while their server flickers, even if it's the only one" {
+  (period, down) = each((1s, 500ms), (2s, 1500ms), (3s, 2400ms))
+  chosen = Options { servers: each(1, 2), loss: 0 }
+  expect finished_under(flickering(1, from: 10s, period, down), chosen).agenda.now < 2m
+}

@@ -83,3 +83,12 @@ sed -n '/^Still in line$/,/^$/p' report | sed '1,2d;$d' | awk '
 "$PROGRAM" --servers 1 --delay 2s --churn 0 --away 0 --quit 0 --all > report
 check_order 5000
 grep -q "^At 8:[0-3].*everyone who stayed knows that they're in" report
+
+# A server that flickers for an hour doesn't keep the morning past 9:30.0. The words are the loss,
+# the length of each cut and the seconds from one to the next.
+for rhythm in '5 500ms 1' '0 1500ms 2' '0 2400ms 3'; do
+  set -- $rhythm
+  "$PROGRAM" --away 0 --quit 0 --loss "$1" $(seq -f "cut:2@%gs+$2" 20 "$3" 3600) --all > report
+  check_order 5000
+  grep -Eq "^At (8:|9:[0-2]).*everyone who stayed knows that they're in" report
+done
