@@ -858,3 +858,23 @@ test "students get in while their server flickers, even if it's the only one" {
   chosen = Options { servers: each(1, 2), loss: 0 }
   expect finished_under(flickering(1, from: 10s, period, down), chosen).agenda.now < 2m
 }
+
+// In quarters of a second, so that many rhythms are in step with the nodes' timers. The server is
+// up for at least half a second at a time, which is README.md's limit.
+data Flicker { up: Int where 2 <= it <= 6, down: Int where 1 <= it <= 14 }
+
+test "no steady rhythm of cuts keeps out a student who stays" (
+  flicker: Flicker,
+  from: Millis,
+  others: Few,
+  delay: Delay,
+  is_lossy: Bool,
+  seed: u8,
+) {
+  set_time_limit(120s)
+  period = (flicker.up + flicker.down) * 250ms
+  plan = flickering(1, from * 1ms, period, down: flicker.down * 250ms)
+  loss = if is_lossy { 5 } else { 0 }
+  chosen = Options { servers: others + 1, delay: delay * 1ms, loss, seed }
+  expect finished_under(plan, chosen).agenda.now < 5m
+}
