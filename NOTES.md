@@ -14,6 +14,7 @@
    - With `--grace 0s` there's no wait, and the line stands still for the 3 seconds that each loss takes to notice.
    - If the wait is shorter than the interval, as with `--grace 4s --interval 30s`, a server that drops out just before every slot has stayed up long enough each time.
    - Several unsteady servers can take turns, since each has its own count.
+   - A server that can be reached for under half a second at a time may stay in service without getting its orders.
 8. If my server retires or is given up as lost, I'm moved to one that's in service, as soon as there is one.
 9. A server that has been lost twice is given no student until it has stayed up for four grace periods, unless no other server is in service.
 10. The command never calls the line stuck when everyone who stayed is in.
@@ -23,6 +24,7 @@
 14. Rounding never changes my place, my turn or when I go in.
 15. In Waits, `moved` and `passed` agree with the notes that `--all` lists.
 16. Every run ends, however bad the network.
+17. If I stay, and the network and another server keep working, my own server's brief dropouts don't keep me out, so long as it can be reached for at least half a second at a time. Rule 7's limits apply here too.
 
 ## Other rules
 - The groups go in this order: priority, senior, junior, sophomore, first-year. A later arrival in a higher group has an earlier place, so it may go in during someone's grace period.

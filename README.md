@@ -33,6 +33,12 @@ The rule has limits: a server that stays up long enough still costs grace period
 drops out, and so does one that's the only server. With a very short grace, or several unsteady
 servers that take turns, that can still hold up the line for as long as it goes on (see NOTES.md).
 
+A cut that leaves a server silent for under 3 seconds isn't a loss, and nobody is moved. Its students
+still get in, however often that happens and in whatever rhythm, so long as the server can be reached
+for at least half a second at a time. They may be passed meanwhile, and the line may slow down. In a
+shorter spell, a server's report can get out while no answer gets back. It then stays in service,
+and can hold up the whole line for as long as that goes on.
+
 Three more kinds of change make up the registrar's timetable:
 
 | Change | What happens to admission |
@@ -96,7 +102,8 @@ waits. Each slot also looks through the whole ledger, so a very short `--interva
 
 - A **tab** (src/tab.stet) carries the student's receipt, which has their group and arrival number.
   It checks in with its server at least every 5 seconds, is told how many are ahead and how long
-  that may take, and tries other servers as well if it gets no answer.
+  that may take, and tries other servers as well if it gets no answer. It retries each second,
+  and after three retries at a random moment of each second, so no rhythm of cuts can match it.
 - A **server** (src/server.stet) holds part of the line in memory, with one seat for all of a
   student's tabs. Four times a second it offers the registrar its first connected students.
 - The **registrar** (src/registrar.stet) keeps the ledger of places (src/line.stet), and admits by
@@ -203,6 +210,8 @@ don't know of an opening.
   80% loss, and the command says so. NOTES.md has other ways to hold it up.
 - That the line keeps moving while one server drops out again and again, with 5 to 20 seconds of
   grace and a 2-second interval, and what the timeline says of a server that's kept out.
+- That students get in while their own server keeps dropping out, in generated rhythms that leave it
+  up for half a second or more, with delays of up to 2s.
 - How the timetable's words are read or refused, that waiting for one of its steps is never "stuck",
   and that the line reaches a new pace within a few seconds.
 - That no slot goes unused with delays of up to 2s and the default loss, on one to four servers.

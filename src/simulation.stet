@@ -54,6 +54,7 @@ pub type Simulation {
   servers_started: Size = 0,
   cut_until: Map<ServerId, Duration> = Map(),
   balancer: random.Rng,
+  retries: random.Rng,
   open_tabs: Set<TabId> = Set(),  // those that are still waiting, or have yet to be opened
   last_planned: Duration = 0s,    // when the last thing that's planned from outside happens
   last_return: Duration = 0s,     // when a server that was lost twice last rejoined after a cut
@@ -100,6 +101,7 @@ fn Simulation.of(
     network: Network(faults, random.stream(options.seed, 1)),
     audit: Audit(first_servers, options.interval, options.grace, schedule),
     balancer: random.stream(options.seed, 2),
+    retries: random.stream(options.seed, 4),
   }
 
   // The steps are added first, so that each comes before anything else at its time.
@@ -355,7 +357,7 @@ fn Simulation.wake(edit self, id: TabId, now: Duration) {
   }
 
   fallback = @pick_server()
-  for envelope in @tabs[id].check_in(fallback, now) { @send(envelope) }
+  for envelope in @tabs[id].check_in(fallback, now, edit @retries) { @send(envelope) }
   @agenda.add(@tabs[id].due, :wake(id))
 }
 

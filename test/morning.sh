@@ -38,8 +38,10 @@ check_order 4950
 grep -q "^At 9:.*everyone who stayed knows that they're in" report
 
 # Lost messages move students again and again, but waiting out their grace isn't being stuck.
-"$PROGRAM" --loss 50 --grace 10m --seed 2 --all > report
-check_order 4900
+for seed in 2 6; do
+  "$PROGRAM" --loss 50 --grace 10m --seed $seed --all > report
+  check_order 4900
+done
 
 # A reader that goes away gets exit code 4. This report is longer than a pipe can hold.
 { "$PROGRAM" --all 2> complaint || echo $? > code; } | true
