@@ -878,3 +878,42 @@ test "no steady rhythm of cuts keeps out a student who stays" (
   chosen = Options { servers: others + 1, delay: delay * 1ms, loss, seed }
   expect finished_under(plan, chosen).agenda.now < 5m
 }
+
+type Shortfall = Int where 1 <= it <= 2000
+
+// A cut starts `lead` seconds before every first, second or third slot, and lasts `down` seconds.
+data Ambush {
+  stride: Int where 1 <= it <= 3,
+  lead: Int where 0 <= it <= 60,
+  down: Int where 1 <= it <= 30,
+}
+
+// A server's first loss, its return and its second loss may each cost a slot. After that and each
+// later loss it's out for four grace periods, and only the first can hold up the line. So a slot
+// always falls in the other three.
+test "with an interval just under three grace periods, the line moves whenever the cuts fall" (
+  grace: Grace,
+  shortfall: Shortfall,
+  ambush: Ambush,
+  others: Few,
+  seed: u8,
+) {
+  set_time_limit(120s)
+  interval = grace * 3s - shortfall * 1ms
+  plan = List.filled_by(40 / ambush.stride, round => {
+    slot = interval * ambush.stride * (round + 1)
+    Change { at: slot - (ambush.lead * 1s) % interval, action: :cut(1, ambush.down * 1s) }
+  })
+
+  // Every queue has seniors who have left, so each move holds up the line for a grace period.
+  people = List.filled(10, gone_senior) + List.filled(6, Person { group: :junior, arrives: 2s })
+  chosen = Options { servers: others + 1, interval, grace: grace * 1s, seed }
+  var simulation = Simulation.of(chosen, people, plan)
+  expect simulation.run() == :everyone_done
+  expect simulation.audit.breaches.is_empty()
+
+  var last = 0s
+  for admission in simulation.registrar.line.admissions {
+    expect admission.at - replace(edit last, admission.at) <= interval * 4
+  }
+}
