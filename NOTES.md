@@ -11,8 +11,8 @@
 5. Nobody with a later place goes in ahead of me unless my own server says that I'm not connected.
 6. Two admissions are never closer than the interval in force at the later one.
 7. If I stay, and the network and at least one server keep working, I get in, however often another server drops out. This has limits, because rules 4 and 5 come first and an unsteady server's wait is fixed at four grace periods. In these cases I may get in only once the dropping out stops:
-   - With `--grace 0s` there's no wait, and the line stands still for the 3 seconds that each loss takes to notice.
-   - If the wait is shorter than the interval, as with `--grace 4s --interval 30s`, a server that drops out just before every slot has stayed up long enough each time.
+   - If the interval is three grace periods or more, as with `--interval 100s` and the default grace, one server can make the line miss every slot. Its loss can hold up the line for the first grace period of its wait, and its return can as soon as the wait ends, so only three are sure to be free.
+   - With a grace of a second or two, the wait may be over before the students who were moved have reconnected. With `--grace 0s` there's no wait, and the line stands still for the 3 seconds that each loss takes to notice.
    - Several unsteady servers can take turns, since each has its own count.
    - A server that can be reached for under half a second at a time may stay in service without getting its orders.
 8. If my server retires or is given up as lost, I'm moved to one that's in service, as soon as there is one.

@@ -29,9 +29,11 @@ A server that has been lost once rejoins as soon as it's heard from. After its s
 later one, it's kept out until it has stayed up for four grace periods, and then rejoins by the
 usual split. That counts from when the registrar first hears from it again, and any 3 seconds of
 silence start the count afresh. It doesn't wait with `--grace 0s`, or if no server is in service.
+
 The rule has limits: a server that stays up long enough still costs grace periods each time that it
-drops out, and so does one that's the only server. With a very short grace, or several unsteady
-servers that take turns, that can still hold up the line for as long as it goes on (see NOTES.md).
+drops out, and so does one that's the only server. When the interval is three grace periods or more,
+one unsteady server can stop the line for as long as it keeps dropping out. So it can with a grace
+of only a second or two, and so can several that take turns (see NOTES.md).
 
 A cut that leaves a server silent for under 3 seconds isn't a loss, and nobody is moved. Its students
 still get in, however often that happens and in whatever rhythm, so long as the server can be reached
@@ -209,7 +211,8 @@ don't know of an opening.
   half of all messages, with generated server changes. The default morning sticks at a little over
   80% loss, and the command says so. NOTES.md has other ways to hold it up.
 - That the line keeps moving while one server drops out again and again, with 5 to 20 seconds of
-  grace and a 2-second interval, and what the timeline says of a server that's kept out.
+  grace and an interval of 2 seconds or just under three grace periods, and what the timeline says
+  of a server that's kept out.
 - That students get in while their own server keeps dropping out, in generated rhythms that leave it
   up for half a second or more, with delays of up to 2s.
 - How the timetable's words are read or refused, that waiting for one of its steps is never "stuck",
