@@ -1,7 +1,7 @@
 # Notes
 
 ## Open questions about the spec
-- Should `--round` ever show a wait that ends before the student's group opens? The ticket says to round to the nearest multiple, and rule 12 forbids that when the nearest is too short. Rule 12 is kept, so just those waits round up: with `--round 1m`, a wait of 4:20.0 for a group that opens in 4:15.0 shows as 5:00.0, and not 4:00.0.
+None.
 
 ## Rules that must always hold
 1. My priority group and arrival number never change, whichever server I'm on.
@@ -16,7 +16,7 @@
    - Several unsteady servers can take turns, since each has its own count.
    - A server that can be reached for under half a second at a time may stay in service without getting its orders.
 8. If my server retires or is given up as lost, I'm moved to one that's in service, as soon as there is one.
-9. A server that has been lost twice is given no student until it has stayed up for four grace periods, unless no other server is in service.
+9. A server that has been lost twice is given no student until it has stayed up for four grace periods, unless no other server is in service. One that rejoins as the only one stays in service after others join, and can be given students like any other.
 10. The command never calls the line stuck when everyone who stayed is in.
 11. Nobody goes in before their group opens, or during a pause.
 12. I'm never shown an estimate that ends before my group opens, even if it's rounded.

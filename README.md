@@ -29,6 +29,7 @@ A server that has been lost once rejoins as soon as it's heard from. After its s
 later one, it's kept out until it has stayed up for four grace periods, and then rejoins by the
 usual split. That counts from when the registrar first hears from it again, and any 3 seconds of
 silence start the count afresh. It doesn't wait with `--grace 0s`, or if no server is in service.
+One that rejoins as the only server stays in service after others join.
 
 The rule has limits: a server that stays up long enough still costs grace periods each time that it
 drops out, and so does one that's the only server. When the interval is three grace periods or more,
@@ -92,6 +93,11 @@ The line keeps its pace with a `--delay` of up to 2s, even on one server. At tha
 10 seconds to reach a new pace after an interval change. On a slower network, or one that loses many
 messages, slots may go unused, and waits then run longer than their estimates. More servers help
 with delay.
+
+Very high loss does harm that the audit doesn't report. From about 50%, students who never leave may
+be passed, because their server hears nothing from them for 20 seconds. And the more servers there
+are, the more often one is given up by mistake, which holds up the line. The default morning takes
+hours at over 80% loss, and sticks at about 85%. With `--servers 100` it may stick at 60%.
 
 Early estimates can be far out. While only a few students have come, their pace is a guess, and if
 it's near the rate of admission, someone can be told 25 minutes and go in after 9 seconds.
@@ -208,8 +214,8 @@ don't know of an opening.
 
 - That everyone who stays gets in. That takes newcomers getting places, new servers being put to
   use, orders being sent until they arrive, and grace periods ending on time. The tests lose up to
-  half of all messages, with generated server changes. The default morning sticks at a little over
-  80% loss, and the command says so. NOTES.md has other ways to hold it up.
+  half of all messages, with generated server changes. Very high loss and rule 7's limits in
+  NOTES.md can still hold it up.
 - That the line keeps moving while one server drops out again and again, with 5 to 20 seconds of
   grace and an interval of 2 seconds or just under three grace periods, and what the timeline says
   of a server that's kept out.
