@@ -36,11 +36,11 @@ drops out, and so does one that's the only server. When the interval is three gr
 one unsteady server can stop the line for as long as it keeps dropping out. So it can with a grace
 of only a second or two, and so can several that take turns (see NOTES.md).
 
-A cut that leaves a server silent for under 3 seconds isn't a loss, and nobody is moved. Its students
-still get in, however often that happens and in whatever rhythm, so long as the server can be reached
-for at least half a second at a time. They may be passed meanwhile, and the line may slow down. In a
-shorter spell, a server's report can get out while no answer gets back. It then stays in service,
-and can hold up the whole line for as long as that goes on.
+A cut that leaves a server silent for under 3 seconds isn't a loss, and nobody is moved. Its
+students still get in, however often that happens and in whatever rhythm, so long as the server can
+be reached for at least half a second at a time. They may be passed meanwhile, and the line may slow
+down. In a shorter spell, a server's report can get out while no answer gets back. It then stays in
+service, and can hold up the whole line for as long as that goes on.
 
 Three more kinds of change make up the registrar's timetable:
 
@@ -80,9 +80,9 @@ and 4 if the report couldn't be written. If several apply, 4 comes before 1, and
 have no limit but memory, and it exits with 102 if that runs out.
 
 A run gives up once nobody has gone in, and nothing planned has happened, for 10 minutes plus a
-grace period and an interval. The line is only stuck if someone who stayed isn't in by then. If
-every student is in or has left for good, it says `everyone who stayed is in, but not every tab was
-told`, and that's no failure.
+grace period and an interval (NOTES.md has the details). The line is only stuck if someone who
+stayed isn't in by then. If every student is in or has left for good, it says `everyone who stayed
+is in, but not every tab was told`, and that's no failure.
 
 If the line would be stuck, but a waiting student was moved to their server less than a grace period
 plus an interval ago, the run gets another 10 minutes plus a grace period and an interval. That's
