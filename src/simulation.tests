@@ -283,6 +283,16 @@ test "a run isn't given up during the grace that a server's late return starts" 
     == [30m, 45m, 60m, 105m]
 }
 
+// The junior isn't on the roster, so they never get in, and there's nobody whose move could earn
+// more time. Without the return at 12:20, the run would be given up at 14:20.
+test "a twice-lost server's return puts off giving up by a grace period and an interval" {
+  plan = [5s, 15s].map(at => Change { at, action: :cut(2, 5s) })
+  chosen = Options { servers: 2, interval: 1m, grace: 3m, loss: 0, delay: 1ms }
+  var simulation = Simulation.of(chosen, [Person { group: :junior, arrives: 0s }], plan)
+  simulation.registrar = Registrar(Map(), [1, 2], interval: 1m, grace: 3m)
+  expect simulation.run() == :stalled and simulation.agenda.now == 16m + 20.001s
+}
+
 type Minutes = Int where 11 <= it <= 14
 
 // Every queue has seniors who have left, so each return holds up the line for a grace period.
