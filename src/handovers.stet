@@ -161,12 +161,16 @@ fn Registrar.share_out(edit self, lost: ServerId, now: Duration) {
   })
 }
 
+pub fn Registrar.is_unsteady(self, server: ServerId) -> Bool {
+  @members[server].losses >= protocol.unsteady_losses
+}
+
 // Each loss and each return may hold up the whole line for a grace period. So a server that keeps
 // dropping out has to show that it can stay up, unless there's no other.
 fn Registrar.is_kept_out(self, server: ServerId, now: Duration) -> Bool {
   member = @members[server]
   member.duty == :idle
-    and member.losses >= protocol.unsteady_losses
+    and @is_unsteady(server)
     and now - member.up_since < @probation()
     and @members.any((_, other) => other.duty == :serving)
 }

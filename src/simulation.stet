@@ -9,6 +9,7 @@ import ./forecast { Outlook }
 import ./network { Faults, Network }
 import ./offer { ServerId }
 import ./options { Options }
+import ./patience { Patience }
 import ./protocol { Envelope, Notice, TabId }
 import ./receipt { Group, Student }
 import ./registrar { Registrar }
@@ -16,8 +17,6 @@ import ./server { Server }
 import ./tab { Tab }
 import ./timetable { Measure, Step, Timetable, is_step }
 
-// A run is given up once nobody has gone in for this long, beyond all that it could be waiting for.
-const patience = 10m
 const default_churn = 5
 
 type Event =
@@ -52,13 +51,11 @@ pub type Simulation {
   pub readonly audit: Audit,
   audited_places: Size = 0,
   servers_started: Size = 0,
-  cut_until: Map<ServerId, Duration> = Map(),
+  cut_until: Map<ServerId, Duration> = Map(),  // when each server's latest cut ends
   balancer: random.Rng,
   retries: random.Rng,
   open_tabs: Set<TabId> = Set(),  // those that are still waiting, or have yet to be opened
-  last_planned: Duration = 0s,    // when the last thing that's planned from outside happens
-  last_return: Duration = 0s,     // when a server that was lost twice last rejoined after a cut
-  last_reprieve: Duration = 0s,   // when the run was last given more time instead of being stuck
+  patience: Patience = Patience.new(),
 }
 
 // Each use of chance has its own stream, so that other faults don't make a different crowd.
@@ -132,7 +129,7 @@ fn Simulation.plan_tab(edit self, student: Student, opens: Duration) {
 
 fn Simulation.plan(edit self, at: Duration, take event: Event) {
   @agenda.add(at, event)
-  @last_planned = max(@last_planned, at)
+  @patience.note_planned(at)
 }
 
 // Some student hasn't been admitted, and hasn't left for good.
@@ -148,21 +145,11 @@ pub fn Simulation.run(edit self) -> Ending {
   claim if result == :tabs_untold { not @owes_a_turn() }
 
   while not @open_tabs.is_empty() {
-    last_admission = @registrar.line.admissions.last()?.at else 0s
-    quiet_from = max(max(last_admission, @last_planned), @last_reprieve)
-    waits_from = max(quiet_from + patience, @last_return)
-    give_up = waits_from + @options.grace + @registrar.line.interval
+    give_up = @patience.deadline(@registrar.line)
     deadline = min(give_up, @options.until else give_up)
     event = @agenda.next(deadline) else {
       ending: Ending = if deadline == give_up { @ending_if_given_up() } else { :out_of_time }
-
-      // There's one reprieve until someone next goes in, or a bad network could keep a run going
-      // for good.
-      if ending == :stalled and @last_reprieve <= last_admission and @has_fresh_move() {
-        @last_reprieve = @agenda.now
-        continue
-      }
-
+      if ending == :stalled and @patience.extend(@registrar.line, @agenda.now) { continue }
       return ending
     }
 
@@ -171,17 +158,6 @@ pub fn Simulation.run(edit self) -> Ending {
   }
 
   :everyone_done
-}
-
-// Whether a waiting student was moved to their server so lately that no slot need have come since
-// their grace period.
-fn Simulation.has_fresh_move(self) -> Bool {
-  @registrar.line.entries.any(entry => {
-    entry.turn is none
-      and entry.home is not none
-      and entry.grace_ends is some(ends)
-      and @agenda.now < ends + @registrar.line.interval
-  })
 }
 
 fn Simulation.ending_if_given_up(self) -> Ending {
@@ -243,7 +219,7 @@ fn Simulation.take_step(edit self, measure: Measure, now: Duration) {
     :open(_) => {}  // The registrar has known of it from the start.
     :pause(lasts) => {
       @registrar.pause(lasts, now)
-      @last_planned = max(@last_planned, now + lasts)
+      @patience.note_planned(now + lasts)
     }
     :interval(length, _) => {
       @registrar.set_interval(length, now)
@@ -267,7 +243,7 @@ fn Simulation.change(edit self, action: Action, now: Duration) -> ServerId? {
     :cut(id, lasts) => {
       if not @servers.has(id) { return none }
       @cut_until[id] = max(now + lasts, @cut_until.get(id) else now)
-      @last_planned = max(@last_planned, now + lasts)
+      @patience.note_cut(id, ends: @cut_until[id])
       id
     }
   }
@@ -275,16 +251,6 @@ fn Simulation.change(edit self, action: Action, now: Duration) -> ServerId? {
 
 fn Simulation.is_cut_off(self, id: ServerId) -> Bool {
   @cut_until.get(id) is some(until) and @agenda.now < until
-}
-
-// An unsteady server may rejoin long after its cut, and the line may then wait for those that it
-// takes. That counts only once for each cut, or a bad network could keep a run going for good.
-fn Simulation.note_return(edit self, id: ServerId, now: Duration) {
-  if not @cut_until.has(id) or @is_cut_off(id) or not @registrar.is_serving(id) { return }
-
-  _ = @cut_until.swap_remove(id)
-  losses = @registrar.handovers.count(past => past.server == id and past.kind is :loss(_))
-  if losses >= protocol.unsteady_losses { @last_return = now }
 }
 
 fn Simulation.send(edit self, envelope: Envelope) {
@@ -298,7 +264,7 @@ fn Simulation.deliver(edit self, envelope: Envelope, now: Duration) {
       @registrar.receive(message, now, edit replies)
       if message is :report(report) {
         @audit.heard(report, now, held => @registrar.line.server_of(held))
-        @note_return(report.server, now)
+        @patience.note_report(report.server, @registrar, now)
       }
     }
     :to_server(id, message) => if not @is_cut_off(id) and edit @servers.get(id) is some(node) {
