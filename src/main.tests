@@ -1,6 +1,8 @@
 // These tests run the real main on a simulated machine.
 import system { FakeStdout }
 import server/scenarios { CommandResult, run_command, start_command }
+import ./mornings/helpers { three_seniors }
+import ./registrar { Registrar }
 import ./report { rows_under }
 
 const small = "--students 6 --servers 2 --rush 2s --interval 10s"
@@ -71,7 +73,9 @@ test "a broken rule is reported and exits with 1, even if the line then sticks"
   var plan: List<Text> = ["add@15s", "crash:1@20s"]
   if is_stuck { plan.push("crash:2@90s") }
 
-  var morning = simulation.graceless_morning(changes.parse_all(plan, first_servers: 1))
+  var morning = three_seniors(back: none, changes.parse_all(plan, first_servers: 1))
+  graceless = Registrar(morning.registrar.roster, [1], interval: 1m, grace: 0s)
+  simulation.replace_registrar(edit morning, graceless)
   ending = morning.run()
   expect ending == if is_stuck { :stalled } else { :everyone_done }
   expect conclude(morning, ending) == 1

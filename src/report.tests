@@ -1,9 +1,10 @@
 import ./changes
+import ./mornings/helpers { three_seniors, timetabled }
 import ./options { Options }
 
 // The report on three seniors, of whom the first leaves at 10s.
 fn report_if_first_is(back: Duration?, plan: List<Text> = []) -> Text {
-  var morning = simulation.three_seniors(back, changes.parse_all(plan, first_servers: 1))
+  var morning = three_seniors(back, changes.parse_all(plan, first_servers: 1))
   ending = morning.run()
   write(morning, ending)
 }
@@ -49,7 +50,7 @@ test "the timetable's lines come first at their time, in the order given, once t
 }
 
 fn resumptions(words: [Text]) -> List<Text> {
-  var morning = simulation.timetabled(words)
+  var morning = timetabled(words)
   _ = morning.run()
   timeline.lines(morning).filter(event => event.contains("resumes"))
 }

@@ -1,16 +1,8 @@
+import ./mornings/helpers {
+  admission_times, admitted, everyone_stays, finished, gone_senior, three_seniors, timetabled,
+  with_random_crowd,
+}
 import ./network { Percent }
-
-// Runs a morning on which nobody leaves the keyboard.
-fn finished(options: Options) -> Simulation {
-  var simulation = Simulation(Options { ..options, away: 0, quit: 0 })
-  expect simulation.run() == :everyone_done
-  expect simulation.audit.breaches.is_empty()
-  simulation
-}
-
-fn Simulation.admitted(self) -> List<Int> {
-  @registrar.line.admissions.map(admission => admission.receipt.student)
-}
 
 // The order that the spec asks for, if everyone is in line before the first admission.
 fn Simulation.fair_order(self) -> List<Int> {
@@ -32,15 +24,14 @@ test "students go in by group and then by arrival, one in each interval" {
     Person { group: :senior, arrives: 4s },
   ]
 
-  var simulation = Simulation.of(Options { interval: 10s, loss: 0 }, people, plan: [])
-  expect simulation.run() == :everyone_done
-  expect simulation.admitted() == [4, 1, 3, 2]
-  expect simulation.registrar.line.admissions.map(admission => admission.at) == [10s, 20s, 30s, 40s]
-  expect simulation.tabs.map(node => node.turn) == [2, 4, 3, 3, 3, 3, 1]
+  morning = finished(staged(Options { interval: 10s, loss: 0 }, people))
+  expect admitted(morning) == [4, 1, 3, 2]
+  expect admission_times(morning) == [10s, 20s, 30s, 40s]
+  expect morning.tabs.map(node => node.turn) == [2, 4, 3, 3, 3, 3, 1]
 }
 
 test "lost and repeated messages and racing tabs don't disturb the order" (seed: u8) {
-  simulation = finished(Options {
+  morning = finished(everyone_stays(Options {
     students: 12,
     churn: 0,
     rush: 1s,
@@ -49,10 +40,10 @@ test "lost and repeated messages and racing tabs don't disturb the order" (seed:
     loss: 10,
     repeats: 50,
     seed,
-  })
+  }))
 
-  expect simulation.admitted().size == 12
-  expect simulation.admitted() == simulation.fair_order()
+  expect admitted(morning).size == 12
+  expect admitted(morning) == morning.fair_order()
 }
 
 test "a run ends when its time is up, or when nothing gets through" {
@@ -60,7 +51,7 @@ test "a run ends when its time is up, or when nothing gets through" {
   expect stopped.run() == :out_of_time and stopped.agenda.now == 5s
 
   var cut_off = Simulation(Options { students: 3, loss: 100 })
-  expect cut_off.run() == :stalled and cut_off.admitted().is_empty()
+  expect cut_off.run() == :stalled and admitted(cut_off).is_empty()
 }
 
 test "a student who's shut out makes the line stuck, unless they've left for good by then" {
@@ -71,56 +62,48 @@ test "a student who's shut out makes the line stuck, unless they've left for goo
   ]
 
   plan = [Change { at: 10s, action: :crash(1) }]
-  var simulation = Simulation.of(Options { servers: 1, loss: 0 }, people, plan)
-  expect simulation.run() == if from == 1m { :tabs_untold } else { :stalled }
-  expect simulation.admitted() == [1] and simulation.agenda.now == 650.1s
+  var morning = staged(Options { servers: 1, loss: 0 }, people, plan)
+  expect morning.run() == if from == 1m { :tabs_untold } else { :stalled }
+  expect admitted(morning) == [1] and morning.agenda.now == 650.1s
 }
 
 test "servers are added, retired, crashed and cut off without disturbing the order" (seed: u8) {
   plan: List<Text> = [
     "add@21s", "crash:1@39.9s", "cut:2@55s+40s", "retire:3@58s", "crash:4@59s", "add@2m",
   ]
-  simulation =
-    finished(Options { students: 16, servers: 3, rush: 1s, interval: 20s, changes: plan, seed })
-  expect simulation.admitted().size == 16
-  expect simulation.admitted() == simulation.fair_order()
-  expect simulation.servers.keys().sorted() == [2, 5]
-  expect simulation.registrar.line.entries.any(entry => entry.grace_ends is not none)
+  morning = finished(everyone_stays(Options {
+    students: 16,
+    servers: 3,
+    rush: 1s,
+    interval: 20s,
+    changes: plan,
+    seed,
+  }))
+
+  expect admitted(morning).size == 16
+  expect admitted(morning) == morning.fair_order()
+  expect morning.servers.keys().sorted() == [2, 5]
+  expect morning.registrar.line.entries.any(entry => entry.grace_ends is not none)
 }
 
 test "the line outlives the loss of every server" {
   plan: List<Text> =
     each(["crash:1@15s", "add@30m"], ["cut:1@15s+30m"], ["retire:1@15s", "add@30m"])
-  simulation = finished(Options { students: 8, servers: 1, rush: 1s, interval: 10s, changes: plan })
-  expect simulation.admitted() == simulation.fair_order()
-  expect simulation.registrar.line.admissions[1].at > 30m
-}
+  morning = finished(everyone_stays(Options {
+    students: 8,
+    servers: 1,
+    rush: 1s,
+    interval: 10s,
+    changes: plan,
+  }))
 
-// Three seniors wait on server 1, and one may go in each minute. The first leaves at 10s.
-pub fn three_seniors(back: Duration?, plan: [Change]) -> Simulation {
-  people = [
-    Person { group: :senior, arrives: 1s, absence: Absence { from: 10s, back } },
-    Person { group: :senior, arrives: 2s },
-    Person { group: :senior, arrives: 3s },
-  ]
-
-  Simulation.of(Options { servers: 1, interval: 1m, grace: 5m, loss: 0 }, people, plan)
-}
-
-// The real nodes never break a rule, so this morning's registrar is set up to give no grace.
-pub fn graceless_morning(plan: [Change]) -> Simulation {
-  var simulation = three_seniors(back: none, plan)
-  simulation.registrar = Registrar(simulation.registrar.roster, [1], interval: 1m, grace: 0s)
-  simulation
+  expect admitted(morning) == morning.fair_order()
+  expect morning.registrar.line.admissions[1].at > 30m
 }
 
 fn admissions_if_first_is(back: Duration?, plan: [Change]) -> List<(Int, Duration)> {
-  var simulation = three_seniors(back, plan)
-  expect simulation.run() == :everyone_done
-  expect simulation.audit.breaches.is_empty()
-  simulation.registrar.line.admissions.map(
-    admission => (Int(admission.receipt.student), admission.at)
-  )
+  morning = finished(three_seniors(back, plan))
+  morning.registrar.line.admissions.map(admission => (Int(admission.receipt.student), admission.at))
 }
 
 test "a student who steps away is passed, and is next when they're back" {
@@ -181,16 +164,13 @@ test "whatever goes wrong, no rule is broken and everyone who stays gets in" (
     seed,
   }
 
-  var rng = random.new(seed)
-  var simulation = Simulation.of(chosen, crowd.generate(chosen, edit rng), plan_of(mishaps))
-  expect simulation.run() == :everyone_done
-  expect simulation.audit.breaches.is_empty()
-  expect simulation.unseen_estimates() == []
+  morning = finished(with_random_crowd(chosen, plan_of(mishaps)))
+  expect morning.unseen_estimates() == []
 
-  order = simulation.admitted()
+  order = admitted(morning)
   expect Set.of(order).size == order.size
-  for node in simulation.tabs {
-    quits = simulation.crowd[node.student - 1].absence is some(absence) and absence.back is none
+  for node in morning.tabs {
+    quits = morning.crowd[node.student - 1].absence is some(absence) and absence.back is none
     expect quits or (node.turn is some(turn) and order[turn - 1] == node.student)
   }
 }
@@ -204,7 +184,7 @@ test "when the last server goes, the line is stuck just if someone who stayed is
   seed: u8,
 ) {
   set_time_limit(120s)
-  var simulation = Simulation(Options {
+  var morning = Simulation(Options {
     changes: ["crash:1@{crash}s"],
     students,
     servers: 1,
@@ -216,11 +196,11 @@ test "when the last server goes, the line is stuck just if someone who stayed is
     seed,
   })
 
-  ending = simulation.run()
+  ending = morning.run()
   var is_anyone_left_out = false
-  for at, person in simulation.crowd {
+  for at, person in morning.crowd {
     quits = person.absence is some(absence) and absence.back is none
-    if not quits and not simulation.admitted().has(at + 1) { is_anyone_left_out = true }
+    if not quits and not admitted(morning).has(at + 1) { is_anyone_left_out = true }
   }
 
   expect (ending == :stalled) == is_anyone_left_out
@@ -255,11 +235,8 @@ test "those who stay get in soon, however often another server drops out" (
     Change { at: 2s + period * round, action: :cut(1, rhythm.down * 1s) }
   })
 
-  var rng = random.new(seed)
-  var simulation = Simulation.of(chosen, crowd.generate(chosen, edit rng), plan)
-  expect simulation.run() == :everyone_done
-  expect simulation.audit.breaches.is_empty()
-  expect simulation.agenda.now <= chosen.grace * 3 + chosen.expected_length() * 2
+  morning = finished(with_random_crowd(chosen, plan))
+  expect morning.agenda.now <= chosen.grace * 3 + chosen.expected_length() * 2
 }
 
 // Server 2 rejoins at 72:20, and takes a senior who has left. Their grace lasts past the slot at
@@ -268,7 +245,7 @@ test "a run isn't given up during the grace that a server's late return starts" 
   set_time_limit(120s)
   people = [
     Person { group: :first_year, arrives: 0s },
-    Person { group: :senior, arrives: 1s, absence: Absence { from: 3s, back: none } },
+    Person { ..gone_senior, arrives: 1s },
     Person { group: :junior, arrives: 2s },
     Person { group: :junior, arrives: 2s },
     Person { group: :junior, arrives: 2s },
@@ -276,11 +253,8 @@ test "a run isn't given up during the grace that a server's late return starts" 
 
   plan = [5s, 15s].map(at => Change { at, action: :cut(2, 5s) })
   chosen = Options { servers: 2, interval: 15m, grace: 18m, loss: 0 }
-  var simulation = Simulation.of(chosen, people, plan)
-  expect simulation.run() == :everyone_done
-  expect simulation.audit.breaches.is_empty()
-  expect simulation.registrar.line.admissions.map(admission => admission.at)
-    == [30m, 45m, 60m, 105m]
+  morning = finished(staged(chosen, people, plan))
+  expect admission_times(morning) == [30m, 45m, 60m, 105m]
 }
 
 // The junior isn't on the roster, so they never get in, and there's nobody whose move could earn
@@ -288,9 +262,9 @@ test "a run isn't given up during the grace that a server's late return starts" 
 test "a twice-lost server's return puts off giving up by a grace period and an interval" {
   plan = [5s, 15s].map(at => Change { at, action: :cut(2, 5s) })
   chosen = Options { servers: 2, interval: 1m, grace: 3m, loss: 0, delay: 1ms }
-  var simulation = Simulation.of(chosen, [Person { group: :junior, arrives: 0s }], plan)
-  simulation.registrar = Registrar(Map(), [1, 2], interval: 1m, grace: 3m)
-  expect simulation.run() == :stalled and simulation.agenda.now == 16m + 20.001s
+  var morning = staged(chosen, [Person { group: :junior, arrives: 0s }], plan)
+  replace_registrar(edit morning, Registrar(Map(), [1, 2], interval: 1m, grace: 3m))
+  expect morning.run() == :stalled and morning.agenda.now == 16m + 20.001s
 }
 
 type Minutes = Int where 11 <= it <= 14
@@ -302,24 +276,23 @@ test "on a working network, long waits for two unsteady servers never end a run"
   second_loss: Minutes,
 ) {
   set_time_limit(120s)
-  leaver = Person { group: :senior, arrives: 0s, absence: Absence { from: 3s, back: none } }
-  people = List.filled(6, leaver) + List.filled(4, Person { group: :junior, arrives: 2s })
+  people = List.filled(6, gone_senior) + List.filled(4, Person { group: :junior, arrives: 2s })
   cuts: List<(ServerId, Duration)> = [(2, 5s), (3, 5s), (2, 15s), (3, second_loss * 1m)]
   plan = cuts.map(((id, at)) => Change { at, action: :cut(id, 5s) })
   chosen = Options { servers: 3, interval: interval * 1m, grace: grace * 1m, loss: 0 }
-  var simulation = Simulation.of(chosen, people, plan)
-  expect simulation.run() == :everyone_done
-  expect simulation.audit.breaches.is_empty() and simulation.audit.admitted == 4
+  morning = finished(staged(chosen, people, plan))
+  expect morning.audit.admitted == 4
 }
 
 test "nobody who stays at the keyboard is passed, while the line moves through server changes" (
   seed: u8,
 ) {
   set_time_limit(120s)
-  simulation = finished(Options { students: 150, rush: 20s, interval: 400ms, churn: 10, seed })
-  expect simulation.audit.admitted == 150
-  expect simulation.audit.histories.all((_, history) => not history.was_passed)
-  expect simulation.audit.histories.any((_, history) => history.moves > 0)
+  morning =
+    finished(everyone_stays(Options { students: 150, rush: 20s, interval: 400ms, churn: 10, seed }))
+  expect morning.audit.admitted == 150
+  expect morning.audit.histories.all((_, history) => not history.was_passed)
+  expect morning.audit.histories.any((_, history) => history.moves > 0)
 }
 
 // How far out each student's first estimate was, if they were shown one.
@@ -331,14 +304,14 @@ fn Simulation.estimate_errors(self) -> List<Duration> {
 }
 
 test "on a calm morning, everyone's first estimate comes true to within 15 seconds" {
-  simulation = finished(Options { students: 600, rush: 5s, interval: 200ms, churn: 0 })
-  errors = simulation.estimate_errors()
+  morning = finished(everyone_stays(Options { students: 600, rush: 5s, interval: 200ms, churn: 0 }))
+  errors = morning.estimate_errors()
   expect errors.size > 550 and errors.max() is some(worst) and worst < 15s
 }
 
 test "on a slow morning with hardly any line, estimates come true to within a minute" {
-  simulation = finished(Options { students: 100, rush: 1h, interval: 10s, churn: 0 })
-  errors = simulation.estimate_errors()
+  morning = finished(everyone_stays(Options { students: 100, rush: 1h, interval: 10s, churn: 0 }))
+  errors = morning.estimate_errors()
   expect errors.size > 50 and errors.max() is some(worst) and worst < 1m
 }
 
@@ -361,34 +334,37 @@ test "when the line keeps clearing, no estimate is out by more than it takes to 
     }
   }
 
-  var simulation = Simulation.of(Options { servers: 1, interval, loss: 0, seed }, people, plan: [])
-  expect simulation.run() == :everyone_done
+  morning = finished(staged(Options { servers: 1, interval, loss: 0, seed }, people))
 
   // An estimate counts from a snapshot, which takes up to 3 seconds to be replaced on a tab.
-  for error in simulation.estimate_errors() { expect error <= clears_in + 3s }
+  for error in morning.estimate_errors() { expect error <= clears_in + 3s }
 }
 
 test "a slow network isn't mistaken for one lost server after another" {
-  var simulation =
-    Simulation(Options { students: 300, rush: 5s, churn: 0, quit: 20, delay: 10s, interval: 1s })
-  expect simulation.run() == :everyone_done
-  expect simulation.audit.breaches.is_empty()
-  expect simulation.registrar.handovers.all(handover => handover.at < 20s)
+  morning = finished(Simulation(Options {
+    students: 300,
+    rush: 5s,
+    churn: 0,
+    quit: 20,
+    delay: 10s,
+    interval: 1s,
+  }))
+
+  expect morning.registrar.handovers.all(handover => handover.at < 20s)
 }
 
 test "an estimate allows for the time until the next slot" {
   people = [Person { group: :senior, arrives: 20s }]
-  var simulation = Simulation.of(Options { interval: 1m, loss: 0 }, people, plan: [])
-  expect simulation.run() == :everyone_done
-  first = simulation.audit.histories[1].first_estimate else panic("no estimate was shown")
+  morning = finished(staged(Options { interval: 1m, loss: 0 }, people))
+  first = morning.audit.histories[1].first_estimate else panic("no estimate was shown")
   expect 1m <= first.shown + first.outlook.wait < 1m + 2s
 }
 
 test "lost or late answers don't get a student passed while they're at the keyboard" {
   set_time_limit(120s)
   (loss, delay) = each((40, 300ms), (0, 12s))
-  simulation = finished(Options { students: 1500, rush: 5s, churn: 0, loss, delay })
-  passed = simulation.audit.histories.filter_map((student, history) => {
+  morning = finished(everyone_stays(Options { students: 1500, rush: 5s, churn: 0, loss, delay }))
+  passed = morning.audit.histories.filter_map((student, history) => {
     if history.was_passed { student } else { none }
   })
 
@@ -412,29 +388,17 @@ fn Simulation.unseen_estimates(self) -> List<(Student, Duration)> {
 }
 
 test "an answer that comes too late isn't reported as a student's estimate" {
-  var simulation = Simulation(Options { students: 200, rush: 10s, delay: 2s, quit: each(0, 100) })
-  expect simulation.run() == :everyone_done
-  expect simulation.unseen_estimates() == []
+  morning =
+    finished(Simulation(Options { students: 200, rush: 10s, delay: 2s, quit: each(0, 100) }))
+  expect morning.unseen_estimates() == []
 }
 
-// A senior and two juniors wait from the start, and one may go in every 10 seconds.
-pub fn timetabled(words: [Text]) -> Simulation {
-  people = [Group.senior, Group.junior, Group.junior].map(group => Person { group, arrives: 0s })
-  chosen = Options { servers: 1, interval: 10s, loss: 0 }
-  Simulation.of(chosen, people, plan: [], schedule: timetable.parse_all(words))
-}
-
-fn admission_times(words: [Text]) -> List<Duration> {
-  var simulation = timetabled(words)
-  expect simulation.run() == :everyone_done
-  expect simulation.audit.breaches.is_empty()
-  simulation.registrar.line.admissions.map(admission => admission.at)
-}
+fn times_under(words: [Text]) -> List<Duration> { admission_times(finished(timetabled(words))) }
 
 test "a group goes in from the first slot after it opens, however long that takes" {
-  expect admission_times(["open:junior@40s"]) == [10s, 40s, 50s]
-  expect admission_times(["open:junior@40001ms"]) == [10s, 50s, 60s]
-  expect admission_times(["open:priority@30m"]) == [30m, 30m + 10s, 30m + 20s]
+  expect times_under(["open:junior@40s"]) == [10s, 40s, 50s]
+  expect times_under(["open:junior@40001ms"]) == [10s, 50s, 60s]
+  expect times_under(["open:priority@30m"]) == [30m, 30m + 10s, 30m + 20s]
 }
 
 test "a timetable changes neither the crowd nor the random server changes" {
@@ -448,31 +412,31 @@ test "a timetable changes neither the crowd nor the random server changes" {
 }
 
 test "a pause takes the slot at its start, and leaves the one at its end" {
-  expect admission_times(["pause@20s+10s"]) == [10s, 30s, 40s]
-  expect admission_times(["pause@20s+0s"]) == [10s, 20s, 30s]
-  expect admission_times(["pause@21s+8s"]) == [10s, 20s, 30s]
-  expect admission_times(["pause@0s+30m"]) == [30m, 30m + 10s, 30m + 20s]
+  expect times_under(["pause@20s+10s"]) == [10s, 30s, 40s]
+  expect times_under(["pause@20s+0s"]) == [10s, 20s, 30s]
+  expect times_under(["pause@21s+8s"]) == [10s, 20s, 30s]
+  expect times_under(["pause@0s+30m"]) == [30m, 30m + 10s, 30m + 20s]
 }
 
 test "a short pause doesn't end a longer one" {
-  expect admission_times(["pause@15s+1m", "pause@20s+5s"]) == [10s, 80s, 90s]
+  expect times_under(["pause@15s+1m", "pause@20s+5s"]) == [10s, 80s, 90s]
 }
 
 test "a new interval counts from the last slot, used or not, and starts no sooner than it's set" {
-  expect admission_times(["interval:30s@20s"]) == [10s, 40s, 70s]
-  expect admission_times(["interval:2s@17s"]) == [10s, 17s, 19s]
-  expect admission_times(["interval:10s@15s"]) == [10s, 20s, 30s]
-  expect admission_times(["interval:3s@0s"]) == [3s, 6s, 9s]
-  expect admission_times(["pause@15s+10s", "interval:7s@26s"]) == [10s, 27s, 34s]
+  expect times_under(["interval:30s@20s"]) == [10s, 40s, 70s]
+  expect times_under(["interval:2s@17s"]) == [10s, 17s, 19s]
+  expect times_under(["interval:10s@15s"]) == [10s, 20s, 30s]
+  expect times_under(["interval:3s@0s"]) == [3s, 6s, 9s]
+  expect times_under(["pause@15s+10s", "interval:7s@26s"]) == [10s, 27s, 34s]
 }
 
 test "of two intervals for the same time, the later word stands" {
-  expect admission_times(["interval:2s@17s", "interval:30s@17s"]) == [10s, 40s, 70s]
-  expect admission_times(["interval:30s@17s", "interval:2s@17s"]) == [10s, 17s, 19s]
+  expect times_under(["interval:2s@17s", "interval:30s@17s"]) == [10s, 40s, 70s]
+  expect times_under(["interval:30s@17s", "interval:2s@17s"]) == [10s, 17s, 19s]
 }
 
 test "giving up allows for the interval then in force" {
-  expect admission_times(["interval:20m@15s"]) == [10s, 20m + 10s, 40m + 10s]
+  expect times_under(["interval:20m@15s"]) == [10s, 20m + 10s, 40m + 10s]
 
   chosen = Options { students: 1, loss: 100, rush: 0s, extra_tabs: 0, away: 0, quit: 0, churn: 0 }
   var stuck = Simulation(Options { ..chosen, interval: 1h, changes: ["interval:5s@20m"] })
@@ -485,7 +449,7 @@ test "within a few seconds of a change, the line really keeps the new pace" (
 ) {
   set_time_limit(120s)
   plan: List<Text> = ["interval:100ms@30s"]
-  simulation = finished(Options {
+  morning = finished(everyone_stays(Options {
     students: 120,
     servers,
     rush: 5s,
@@ -493,16 +457,19 @@ test "within a few seconds of a change, the line really keeps the new pace" (
     churn: 0,
     changes: plan,
     seed,
-  })
+  }))
 
-  expect simulation.registrar.line.admissions.count(admission => 35s <= admission.at < 40s) == 50
+  expect morning.registrar.line.admissions.count(admission => 35s <= admission.at < 40s) == 50
 }
 
 test "a registrar that doesn't know of an opening is found out" {
-  var simulation = timetabled(["open:junior@25s"])
-  simulation.registrar = Registrar(simulation.registrar.roster, [1], interval: 10s, grace: 30s)
-  _ = simulation.run()
-  expect simulation.audit.breaches.map(found => (found.at, found.rule)) == [(20s, :unopened)]
+  var morning = timetabled(["open:junior@25s"])
+  replace_registrar(
+    edit morning,
+    Registrar(morning.registrar.roster, [1], interval: 10s, grace: 30s),
+  )
+  _ = morning.run()
+  expect morning.audit.breaches.map(found => (found.at, found.rule)) == [(20s, :unopened)]
 }
 
 type Tenths = Int where 1 <= it <= 50
@@ -546,13 +513,9 @@ test "under any timetable, no rule is broken and no estimate ends before its gro
     seed,
   }
 
-  var rng = random.new(seed)
   schedule = timetable.parse_all(words_of(delays, rulings))
-  var simulation =
-    Simulation.of(chosen, crowd.generate(chosen, edit rng), plan_of(mishaps), schedule)
-  expect simulation.run() == :everyone_done
-  expect simulation.audit.breaches.is_empty()
-  for _, history in simulation.audit.histories {
+  morning = finished(with_random_crowd(chosen, plan_of(mishaps), schedule))
+  for _, history in morning.audit.histories {
     opens = delays[..history.receipt.place.group.rank + 1].sum(delay => delay else 0) * 1s
     for recorded in [history.first_estimate, history.last_estimate] {
       if recorded is some(estimate) { expect estimate.shown + estimate.outlook.wait >= opens }
@@ -605,9 +568,8 @@ test "on a calm morning, students go in just when the timetable says" (
   people = groups.map(group => Person { group, arrives: 0s })
   chosen = Options { servers: 1, interval: 2s, loss: 0, delay: 1ms }
   schedule = timetable.parse_all(words_of(delays, rulings))
-  var simulation = Simulation.of(chosen, people, plan: [], schedule)
-  expect simulation.run() == :everyone_done
-  times = simulation.registrar.line.admissions.map(admission => admission.at)
+  morning = finished(staged(chosen, people, schedule: schedule))
+  times = admission_times(morning)
   expect times == plain_times(groups, delays, rulings, used: times)
 }
 
@@ -660,28 +622,18 @@ test "rounding changes the waits that are shown, and nothing else about a mornin
   }
 }
 
-// Lost messages can make the registrar give up on a server at any time. This has the same effect,
-// since the run doesn't know to wait for it as it would for a planned change.
-fn Simulation.surprise(edit self, at: Duration, action: Action) { @agenda.add(at, :change(action)) }
-
-const gone_senior = Person {
-  group: :senior,
-  arrives: 0s,
-  absence: Absence { from: 3s, back: none },
-}
-
 // Nobody has gone in by 21:00, when the last move is 3 minutes old.
 test "a line that's waiting out a grace period isn't called stuck" {
   people = [gone_senior, Person { group: :junior, arrives: 2s }]
   chosen = Options { servers: 1, interval: 1m, grace: 10m, loss: 0 }
-  var simulation = Simulation.of(chosen, people, plan: [])
+  var morning = staged(chosen, people)
   for server, at in [30s, 9m, 18m] {
-    simulation.surprise(at, :add)
-    simulation.surprise(at, :crash(server + 1))
+    surprise(edit morning, at, :add)
+    surprise(edit morning, at, :crash(server + 1))
   }
 
-  expect simulation.run() == :everyone_done
-  expect simulation.registrar.line.admissions.map(admission => admission.at) == [29m]
+  expect morning.run() == :everyone_done
+  expect admission_times(morning) == [29m]
 }
 
 type FewMinutes = Int where 1 <= it <= 14
@@ -730,21 +682,21 @@ test "whenever students are moved, a run gets more time just once for each admis
   set_time_limit(120s)
   junior = Person { group: :junior, arrives: 2s }
   chosen = Options { servers: 1, interval: interval * 1m, grace: grace * 1m, loss: 0 }
-  var simulation = Simulation.of(chosen, [gone_senior, junior, junior], plan: [])
+  var morning = staged(chosen, [gone_senior, junior, junior])
   var by_minute = Map<Int, Bool>(), minute = 0, server = 2
-  for action in [Action.crash(1), Action.add] { simulation.surprise(30s, action) }
+  for action in [Action.crash(1), Action.add] { surprise(edit morning, 30s, action) }
   for upset in upsets {
     minute += upset.after
     by_minute[minute] = upset.is_replaced
-    simulation.surprise(minute * 1m + 30s, :crash(server))
+    surprise(edit morning, minute * 1m + 30s, :crash(server))
     if upset.is_replaced {
-      simulation.surprise(minute * 1m + 30s, :add)
+      surprise(edit morning, minute * 1m + 30s, :add)
       server += 1
     }
   }
 
-  expect (simulation.run(), simulation.agenda.now / 1m) == plain_ending(by_minute, grace, interval)
-  expect simulation.audit.breaches.is_empty()
+  expect (morning.run(), morning.agenda.now / 1m) == plain_ending(by_minute, grace, interval)
+  expect morning.audit.breaches.is_empty()
 }
 
 // The junior isn't on the roster, so they never get in. The run would be given up at 16:00, and the
@@ -758,11 +710,14 @@ test "a move earns more time only if it's less than a grace period and an interv
 
   people = [gone_senior, Person { group: :junior, arrives: 0s }]
   chosen = Options { servers: 1, interval: 1m, grace: 5m, loss: 0, delay: 1ms, until }
-  var simulation = Simulation.of(chosen, people, plan: [])
-  simulation.registrar = Registrar(Map.of_pairs([(1, :senior)]), [1], interval: 1m, grace: 5m)
-  simulation.surprise(1m, :add)
-  simulation.surprise(crash, :crash(1))
-  expect simulation.run() == ending and simulation.agenda.now == ends
+  var morning = staged(chosen, people)
+  replace_registrar(
+    edit morning,
+    Registrar(Map.of_pairs([(1, :senior)]), [1], interval: 1m, grace: 5m),
+  )
+  surprise(edit morning, 1m, :add)
+  surprise(edit morning, crash, :crash(1))
+  expect morning.run() == ending and morning.agenda.now == ends
 }
 
 type Heavy = Int where 70 <= it <= 100
@@ -791,16 +746,23 @@ test "every run ends, however bad the network" (
 
   // Each admission may take two waits, and so may the end.
   longest = (10m + chosen.grace + chosen.interval) * 2 * (students + 1)
-  var simulation = Simulation(Options { ..chosen, until: longest + 1s })
-  expect simulation.run() != :out_of_time
-  expect simulation.audit.breaches.is_empty()
+  var morning = Simulation(Options { ..chosen, until: longest + 1s })
+  expect morning.run() != :out_of_time
+  expect morning.audit.breaches.is_empty()
 }
 
 // 600 students take a minute, and a few seconds more for the first to come and the last to be told.
 test "one server keeps the pace on a slow network" {
-  simulation =
-    finished(Options { students: 600, servers: 1, rush: 5s, extra_tabs: 0, churn: 0, delay: 2s })
-  expect simulation.agenda.now < 70s
+  morning = finished(everyone_stays(Options {
+    students: 600,
+    servers: 1,
+    rush: 5s,
+    extra_tabs: 0,
+    churn: 0,
+    delay: 2s,
+  }))
+
+  expect morning.agenda.now < 70s
 }
 
 type Delay = Int where 1 <= it <= 2000
@@ -815,7 +777,7 @@ test "with delays of up to 2 seconds, no slot is lost while students wait, at an
   seed: u8,
 ) {
   set_time_limit(120s)
-  var simulation = Simulation(Options {
+  var morning = Simulation(Options {
     changes: ["interval:{second}ms@30s"],
     students: 30_000 / first + 30_000 / second + 2,
     servers,
@@ -830,8 +792,8 @@ test "with delays of up to 2 seconds, no slot is lost while students wait, at an
     seed,
   })
 
-  expect simulation.run() == :out_of_time
-  times = simulation.registrar.line.admissions.map(admission => admission.at)
+  expect morning.run() == :out_of_time
+  times = admission_times(morning)
   for (from, to, interval) in [(10s, 30s, first * 1ms), (40s, 1m, second * 1ms)] {
     expect times.count(at => from <= at < to) >= (to - from) / interval
   }
@@ -845,7 +807,7 @@ fn flickering(server: ServerId, from: Duration, period: Duration, down: Duration
 }
 
 // Forty students stay at the keyboard, and the last of them could go in at 1:20.
-fn finished_under(plan: [Change], options: Options) -> Simulation {
+fn time_for_forty(plan: [Change], options: Options) -> Duration {
   chosen = Options {
     ..options,
     students: 40,
@@ -856,17 +818,13 @@ fn finished_under(plan: [Change], options: Options) -> Simulation {
     quit: 0,
   }
 
-  var rng = random.new(chosen.seed)
-  var simulation = Simulation.of(chosen, crowd.generate(chosen, edit rng), plan)
-  expect simulation.run() == :everyone_done
-  expect simulation.audit.breaches.is_empty()
-  simulation
+  finished(with_random_crowd(chosen, plan)).agenda.now
 }
 
 test "students get in while their server flickers, even if it's the only one" {
   (period, down) = each((1s, 500ms), (2s, 1500ms), (3s, 2400ms))
   chosen = Options { servers: each(1, 2), loss: 0 }
-  expect finished_under(flickering(1, from: 10s, period, down), chosen).agenda.now < 2m
+  expect time_for_forty(flickering(1, from: 10s, period, down), chosen) < 2m
 }
 
 // In quarters of a second, so that many rhythms are in step with the nodes' timers. The server is
@@ -886,7 +844,7 @@ test "no steady rhythm of cuts keeps out a student who stays" (
   plan = flickering(1, from * 1ms, period, down: flicker.down * 250ms)
   loss = if is_lossy { 5 } else { 0 }
   chosen = Options { servers: others + 1, delay: delay * 1ms, loss, seed }
-  expect finished_under(plan, chosen).agenda.now < 5m
+  expect time_for_forty(plan, chosen) < 5m
 }
 
 type Shortfall = Int where 1 <= it <= 2000
@@ -918,12 +876,10 @@ test "with an interval just under three grace periods, the line moves whenever t
   // Every queue has seniors who have left, so each move holds up the line for a grace period.
   people = List.filled(10, gone_senior) + List.filled(6, Person { group: :junior, arrives: 2s })
   chosen = Options { servers: others + 1, interval, grace: grace * 1s, seed }
-  var simulation = Simulation.of(chosen, people, plan)
-  expect simulation.run() == :everyone_done
-  expect simulation.audit.breaches.is_empty()
+  morning = finished(staged(chosen, people, plan))
 
   var last = 0s
-  for admission in simulation.registrar.line.admissions {
+  for admission in morning.registrar.line.admissions {
     expect admission.at - replace(edit last, admission.at) <= interval * 4
   }
 }

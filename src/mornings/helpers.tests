@@ -1,0 +1,65 @@
+// What the tests of whole mornings share: ways to set one up, to run it and to see who went in.
+
+import random
+import ../changes { Change }
+import ../crowd { Absence, Person }
+import ../options { Options }
+import ../receipt { Group }
+import ../simulation { Simulation, staged }
+import ../timetable { Timetable }
+
+// Runs a morning, which has to end with everyone who stayed in, and with a clean audit.
+pub fn finished(take unrun: Simulation) -> Simulation {
+  var morning = unrun
+  expect morning.run() == :everyone_done
+  expect morning.audit.breaches.is_empty()
+  morning
+}
+
+pub fn admitted(morning: Simulation) -> List<Int> {
+  morning.registrar.line.admissions.map(admission => admission.receipt.student)
+}
+
+pub fn admission_times(morning: Simulation) -> List<Duration> {
+  morning.registrar.line.admissions.map(admission => admission.at)
+}
+
+// A morning on which nobody leaves the keyboard.
+pub fn everyone_stays(chosen: Options) -> Simulation {
+  Simulation(Options { ..chosen, away: 0, quit: 0 })
+}
+
+// The options and their seed make the crowd, but only these changes happen.
+pub fn with_random_crowd(
+  chosen: Options,
+  plan: [Change],
+  schedule: Timetable = Timetable {},
+) -> Simulation {
+  var rng = random.new(chosen.seed)
+  staged(chosen, crowd.generate(chosen, edit rng), plan, schedule)
+}
+
+// Each time that this student is moved, they hold up the line for a whole grace period.
+pub const gone_senior = Person {
+  group: :senior,
+  arrives: 0s,
+  absence: Absence { from: 3s, back: none },
+}
+
+// Three seniors wait on server 1, and one may go in each minute. The first leaves at 10s.
+pub fn three_seniors(back: Duration?, plan: [Change]) -> Simulation {
+  people = [
+    Person { group: :senior, arrives: 1s, absence: Absence { from: 10s, back } },
+    Person { group: :senior, arrives: 2s },
+    Person { group: :senior, arrives: 3s },
+  ]
+
+  staged(Options { servers: 1, interval: 1m, grace: 5m, loss: 0 }, people, plan)
+}
+
+// A senior and two juniors wait from the start, and one may go in every 10 seconds.
+pub fn timetabled(words: [Text]) -> Simulation {
+  people = [Group.senior, Group.junior, Group.junior].map(group => Person { group, arrives: 0s })
+  chosen = Options { servers: 1, interval: 10s, loss: 0 }
+  staged(chosen, people, schedule: timetable.parse_all(words))
+}
