@@ -1,3 +1,7 @@
+import ./mornings/generated {
+  Bunch, Millis, Mishap, Ruling, Seconds, ServerCount, ToleratedDelayMillis, Weather, opening_of,
+  plan_of, rough_morning, words_of,
+}
 import ./mornings/helpers {
   admission_times, admitted, everyone_stays, finished, gone_senior, three_seniors, timetabled,
   with_random_crowd,
@@ -119,49 +123,21 @@ test "after a server change, the line waits for them until their grace period en
   expect admissions_if_first_is(back: none, plan) == [(2, 6m), (3, 7m)]
 }
 
-type Few = Int where 1 <= it <= 4
-type Seconds = Int where 0 <= it <= 40
-type Mishap = add | retire(Few) | crash(Few) | cut(Few, Seconds)
-
-data Weather { loss: Int where 0 <= it <= 50, repeats: Percent, delay: Int where 1 <= it <= 4000 }
-
-// A server is added last, so that the line always has somewhere to go.
-fn plan_of(mishaps: [(Seconds, Mishap)]) -> List<Change> {
-  plan = mishaps.map(((at, mishap)) => {
-    action: Action = match mishap {
-      :add => :add
-      :retire(id) => :retire(id)
-      :crash(id) => :crash(id)
-      :cut(id, lasts) => :cut(id, lasts * 1s)
-    }
-
-    Change { at: at * 1s, action }
-  })
-
-  plan + [Change { at: 41s, action: :add }]
-}
-
 test "whatever goes wrong, no rule is broken and everyone who stays gets in" (
   mishaps: [(Seconds, Mishap)],
   weather: Weather,
-  servers: Few,
+  servers: ServerCount,
   grace: Seconds,
   seed: u8,
 ) {
   set_time_limit(120s)
   chosen = Options {
+    ..rough_morning(weather, seed),
     students: 25,
     servers,
     rush: 10s,
-    interval: 2s,
     grace: grace * 1s,
     extra_tabs: 50,
-    away: 30,
-    quit: 15,
-    loss: weather.loss,
-    repeats: weather.repeats,
-    delay: weather.delay * 1ms,
-    seed,
   }
 
   morning = finished(with_random_crowd(chosen, plan_of(mishaps)))
@@ -175,10 +151,10 @@ test "whatever goes wrong, no rule is broken and everyone who stays gets in" (
   }
 }
 
-type Handful = Int where 1 <= it <= 6
+type StudentCount = Int where 1 <= it <= 6
 
 test "when the last server goes, the line is stuck just if someone who stayed isn't in" (
-  students: Handful,
+  students: StudentCount,
   crash: Seconds,
   quit: Percent,
   seed: u8,
@@ -206,7 +182,7 @@ test "when the last server goes, the line is stuck just if someone who stayed is
   expect (ending == :stalled) == is_anyone_left_out
 }
 
-type Grace = Int where 5 <= it <= 20
+type GraceSeconds = Int where 5 <= it <= 20
 
 data Rhythm { up: Int where 1 <= it <= 100, down: Int where 1 <= it <= 10 }
 
@@ -214,8 +190,8 @@ data Rhythm { up: Int where 1 <= it <= 100, down: Int where 1 <= it <= 10 }
 // move for at least half of the time.
 test "those who stay get in soon, however often another server drops out" (
   rhythm: Rhythm,
-  others: Few,
-  grace: Grace,
+  others: ServerCount,
+  grace: GraceSeconds,
   seed: u8,
 ) {
   set_time_limit(120s)
@@ -267,13 +243,14 @@ test "a twice-lost server's return puts off giving up by a grace period and an i
   expect morning.run() == :stalled and morning.agenda.now == 16m + 20.001s
 }
 
-type Minutes = Int where 11 <= it <= 14
+// Longer than the 10 minutes of quiet that a run allows for.
+type MinutesPastPatience = Int where 11 <= it <= 14
 
 // Every queue has seniors who have left, so each return holds up the line for a grace period.
 test "on a working network, long waits for two unsteady servers never end a run" (
-  grace: Minutes,
-  interval: Minutes,
-  second_loss: Minutes,
+  grace: MinutesPastPatience,
+  interval: MinutesPastPatience,
+  second_loss: MinutesPastPatience,
 ) {
   set_time_limit(120s)
   people = List.filled(6, gone_senior) + List.filled(4, Person { group: :junior, arrives: 2s })
@@ -315,13 +292,12 @@ test "on a slow morning with hardly any line, estimates come true to within a mi
   expect errors.size > 50 and errors.max() is some(worst) and worst < 1m
 }
 
-type Bunch = List<Group> where 1 <= it.size <= 4
-type Pace = Int where 2 <= it <= 20
+type IntervalSeconds = Int where 2 <= it <= 20
 
 // The same bunch of students arrives again and again, at a third of the rate of admission.
 test "when the line keeps clearing, no estimate is out by more than it takes to clear" (
   bunch: Bunch,
-  seconds: Pace,
+  seconds: IntervalSeconds,
   seed: u8,
 ) {
   set_time_limit(120s)
@@ -444,7 +420,7 @@ test "giving up allows for the interval then in force" {
 }
 
 test "within a few seconds of a change, the line really keeps the new pace" (
-  servers: Few,
+  servers: ServerCount,
   seed: u8,
 ) {
   set_time_limit(120s)
@@ -472,25 +448,6 @@ test "a registrar that doesn't know of an opening is found out" {
   expect morning.audit.breaches.map(found => (found.at, found.rule)) == [(20s, :unopened)]
 }
 
-type Tenths = Int where 1 <= it <= 50
-type Ruling = pause(Seconds) | interval(Tenths)
-
-// A group that has a delay opens so long after the last one that has.
-fn words_of(delays: [Seconds?], rulings: [(Seconds, Ruling)]) -> List<Text> {
-  var words = rulings.map(((at, ruling)) => match ruling {
-    :pause(lasts) => "pause@{at}s+{lasts}s"
-    :interval(tenths) => "interval:{tenths}00ms@{at}s"
-  })
-
-  var opens = 0
-  for rank, group in Group.all {
-    opens += delays[rank] else continue
-    words.push("open:{group.title}@{opens}s")
-  }
-
-  words
-}
-
 test "under any timetable, no rule is broken and no estimate ends before its group opens" (
   delays: [Seconds?; 5],
   rulings: [(Seconds, Ruling)],
@@ -499,33 +456,20 @@ test "under any timetable, no rule is broken and no estimate ends before its gro
   seed: u8,
 ) {
   set_time_limit(120s)
-  chosen = Options {
-    students: 15,
-    servers: 2,
-    rush: 20s,
-    interval: 2s,
-    grace: 10s,
-    away: 30,
-    quit: 15,
-    loss: weather.loss,
-    repeats: weather.repeats,
-    delay: weather.delay * 1ms,
-    seed,
-  }
-
+  chosen = rough_morning(weather, seed)
   schedule = timetable.parse_all(words_of(delays, rulings))
   morning = finished(with_random_crowd(chosen, plan_of(mishaps), schedule))
   for _, history in morning.audit.histories {
-    opens = delays[..history.receipt.place.group.rank + 1].sum(delay => delay else 0) * 1s
+    opens = opening_of(history.receipt.place.group.rank, delays)
     for recorded in [history.first_estimate, history.last_estimate] {
       if recorded is some(estimate) { expect estimate.shown + estimate.outlook.wait >= opens }
     }
   }
 }
 
-// The ticket's rules, a tenth of a second at a time, for students who are all there by 100ms. The
-// servers need a moment to learn of an interval under a second, so in its first 2 seconds a slot
-// counts only if it was `used`.
+// A plain model of the timetable, a tenth of a second at a time, for students who are all there by
+// 100ms. The servers need a moment to learn of an interval under a second, so in its first 2
+// seconds a slot counts only if it was `used`.
 fn plain_times(
   groups: [Group],
   delays: [Seconds?],
@@ -548,7 +492,7 @@ fn plain_times(
 
     if tenth - last_slot >= interval {
       last_slot = tenth
-      opens = delays[..ranks[times.size] + 1].sum(delay => delay else 0) * 10
+      opens = opening_of(ranks[times.size], delays) / 100ms
       is_missed = is_settling and not used.has(tenth * 100ms)
       if not is_paused and tenth >= opens and not is_missed { times.push(tenth * 100ms) }
     }
@@ -573,8 +517,6 @@ test "on a calm morning, students go in just when the timetable says" (
   expect times == plain_times(groups, delays, rulings, used: times)
 }
 
-type Millis = Int where 1 <= it <= 30_000
-
 // Counts up to the figure that a student should see, a step at a time.
 fn plainly_rounded(exact: Estimate, step: Duration, opens: Duration) -> Estimate {
   var wait = 0s
@@ -591,18 +533,9 @@ test "rounding changes the waits that are shown, and nothing else about a mornin
 ) {
   set_time_limit(120s)
   chosen = Options {
+    ..rough_morning(weather, seed),
     changes: words_of(delays, rulings),
     students: 12,
-    servers: 2,
-    rush: 20s,
-    interval: 2s,
-    grace: 10s,
-    away: 30,
-    quit: 15,
-    loss: weather.loss,
-    repeats: weather.repeats,
-    delay: weather.delay * 1ms,
-    seed,
   }
 
   step = millis * 1ms
@@ -613,7 +546,7 @@ test "rounding changes the waits that are shown, and nothing else about a mornin
   expect rounded.registrar.line.admissions == exact.registrar.line.admissions
   expect rounded.tabs == exact.tabs
   for student, history in exact.audit.histories {
-    opens = delays[..history.receipt.place.group.rank + 1].sum(delay => delay else 0) * 1s
+    opens = opening_of(history.receipt.place.group.rank, delays)
     expect rounded.audit.histories[student] == audit.History {
       ..history,
       first_estimate: history.first_estimate.map(first => plainly_rounded(first, step, opens)),
@@ -636,16 +569,17 @@ test "a line that's waiting out a grace period isn't called stuck" {
   expect admission_times(morning) == [29m]
 }
 
-type FewMinutes = Int where 1 <= it <= 14
+type GraceMinutes = Int where 1 <= it <= 14
+type IntervalMinutes = Int where 1 <= it <= 4
 
 // So many minutes after the last upset, the only server crashes, and a new one may start.
-data Upset { after: FewMinutes, is_replaced: Bool }
+data Upset { after: Int where 1 <= it <= 14, is_replaced: Bool }
 
 type Upsets = List<Upset> where it.size <= 12
 
-// The ticket's rule, a minute at a time, for two students behind one who has left. There's a slot
-// every `interval` minutes. An upset comes half a minute into its minute, and they're all first
-// moved at 0:30.
+// A plain model of giving up, a minute at a time, for two students behind one who has left. There's
+// a slot every `interval` minutes. An upset comes half a minute into its minute, and they're all
+// first moved at 0:30.
 fn plain_ending(upsets: Map<Int, Bool>, grace: Int, interval: Int) -> (Ending, Int) {
   wait = 10 + grace + interval
   var waiting = 2, has_server = true, moved = 0, give_up = wait, may_extend = true, minute = 0
@@ -676,8 +610,8 @@ fn plain_ending(upsets: Map<Int, Bool>, grace: Int, interval: Int) -> (Ending, I
 
 test "whenever students are moved, a run gets more time just once for each admission" (
   upsets: Upsets,
-  grace: FewMinutes,
-  interval: Few,
+  grace: GraceMinutes,
+  interval: IntervalMinutes,
 ) {
   set_time_limit(120s)
   junior = Person { group: :junior, arrives: 2s }
@@ -720,12 +654,12 @@ test "a move earns more time only if it's less than a grace period and an interv
   expect morning.run() == ending and morning.agenda.now == ends
 }
 
-type Heavy = Int where 70 <= it <= 100
+type HeavyLoss = Int where 70 <= it <= 100
 
 test "every run ends, however bad the network" (
-  students: Handful,
-  servers: Few,
-  loss: Heavy,
+  students: StudentCount,
+  servers: ServerCount,
+  loss: HeavyLoss,
   delay: Millis,
   grace: Seconds,
   seed: u8,
@@ -765,15 +699,14 @@ test "one server keeps the pace on a slow network" {
   expect morning.agenda.now < 70s
 }
 
-type Delay = Int where 1 <= it <= 2000
-type Spacing = Int where 50 <= it <= 8000
+type IntervalMillis = Int where 50 <= it <= 8000
 
 // The interval changes at 30s. The line gets 10 seconds to settle, both at first and after that.
 test "with delays of up to 2 seconds, no slot is lost while students wait, at any interval" (
-  first: Spacing,
-  second: Spacing,
-  delay: Delay,
-  servers: Few,
+  first: IntervalMillis,
+  second: IntervalMillis,
+  delay: ToleratedDelayMillis,
+  servers: ServerCount,
   seed: u8,
 ) {
   set_time_limit(120s)
@@ -834,8 +767,8 @@ data Flicker { up: Int where 2 <= it <= 6, down: Int where 1 <= it <= 14 }
 test "no steady rhythm of cuts keeps out a student who stays" (
   flicker: Flicker,
   from: Millis,
-  others: Few,
-  delay: Delay,
+  others: ServerCount,
+  delay: ToleratedDelayMillis,
   is_lossy: Bool,
   seed: u8,
 ) {
@@ -847,7 +780,7 @@ test "no steady rhythm of cuts keeps out a student who stays" (
   expect time_for_forty(plan, chosen) < 5m
 }
 
-type Shortfall = Int where 1 <= it <= 2000
+type ShortfallMillis = Int where 1 <= it <= 2000
 
 // A cut starts `lead` seconds before every first, second or third slot, and lasts `down` seconds.
 data Ambush {
@@ -860,10 +793,10 @@ data Ambush {
 // later loss it's out for four grace periods, and only the first can hold up the line. So a slot
 // always falls in the other three.
 test "with an interval just under three grace periods, the line moves whenever the cuts fall" (
-  grace: Grace,
-  shortfall: Shortfall,
+  grace: GraceSeconds,
+  shortfall: ShortfallMillis,
   ambush: Ambush,
-  others: Few,
+  others: ServerCount,
   seed: u8,
 ) {
   set_time_limit(120s)
