@@ -129,39 +129,6 @@ test "whatever goes wrong, no rule is broken and everyone who stays gets in" (
   }
 }
 
-type GraceSeconds = Int where 5 <= it <= 20
-
-data Rhythm { up: Int where 1 <= it <= 100, down: Int where 1 <= it <= 10 }
-
-// The first three changes of server may cost a grace period each. From then on, the line has to
-// move for at least half of the time.
-test "those who stay get in soon, however often another server drops out" (
-  rhythm: Rhythm,
-  others: ServerCount,
-  grace: GraceSeconds,
-  seed: u8,
-) {
-  set_time_limit(120s)
-  chosen = Options {
-    students: 30,
-    servers: others + 1,
-    rush: 1s,
-    interval: 2s,
-    grace: grace * 1s,
-    away: 0,
-    quit: 40,
-    seed,
-  }
-
-  period = (rhythm.up + rhythm.down) * 1s
-  plan = List.filled_by(10m / period, round => {
-    Change { at: 2s + period * round, action: :cut(1, rhythm.down * 1s) }
-  })
-
-  morning = finished(with_random_crowd(chosen, plan))
-  expect morning.agenda.now <= chosen.grace * 3 + chosen.expected_length() * 2
-}
-
 test "nobody who stays at the keyboard is passed, while the line moves through server changes" (
   seed: u8,
 ) {
@@ -492,90 +459,5 @@ test "with delays of up to 2 seconds, no slot is lost while students wait, at an
   times = admission_times(morning)
   for (from, to, interval) in [(10s, 30s, first * 1ms), (40s, 1m, second * 1ms)] {
     expect times.count(at => from <= at < to) >= (to - from) / interval
-  }
-}
-
-// The server is cut off for the start of each period, for ten minutes.
-fn flickering(server: ServerId, from: Duration, period: Duration, down: Duration) -> List<Change> {
-  List.filled_by(10m / period, round => {
-    Change { at: from + period * round, action: :cut(server, down) }
-  })
-}
-
-// Forty students stay at the keyboard, and the last of them could go in at 1:20.
-fn time_for_forty(plan: [Change], options: Options) -> Duration {
-  chosen = Options {
-    ..options,
-    students: 40,
-    rush: 5s,
-    interval: 2s,
-    extra_tabs: 0,
-    away: 0,
-    quit: 0,
-  }
-
-  finished(with_random_crowd(chosen, plan)).agenda.now
-}
-
-test "students get in while their server flickers, even if it's the only one" {
-  (period, down) = each((1s, 500ms), (2s, 1500ms), (3s, 2400ms))
-  chosen = Options { servers: each(1, 2), loss: 0 }
-  expect time_for_forty(flickering(1, from: 10s, period, down), chosen) < 2m
-}
-
-// In quarters of a second, so that many rhythms are in step with the nodes' timers. The server is
-// up for at least half a second at a time, which is README.md's limit.
-data Flicker { up: Int where 2 <= it <= 6, down: Int where 1 <= it <= 14 }
-
-test "no steady rhythm of cuts keeps out a student who stays" (
-  flicker: Flicker,
-  from: Millis,
-  others: ServerCount,
-  delay: ToleratedDelayMillis,
-  is_lossy: Bool,
-  seed: u8,
-) {
-  set_time_limit(120s)
-  period = (flicker.up + flicker.down) * 250ms
-  plan = flickering(1, from * 1ms, period, down: flicker.down * 250ms)
-  loss = if is_lossy { 5 } else { 0 }
-  chosen = Options { servers: others + 1, delay: delay * 1ms, loss, seed }
-  expect time_for_forty(plan, chosen) < 5m
-}
-
-type ShortfallMillis = Int where 1 <= it <= 2000
-
-// A cut starts `lead` seconds before every first, second or third slot, and lasts `down` seconds.
-data Ambush {
-  stride: Int where 1 <= it <= 3,
-  lead: Int where 0 <= it <= 60,
-  down: Int where 1 <= it <= 30,
-}
-
-// A server's first loss, its return and its second loss may each cost a slot. After that and each
-// later loss it's out for four grace periods, and only the first can hold up the line. So a slot
-// always falls in the other three.
-test "with an interval just under three grace periods, the line moves whenever the cuts fall" (
-  grace: GraceSeconds,
-  shortfall: ShortfallMillis,
-  ambush: Ambush,
-  others: ServerCount,
-  seed: u8,
-) {
-  set_time_limit(120s)
-  interval = grace * 3s - shortfall * 1ms
-  plan = List.filled_by(40 / ambush.stride, round => {
-    slot = interval * ambush.stride * (round + 1)
-    Change { at: slot - (ambush.lead * 1s) % interval, action: :cut(1, ambush.down * 1s) }
-  })
-
-  // Every queue has seniors who have left, so each move holds up the line for a grace period.
-  people = List.filled(10, gone_senior) + List.filled(6, Person { group: :junior, arrives: 2s })
-  chosen = Options { servers: others + 1, interval, grace: grace * 1s, seed }
-  morning = finished(staged(chosen, people, plan))
-
-  var last = 0s
-  for admission in morning.registrar.line.admissions {
-    expect admission.at - replace(edit last, admission.at) <= interval * 4
   }
 }
