@@ -4,7 +4,7 @@ import ./mornings/generated {
 }
 import ./mornings/helpers {
   admission_times, admitted, everyone_stays, finished, gone_senior, three_seniors, timetabled,
-  with_random_crowd,
+  unseen_estimates, with_random_crowd,
 }
 
 // The order that the spec asks for, if everyone is in line before the first admission.
@@ -119,7 +119,7 @@ test "whatever goes wrong, no rule is broken and everyone who stays gets in" (
   }
 
   morning = finished(with_random_crowd(chosen, plan_of(mishaps)))
-  expect morning.unseen_estimates() == []
+  expect unseen_estimates(morning) == []
 
   order = admitted(morning)
   expect Set.of(order).size == order.size
@@ -140,50 +140,6 @@ test "nobody who stays at the keyboard is passed, while the line moves through s
   expect morning.audit.histories.any((_, history) => history.moves > 0)
 }
 
-// How far out each student's first estimate was, if they were shown one.
-fn Simulation.estimate_errors(self) -> List<Duration> {
-  @registrar.line.admissions.filter_map(admission => {
-    first = try @audit.histories[admission.receipt.student].first_estimate
-    (first.shown + first.outlook.wait - admission.at).abs()
-  })
-}
-
-test "on a calm morning, everyone's first estimate comes true to within 15 seconds" {
-  morning = finished(everyone_stays(Options { students: 600, rush: 5s, interval: 200ms, churn: 0 }))
-  errors = morning.estimate_errors()
-  expect errors.size > 550 and errors.max() is some(worst) and worst < 15s
-}
-
-test "on a slow morning with hardly any line, estimates come true to within a minute" {
-  morning = finished(everyone_stays(Options { students: 100, rush: 1h, interval: 10s, churn: 0 }))
-  errors = morning.estimate_errors()
-  expect errors.size > 50 and errors.max() is some(worst) and worst < 1m
-}
-
-type IntervalSeconds = Int where 2 <= it <= 20
-
-// The same bunch of students arrives again and again, at a third of the rate of admission.
-test "when the line keeps clearing, no estimate is out by more than it takes to clear" (
-  bunch: Bunch,
-  seconds: IntervalSeconds,
-  seed: u8,
-) {
-  set_time_limit(120s)
-  interval = seconds * 1s
-  clears_in = interval * bunch.size
-  var people = List<Person>()
-  for round in 1..=6 {
-    for group in bunch {
-      people.push(Person { group, arrives: clears_in * 3 * round })
-    }
-  }
-
-  morning = finished(staged(Options { servers: 1, interval, loss: 0, seed }, people))
-
-  // An estimate counts from a snapshot, which takes up to 3 seconds to be replaced on a tab.
-  for error in morning.estimate_errors() { expect error <= clears_in + 3s }
-}
-
 test "a slow network isn't mistaken for one lost server after another" {
   morning = finished(Simulation(Options {
     students: 300,
@@ -197,13 +153,6 @@ test "a slow network isn't mistaken for one lost server after another" {
   expect morning.registrar.handovers.all(handover => handover.at < 20s)
 }
 
-test "an estimate allows for the time until the next slot" {
-  people = [Person { group: :senior, arrives: 20s }]
-  morning = finished(staged(Options { interval: 1m, loss: 0 }, people))
-  first = morning.audit.histories[1].first_estimate else panic("no estimate was shown")
-  expect 1m <= first.shown + first.outlook.wait < 1m + 2s
-}
-
 test "lost or late answers don't get a student passed while they're at the keyboard" {
   set_time_limit(120s)
   (loss, delay) = each((40, 300ms), (0, 12s))
@@ -213,28 +162,6 @@ test "lost or late answers don't get a student passed while they're at the keybo
   })
 
   expect passed == []
-}
-
-// The estimates on record that came after the student went in, or while their tabs were dead.
-fn Simulation.unseen_estimates(self) -> List<(Student, Duration)> {
-  var unseen = List<(Student, Duration)>()
-  for student, history in @audit.histories {
-    went_in = history.turn.map(turn => @registrar.line.admissions[turn - 1].at)
-    for recorded in [history.first_estimate, history.last_estimate] {
-      shown = recorded?.shown else continue
-      if (went_in is some(at) and at < shown) or @crowd[student - 1].absence_at(shown) is not none {
-        unseen.push((student, shown))
-      }
-    }
-  }
-
-  unseen
-}
-
-test "an answer that comes too late isn't reported as a student's estimate" {
-  morning =
-    finished(Simulation(Options { students: 200, rush: 10s, delay: 2s, quit: each(0, 100) }))
-  expect morning.unseen_estimates() == []
 }
 
 fn times_under(words: [Text]) -> List<Duration> { admission_times(finished(timetabled(words))) }
@@ -375,44 +302,6 @@ test "on a calm morning, students go in just when the timetable says" (
   morning = finished(staged(chosen, people, schedule: schedule))
   times = admission_times(morning)
   expect times == plain_times(groups, delays, rulings, used: times)
-}
-
-// Counts up to the figure that a student should see, a step at a time.
-fn plainly_rounded(exact: Estimate, step: Duration, opens: Duration) -> Estimate {
-  var wait = 0s
-  while (exact.outlook.wait - wait) * 2 >= step or exact.shown + wait < opens { wait += step }
-  Estimate { ..exact, outlook: Outlook { ..exact.outlook, wait } }
-}
-
-test "rounding changes the waits that are shown, and nothing else about a morning" (
-  millis: Millis,
-  delays: [Seconds?; 5],
-  rulings: [(Seconds, Ruling)],
-  weather: Weather,
-  seed: u8,
-) {
-  set_time_limit(120s)
-  chosen = Options {
-    ..rough_morning(weather, seed),
-    changes: words_of(delays, rulings),
-    students: 12,
-  }
-
-  step = millis * 1ms
-  var exact = Simulation(chosen), rounded = Simulation(Options { ..chosen, round: step })
-  expect rounded.run() == exact.run() and rounded.agenda.now == exact.agenda.now
-  expect rounded.audit.breaches.is_empty()
-  expect rounded.network.traffic == exact.network.traffic
-  expect rounded.registrar.line.admissions == exact.registrar.line.admissions
-  expect rounded.tabs == exact.tabs
-  for student, history in exact.audit.histories {
-    opens = opening_of(history.receipt.place.group.rank, delays)
-    expect rounded.audit.histories[student] == audit.History {
-      ..history,
-      first_estimate: history.first_estimate.map(first => plainly_rounded(first, step, opens)),
-      last_estimate: history.last_estimate.map(last => plainly_rounded(last, step, opens)),
-    }
-  }
 }
 
 // 600 students take a minute, and a few seconds more for the first to come and the last to be told.

@@ -4,7 +4,7 @@ import random
 import ../changes { Change }
 import ../crowd { Absence, Person }
 import ../options { Options }
-import ../receipt { Group }
+import ../receipt { Group, Student }
 import ../simulation { Simulation, staged }
 import ../timetable { Timetable }
 
@@ -22,6 +22,23 @@ pub fn admitted(morning: Simulation) -> List<Int> {
 
 pub fn admission_times(morning: Simulation) -> List<Duration> {
   morning.registrar.line.admissions.map(admission => admission.at)
+}
+
+// The estimates on record that came after the student went in, or while their tabs were dead.
+pub fn unseen_estimates(morning: Simulation) -> List<(Student, Duration)> {
+  var unseen = List<(Student, Duration)>()
+  for student, history in morning.audit.histories {
+    went_in = history.turn.map(turn => morning.registrar.line.admissions[turn - 1].at)
+    for recorded in [history.first_estimate, history.last_estimate] {
+      shown = recorded?.shown else continue
+      if (went_in is some(at) and at < shown)
+          or morning.crowd[student - 1].absence_at(shown) is not none {
+        unseen.push((student, shown))
+      }
+    }
+  }
+
+  unseen
 }
 
 // A morning on which nobody leaves the keyboard.
