@@ -1,18 +1,22 @@
-import ./mornings/generated {
-  Bunch, Millis, Mishap, Ruling, Seconds, ServerCount, ToleratedDelayMillis, Weather, opening_of,
-  plan_of, rough_morning, words_of,
-}
+// That students keep their places over a whole morning, whatever happens to the servers and the
+// network. The tests of whole mornings on other subjects are in src/mornings/.
+
+import ./mornings/generated { Mishap, Seconds, ServerCount, Weather, plan_of, rough_morning }
 import ./mornings/helpers {
-  admission_times, admitted, everyone_stays, finished, gone_senior, three_seniors, timetabled,
-  unseen_estimates, with_random_crowd,
+  admission_times, admitted, everyone_stays, finished, three_seniors, unseen_estimates,
+  with_random_crowd,
 }
 
+// The order of admission
+
 // The order that the spec asks for, if everyone is in line before the first admission.
-fn Simulation.fair_order(self) -> List<Int> {
+fn fair_order(morning: Simulation) -> List<Int> {
   var order = List<Int>()
   for group in Group.all {
-    for entry in @registrar.line.entries {
-      if @crowd[entry.receipt.student - 1].group == group { order.push(entry.receipt.student) }
+    for entry in morning.registrar.line.entries {
+      if morning.crowd[entry.receipt.student - 1].group == group {
+        order.push(entry.receipt.student)
+      }
     }
   }
 
@@ -46,7 +50,7 @@ test "lost and repeated messages and racing tabs don't disturb the order" (seed:
   }))
 
   expect admitted(morning).size == 12
-  expect admitted(morning) == morning.fair_order()
+  expect admitted(morning) == fair_order(morning)
 }
 
 test "servers are added, retired, crashed and cut off without disturbing the order" (seed: u8) {
@@ -63,7 +67,7 @@ test "servers are added, retired, crashed and cut off without disturbing the ord
   }))
 
   expect admitted(morning).size == 16
-  expect admitted(morning) == morning.fair_order()
+  expect admitted(morning) == fair_order(morning)
   expect morning.servers.keys().sorted() == [2, 5]
   expect morning.registrar.line.entries.any(entry => entry.grace_ends is not none)
 }
@@ -79,9 +83,11 @@ test "the line outlives the loss of every server" {
     changes: plan,
   }))
 
-  expect admitted(morning) == morning.fair_order()
+  expect admitted(morning) == fair_order(morning)
   expect morning.registrar.line.admissions[1].at > 30m
 }
+
+// Who may be passed
 
 fn admissions_if_first_is(back: Duration?, plan: [Change]) -> List<(Int, Duration)> {
   morning = finished(three_seniors(back, plan))
@@ -99,6 +105,43 @@ test "after a server change, the line waits for them until their grace period en
   expect admissions_if_first_is(back: 270s, plan) == [(1, 5m), (2, 6m), (3, 7m)]
   expect admissions_if_first_is(back: 390s, plan) == [(2, 6m), (1, 7m), (3, 8m)]
   expect admissions_if_first_is(back: none, plan) == [(2, 6m), (3, 7m)]
+}
+
+test "nobody who stays at the keyboard is passed, while the line moves through server changes" (
+  seed: u8,
+) {
+  set_time_limit(120s)
+  morning =
+    finished(everyone_stays(Options { students: 150, rush: 20s, interval: 400ms, churn: 10, seed }))
+  expect morning.audit.admitted == 150
+  expect morning.audit.histories.all((_, history) => not history.was_passed)
+  expect morning.audit.histories.any((_, history) => history.moves > 0)
+}
+
+test "lost or late answers don't get a student passed while they're at the keyboard" {
+  set_time_limit(120s)
+  (loss, delay) = each((40, 300ms), (0, 12s))
+  morning = finished(everyone_stays(Options { students: 1500, rush: 5s, churn: 0, loss, delay }))
+  passed = morning.audit.histories.filter_map((student, history) => {
+    if history.was_passed { student } else { none }
+  })
+
+  expect passed == []
+}
+
+// Bad networks
+
+test "a slow network isn't mistaken for one lost server after another" {
+  morning = finished(Simulation(Options {
+    students: 300,
+    rush: 5s,
+    churn: 0,
+    quit: 20,
+    delay: 10s,
+    interval: 1s,
+  }))
+
+  expect morning.registrar.handovers.all(handover => handover.at < 20s)
 }
 
 test "whatever goes wrong, no rule is broken and everyone who stays gets in" (
@@ -126,106 +169,5 @@ test "whatever goes wrong, no rule is broken and everyone who stays gets in" (
   for node in morning.tabs {
     quits = morning.crowd[node.student - 1].absence is some(absence) and absence.back is none
     expect quits or (node.turn is some(turn) and order[turn - 1] == node.student)
-  }
-}
-
-test "nobody who stays at the keyboard is passed, while the line moves through server changes" (
-  seed: u8,
-) {
-  set_time_limit(120s)
-  morning =
-    finished(everyone_stays(Options { students: 150, rush: 20s, interval: 400ms, churn: 10, seed }))
-  expect morning.audit.admitted == 150
-  expect morning.audit.histories.all((_, history) => not history.was_passed)
-  expect morning.audit.histories.any((_, history) => history.moves > 0)
-}
-
-test "a slow network isn't mistaken for one lost server after another" {
-  morning = finished(Simulation(Options {
-    students: 300,
-    rush: 5s,
-    churn: 0,
-    quit: 20,
-    delay: 10s,
-    interval: 1s,
-  }))
-
-  expect morning.registrar.handovers.all(handover => handover.at < 20s)
-}
-
-test "lost or late answers don't get a student passed while they're at the keyboard" {
-  set_time_limit(120s)
-  (loss, delay) = each((40, 300ms), (0, 12s))
-  morning = finished(everyone_stays(Options { students: 1500, rush: 5s, churn: 0, loss, delay }))
-  passed = morning.audit.histories.filter_map((student, history) => {
-    if history.was_passed { student } else { none }
-  })
-
-  expect passed == []
-}
-
-test "within a few seconds of a change, the line really keeps the new pace" (
-  servers: ServerCount,
-  seed: u8,
-) {
-  set_time_limit(120s)
-  plan: List<Text> = ["interval:100ms@30s"]
-  morning = finished(everyone_stays(Options {
-    students: 120,
-    servers,
-    rush: 5s,
-    interval: 10s,
-    churn: 0,
-    changes: plan,
-    seed,
-  }))
-
-  expect morning.registrar.line.admissions.count(admission => 35s <= admission.at < 40s) == 50
-}
-
-// 600 students take a minute, and a few seconds more for the first to come and the last to be told.
-test "one server keeps the pace on a slow network" {
-  morning = finished(everyone_stays(Options {
-    students: 600,
-    servers: 1,
-    rush: 5s,
-    extra_tabs: 0,
-    churn: 0,
-    delay: 2s,
-  }))
-
-  expect morning.agenda.now < 70s
-}
-
-type IntervalMillis = Int where 50 <= it <= 8000
-
-// The interval changes at 30s. The line gets 10 seconds to settle, both at first and after that.
-test "with delays of up to 2 seconds, no slot is lost while students wait, at any interval" (
-  first: IntervalMillis,
-  second: IntervalMillis,
-  delay: ToleratedDelayMillis,
-  servers: ServerCount,
-  seed: u8,
-) {
-  set_time_limit(120s)
-  var morning = Simulation(Options {
-    changes: ["interval:{second}ms@30s"],
-    students: 30_000 / first + 30_000 / second + 2,
-    servers,
-    rush: 1s,
-    interval: first * 1ms,
-    extra_tabs: 0,
-    away: 0,
-    quit: 0,
-    churn: 0,
-    delay: delay * 1ms,
-    until: 1m,
-    seed,
-  })
-
-  expect morning.run() == :out_of_time
-  times = admission_times(morning)
-  for (from, to, interval) in [(10s, 30s, first * 1ms), (40s, 1m, second * 1ms)] {
-    expect times.count(at => from <= at < to) >= (to - from) / interval
   }
 }
