@@ -1,13 +1,35 @@
 // These tests run the real main on a simulated machine.
 import system { FakeStdout }
-import server/scenarios { CommandResult, run_command, start_command }
+import server/scenarios { run_command, start_command }
 import ./mornings/helpers { three_seniors }
+import ./mornings/tables { rows_under }
 import ./registrar { Registrar }
-import ./report { rows_under }
 
 const small = "--students 6 --servers 2 --rush 2s --interval 10s"
 
+const perfect_network = "--loss 0 --repeats 0 --delay 1ms"
+
+// Everyone comes at once with one tab, nobody steps away, and no message goes astray.
+const calm = "{perfect_network} --rush 0s --extra-tabs 0 --away 0"
+
+// Calm mornings with so many students on so many servers. The six all stay.
+const six_on_one = "{calm} --students 6 --quit 0 --servers 1 --interval 10s --churn 0"
+const six_on_two = "{calm} --students 6 --quit 0 --servers 2 --interval 10s"
+const eight_on_two = "{calm} --students 8 --servers 2 --interval 10s"
+
 fn with_tool(scene: fn()) { scenarios.run(main, autostart: false, scene) }
+
+// What the command prints. It has to exit with this code, and complain of nothing.
+fn output_of(arguments: Str, exit_code: u8 = 0) -> Text {
+  var output = ""
+  with_tool(() => {
+    run = run_command(arguments)
+    expect run.exit_code == exit_code and run.stderr == ""
+    output = run.stdout
+  })
+
+  output
+}
 
 test "a run tells what happened to the servers, and who went in when" with scenarios {
   with_tool(() => {
@@ -129,32 +151,22 @@ test "a bad command line is refused" with scenarios {
   })
 }
 
-// Everyone comes at once, and no message goes astray.
-const calm = "--loss 0 --repeats 0 --delay 1ms --away 0 --rush 0s"
-
 const clean_audit = """
   Audit: no receipt changed, nobody held two places or went in twice, nobody was left on a
   server that had gone, nobody was passed during a grace period or unless their server had found
   them absent, and admission kept to its rate.
   """
 
-fn with_clean_audit(exit_code: u8, report: Str) -> CommandResult {
-  CommandResult { exit_code, stdout: "{report}\n\n{clean_audit}\n" }
-}
-
 // The whole output has to be this report, followed by a clean audit.
 fn expect_report(arguments: Str, exit_code: u8, report: Str) {
-  with_tool(() => {
-    run = run_command("{calm} {arguments}")
-    expect run == with_clean_audit(exit_code, report)
-  })
+  expect output_of(arguments, exit_code) == "{report}\n\n{clean_audit}\n"
 }
 
-const two_servers = "--extra-tabs 0 --servers 2 --interval 10s"
+const two_losses = "cut:2@5s+5s cut:2@15s+5s"
 
 test "a server that keeps dropping out doesn't stop admission" with scenarios {
   cuts = List.filled_by(9, round => "cut:2@{5 + 20 * round}s+5s").join(" ")
-  arguments = "{two_servers} --students 8 --quit 30 {cuts}"
+  arguments = "{eight_on_two} --quit 30 {cuts}"
   expect_report(arguments, exit_code: 0, """
     At 1:20.0, everyone who stayed knows that they're in.
     8 students in 8 tabs: 7 admitted, 1 still in line, 0 without a place.
@@ -195,11 +207,8 @@ test "a server that keeps dropping out doesn't stop admission" with scenarios {
     """)
 }
 
-const six_who_stay = "{two_servers} --students 6 --quit 0"
-const two_losses = "cut:2@5s+5s cut:2@15s+5s"
-
 test "a server that was lost twice rejoins after four grace periods" with scenarios {
-  arguments = "{six_who_stay} --grace 5s {two_losses}"
+  arguments = "{six_on_two} --grace 5s {two_losses}"
   expect_report(arguments, exit_code: 0, """
     At 1:00.0, everyone who stayed knows that they're in.
     6 students in 6 tabs: 6 admitted, 0 still in line, 0 without a place.
@@ -233,7 +242,7 @@ test "a server that was lost twice rejoins after four grace periods" with scenar
 }
 
 test "a long silence starts its count afresh, and a short one doesn't" with scenarios {
-  arguments = "{six_who_stay} --grace 5s cut:2@2s+5s cut:2@12s+5s cut:2@22s+1s cut:2@26s+4s"
+  arguments = "{six_on_two} --grace 5s cut:2@2s+5s cut:2@12s+5s cut:2@22s+1s cut:2@26s+4s"
   expect_report(arguments, exit_code: 0, """
     At 1:00.0, everyone who stayed knows that they're in.
     6 students in 6 tabs: 6 admitted, 0 still in line, 0 without a place.
@@ -270,7 +279,7 @@ test "a long silence starts its count afresh, and a short one doesn't" with scen
 }
 
 test "it stops waiting when no other server is in service" with scenarios {
-  arguments = "{six_who_stay} {two_losses} crash:1@25s"
+  arguments = "{six_on_two} {two_losses} crash:1@25s"
   expect_report(arguments, exit_code: 0, """
     At 1:00.0, everyone who stayed knows that they're in.
     6 students in 6 tabs: 6 admitted, 0 still in line, 0 without a place.
@@ -306,7 +315,7 @@ test "it stops waiting when no other server is in service" with scenarios {
 }
 
 test "it can retire while it waits" with scenarios {
-  arguments = "{six_who_stay} {two_losses} retire:2@25s"
+  arguments = "{six_on_two} {two_losses} retire:2@25s"
   expect_report(arguments, exit_code: 0, """
     At 1:00.0, everyone who stayed knows that they're in.
     6 students in 6 tabs: 6 admitted, 0 still in line, 0 without a place.
@@ -341,7 +350,7 @@ test "it can retire while it waits" with scenarios {
 }
 
 test "with no grace, it doesn't wait" with scenarios {
-  arguments = "{six_who_stay} --grace 0s {two_losses}"
+  arguments = "{six_on_two} --grace 0s {two_losses}"
   expect_report(arguments, exit_code: 0, """
     At 1:00.0, everyone who stayed knows that they're in.
     6 students in 6 tabs: 6 admitted, 0 still in line, 0 without a place.
@@ -374,7 +383,7 @@ test "with no grace, it doesn't wait" with scenarios {
 }
 
 test "the line isn't stuck when everyone is in, though a late tab finds no server" with scenarios {
-  arguments = "--students 3 --servers 1 --extra-tabs 100 --quit 0 crash:1@5s"
+  arguments = "{perfect_network} --students 3 --rush 0s --extra-tabs 100 --away 0 --quit 0 --servers 1 crash:1@5s"
   expect_report(arguments, exit_code: 0, """
     At 12:22.0, everyone who stayed is in, but not every tab was told.
     3 students in 10 tabs: 3 admitted, 0 still in line, 0 without a place.
@@ -407,7 +416,7 @@ test "nor is it when the network is too slow to tell them" with scenarios {
 }
 
 test "it is stuck when someone who stayed isn't in" with scenarios {
-  arguments = "{six_who_stay} crash:1@15s crash:2@15s"
+  arguments = "{six_on_two} crash:1@15s crash:2@15s"
   expect_report(arguments, exit_code: 3, """
     At 10:55.0, the line is stuck.
     6 students in 6 tabs: 1 admitted, 5 still in line, 0 without a place.
@@ -440,8 +449,6 @@ test "it is stuck when someone who stayed isn't in" with scenarios {
     """)
 }
 
-const six_on_one = "--extra-tabs 0 --quit 0 --students 6 --interval 10s --servers 1 --churn 0"
-
 test "pauses may overlap, and an earlier estimate doesn't foresee them" with scenarios {
   arguments = "{six_on_one} pause@20s+15s pause@30s+20s"
   expect_report(arguments, exit_code: 0, """
@@ -473,7 +480,7 @@ test "pauses may overlap, and an earlier estimate doesn't foresee them" with sce
 }
 
 test "servers change and grace periods run during a pause" with scenarios {
-  arguments = "{two_servers} --students 8 --quit 30 pause@65s+20s retire:1@72s"
+  arguments = "{eight_on_two} --quit 30 pause@65s+20s retire:1@72s"
   expect_report(arguments, exit_code: 0, """
     At 1:50.0, everyone who stayed knows that they're in.
     8 students in 8 tabs: 7 admitted, 1 still in line, 0 without a place.
@@ -603,7 +610,7 @@ test "an estimate allows for every opening, and for the pause and interval in fo
 }
 
 test "the random server changes still happen under a timetable" with scenarios {
-  arguments = "{six_who_stay} open:junior@35s"
+  arguments = "{six_on_two} open:junior@35s"
   expect_report(arguments, exit_code: 0, """
     At 1:10.0, everyone who stayed knows that they're in.
     6 students in 6 tabs: 6 admitted, 0 still in line, 0 without a place.
@@ -761,7 +768,7 @@ test "each new estimate is worked out afresh, and then rounded" with scenarios {
 }
 
 test "waits are rounded through a server change, and for a student who gives up" with scenarios {
-  arguments = "{two_servers} --students 8 --quit 30 --round 20s retire:1@32s"
+  arguments = "{eight_on_two} --quit 30 --round 20s retire:1@32s"
   expect_report(arguments, exit_code: 0, """
     At 1:10.0, everyone who stayed knows that they're in.
     8 students in 8 tabs: 7 admitted, 1 still in line, 0 without a place.
@@ -797,7 +804,7 @@ test "waits are rounded through a server change, and for a student who gives up"
 // At 0:01.0 the last four have 69, 79, 89 and 99 seconds to wait, and open in 64.
 test "a wait isn't rounded down to before the student's group opens" with scenarios {
   with_tool(() => {
-    run = run_command("{calm} {six_on_one} --until 5s --round 1m open:junior@65s")
+    run = run_command("{six_on_one} --until 5s --round 1m open:junior@65s")
     expect rows_under("Still in line", run.stdout).map(row => "{row[1]} {row[5]}") == [
       "senior 0:00.0", "senior 0:00.0", "junior 2:00.0", "sophomore 2:00.0", "first-year 2:00.0",
       "first-year 2:00.0",
@@ -808,7 +815,7 @@ test "a wait isn't rounded down to before the student's group opens" with scenar
 // At 0:01.0 they have 69 to 119 seconds to wait, and the pause has 64 to go.
 test "it may be rounded down into a pause" with scenarios {
   with_tool(() => {
-    run = run_command("{calm} {six_on_one} --until 5s --round 1m pause@0s+65s")
+    run = run_command("{six_on_one} --until 5s --round 1m pause@0s+65s")
     expect rows_under("Still in line", run.stdout).map(row => row[5])
       == ["1:00.0", "1:00.0", "1:00.0", "2:00.0", "2:00.0", "2:00.0"]
   })
@@ -822,7 +829,7 @@ test "the help explains --round" with scenarios {
 }
 
 test "Waits counts a student who was moved and then gave up" with scenarios {
-  arguments = "{two_servers} --students 8 --quit 50 --seed 2 retire:2@22s"
+  arguments = "{eight_on_two} --quit 50 --seed 2 retire:2@22s"
   expect_report(arguments, exit_code: 0, """
     At 1:00.0, everyone who stayed knows that they're in.
     8 students in 8 tabs: 6 admitted, 2 still in line, 0 without a place.
@@ -856,7 +863,7 @@ test "Waits counts a student who was moved and then gave up" with scenarios {
 }
 
 test "Waits counts a student once, however often they were moved" with scenarios {
-  arguments = "{two_servers} --students 8 --quit 0 --until 28s retire:1@12s add@22s"
+  arguments = "{eight_on_two} --quit 0 --until 28s retire:1@12s add@22s"
   expect_report(arguments, exit_code: 0, """
     At 0:28.0, time is up.
     8 students in 8 tabs: 2 admitted, 6 still in line, 0 without a place.
@@ -892,7 +899,7 @@ test "Waits counts a student once, however often they were moved" with scenarios
 }
 
 test "a group with nobody in yet has an opening, but no last in" with scenarios {
-  arguments = "{two_servers} --students 8 --quit 0 --until 45s open:junior@2m retire:2@32s"
+  arguments = "{eight_on_two} --quit 0 --until 45s open:junior@2m retire:2@32s"
   expect_report(arguments, exit_code: 0, """
     At 0:45.0, time is up.
     8 students in 8 tabs: 2 admitted, 6 still in line, 0 without a place.
@@ -926,36 +933,33 @@ test "a group with nobody in yet has an opening, but no last in" with scenarios 
 }
 
 test "a group has a row in Waits only once one of its students has a place" with scenarios {
-  network = "--loss 0 --repeats 0 --delay 1ms"
   crowd = "--students 8 --rush 2m --extra-tabs 0 --away 0 --quit 0"
-  with_tool(() => {
-    run = run_command("{network} {crowd} --servers 1 --interval 10s --churn 0 --until 25s")
-    expect run == with_clean_audit(exit_code: 0, """
-      At 0:25.0, time is up.
-      8 students in 8 tabs: 2 admitted, 1 still in line, 5 without a place.
-      167 messages: 0 lost, 0 repeated.
+  arguments = "{perfect_network} {crowd} --servers 1 --interval 10s --churn 0 --until 25s"
+  expect_report(arguments, exit_code: 0, """
+    At 0:25.0, time is up.
+    8 students in 8 tabs: 2 admitted, 1 still in line, 5 without a place.
+    167 messages: 0 lost, 0 repeated.
 
-      Admission order
-      turn      at  student  group      arrival  estimate  waited  notes
-         1  0:10.0        3  senior           2         -  0:00.3
-         2  0:20.0        6  sophomore        1    0:08.0  0:17.7
+    Admission order
+    turn      at  student  group      arrival  estimate  waited  notes
+       1  0:10.0        3  senior           2         -  0:00.3
+       2  0:20.0        6  sophomore        1    0:08.0  0:17.7
 
-      Still in line
-      student  group       arrival  last told  ahead  to wait  notes
-            8  first-year        3          -      -        -
+    Still in line
+    student  group       arrival  last told  ahead  to wait  notes
+          8  first-year        3          -      -        -
 
-      Waits
-      group       admitted  median estimate  median wait  longest wait  moved  passed
-      senior             1                -       0:00.3        0:00.3      0       0
-      sophomore          1           0:08.0       0:17.7        0:17.7      0       0
-      first-year         0                -            -             -      0       0
-      """)
-  })
+    Waits
+    group       admitted  median estimate  median wait  longest wait  moved  passed
+    senior             1                -       0:00.3        0:00.3      0       0
+    sophomore          1           0:08.0       0:17.7        0:17.7      0       0
+    first-year         0                -            -             -      0       0
+    """)
 }
 
 test "the line keeps moving when the interval is under three grace periods" with scenarios {
   cuts = List.filled_by(5, round => "cut:2@{140 + 160 * round}s+5s").join(" ")
-  arguments = "--extra-tabs 0 --quit 50 --students 6 --servers 2 --interval 80s {cuts}"
+  arguments = "{calm} --quit 50 --students 6 --servers 2 --interval 80s {cuts}"
   expect_report(arguments, exit_code: 0, """
     At 6:40.0, everyone who stayed knows that they're in.
     6 students in 6 tabs: 4 admitted, 2 still in line, 0 without a place.

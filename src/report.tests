@@ -1,5 +1,6 @@
 import ./changes
 import ./mornings/helpers { three_seniors, timetabled }
+import ./mornings/tables { rows_under }
 import ./options { Options }
 
 // The report on three seniors, of whom the first leaves at 10s.
@@ -7,12 +8,6 @@ fn report_if_first_is(back: Duration?, plan: List<Text> = []) -> Text {
   var morning = three_seniors(back, changes.parse_all(plan, first_servers: 1))
   ending = morning.run()
   write(morning, ending)
-}
-
-// The rows of the table under this title, as words.
-pub fn rows_under(title: Str, output: Str) -> List<List<Text>> {
-  found = output.split_text("\n\n").first_where(text => text.starts_with(title)) else return []
-  found.lines()[2..].map(row => row.words().map(word => "{word}"))
 }
 
 // The rows that have this note, with single spaces.
