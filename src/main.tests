@@ -1,4 +1,6 @@
-// These tests run the real main on a simulated machine.
+// These tests run the real main on a simulated machine. One that compares a whole report first
+// expects the part that makes its point. The reports are in src/golden/, just as they're printed.
+
 import system { FakeStdout }
 import server/scenarios { run_command, start_command }
 import ./mornings/helpers { three_seniors }
@@ -6,6 +8,8 @@ import ./mornings/tables { rows_under }
 import ./registrar { Registrar }
 
 const small = "--students 6 --servers 2 --rush 2s --interval 10s"
+
+const golden_files = embed "golden/"
 
 const perfect_network = "--loss 0 --repeats 0 --delay 1ms"
 
@@ -29,6 +33,11 @@ fn output_of(arguments: Str, exit_code: u8 = 0) -> Text {
   })
 
   output
+}
+
+fn golden(name: Str) -> Text {
+  (_, report) = golden_files.first_where(file => file.0 == "{name}.txt") else panic("no such file")
+  report.utf8_lossy()
 }
 
 test "a run tells what happened to the servers, and who went in when" with scenarios {
@@ -160,226 +169,6 @@ const clean_audit = """
 // The whole output has to be this report, followed by a clean audit.
 fn expect_report(arguments: Str, exit_code: u8, report: Str) {
   expect output_of(arguments, exit_code) == "{report}\n\n{clean_audit}\n"
-}
-
-const two_losses = "cut:2@5s+5s cut:2@15s+5s"
-
-test "a server that keeps dropping out doesn't stop admission" with scenarios {
-  cuts = List.filled_by(9, round => "cut:2@{5 + 20 * round}s+5s").join(" ")
-  arguments = "{eight_on_two} --quit 30 {cuts}"
-  expect_report(arguments, exit_code: 0, """
-    At 1:20.0, everyone who stayed knows that they're in.
-    8 students in 8 tabs: 7 admitted, 1 still in line, 0 without a place.
-    990 messages: 0 lost, 0 repeated.
-
-    Timeline
-      0:05.0  server 2 is cut off for 0:05.0
-      0:08.0  inherit: server 2 is silent, and leaves 3 students to 1 server
-      0:10.0  split: server 2 takes 4 students from server 1
-      0:25.0  server 2 is cut off for 0:05.0
-      0:28.0  inherit: server 2 is silent, and leaves 4 students to 1 server
-      0:30.0  server 2 is back, but must stay up for 2:00.0 first
-      0:45.0  server 2 is cut off for 0:05.0
-      0:50.0  server 2 is back, but must stay up for 2:00.0 first
-      1:05.0  server 2 is cut off for 0:05.0
-      1:10.0  server 2 is back, but must stay up for 2:00.0 first
-
-    Admission order
-    turn      at  student  group       arrival  estimate  waited  notes
-       1  0:20.0        3  senior            3    0:10.0  0:20.0  1 move
-       2  0:30.0        6  senior            6    0:20.0  0:30.0  2 moves
-       3  0:40.0        8  senior            8    0:30.0  0:40.0  2 moves
-       4  0:50.0        1  junior            1    0:40.0  0:50.0
-       5  1:00.0        4  junior            4    0:50.0  1:00.0  3 moves
-       6  1:10.0        7  junior            7    1:00.0  1:10.0  1 move
-       7  1:20.0        2  first-year        2    1:20.0  1:20.0  2 moves
-
-    Still in line
-    student  group      arrival  last told  ahead  to wait  notes
-          5  sophomore        5     0:16.0      6   1:04.0  passed, gave up
-
-    Waits
-    group       admitted  median estimate  median wait  longest wait  moved  passed
-    senior             3           0:20.0       0:30.0        0:40.0      3       0
-    junior             3           0:50.0       1:00.0        1:10.0      2       0
-    sophomore          0                -            -             -      0       1
-    first-year         1           1:20.0       1:20.0        1:20.0      1       0
-    """)
-}
-
-test "a server that was lost twice rejoins after four grace periods" with scenarios {
-  arguments = "{six_on_two} --grace 5s {two_losses}"
-  expect_report(arguments, exit_code: 0, """
-    At 1:00.0, everyone who stayed knows that they're in.
-    6 students in 6 tabs: 6 admitted, 0 still in line, 0 without a place.
-    736 messages: 0 lost, 0 repeated.
-
-    Timeline
-      0:05.0  server 2 is cut off for 0:05.0
-      0:08.0  inherit: server 2 is silent, and leaves 2 students to 1 server
-      0:10.0  split: server 2 takes 2 students from server 1
-      0:15.0  server 2 is cut off for 0:05.0
-      0:18.0  inherit: server 2 is silent, and leaves 2 students to 1 server
-      0:20.0  server 2 is back, but must stay up for 0:20.0 first
-      0:40.0  split: server 2 takes 1 student from server 1
-
-    Admission order
-    turn      at  student  group       arrival  estimate  waited  notes
-       1  0:10.0        3  senior            3    0:10.0  0:10.0  1 move
-       2  0:20.0        5  senior            5    0:20.0  0:20.0  2 moves
-       3  0:30.0        1  junior            1    0:30.0  0:30.0
-       4  0:40.0        6  sophomore         6    0:40.0  0:40.0
-       5  0:50.0        2  first-year        2    0:50.0  0:50.0  2 moves
-       6  1:00.0        4  first-year        4    1:00.0  1:00.0  2 moves
-
-    Waits
-    group       admitted  median estimate  median wait  longest wait  moved  passed
-    senior             2           0:20.0       0:20.0        0:20.0      2       0
-    junior             1           0:30.0       0:30.0        0:30.0      0       0
-    sophomore          1           0:40.0       0:40.0        0:40.0      0       0
-    first-year         2           1:00.0       1:00.0        1:00.0      2       0
-    """)
-}
-
-test "a long silence starts its count afresh, and a short one doesn't" with scenarios {
-  arguments = "{six_on_two} --grace 5s cut:2@2s+5s cut:2@12s+5s cut:2@22s+1s cut:2@26s+4s"
-  expect_report(arguments, exit_code: 0, """
-    At 1:00.0, everyone who stayed knows that they're in.
-    6 students in 6 tabs: 6 admitted, 0 still in line, 0 without a place.
-    708 messages: 0 lost, 0 repeated.
-
-    Timeline
-      0:02.0  server 2 is cut off for 0:05.0
-      0:05.0  inherit: server 2 is silent, and leaves 2 students to 1 server
-      0:07.0  split: server 2 takes 3 students from server 1
-      0:12.0  server 2 is cut off for 0:05.0
-      0:15.0  inherit: server 2 is silent, and leaves 3 students to 1 server
-      0:17.0  server 2 is back, but must stay up for 0:20.0 first
-      0:22.0  server 2 is cut off for 0:01.0
-      0:26.0  server 2 is cut off for 0:04.0
-      0:30.0  server 2 is back, but must stay up for 0:20.0 first
-      0:50.0  split: server 2 takes 0 students from server 1
-
-    Admission order
-    turn      at  student  group       arrival  estimate  waited  notes
-       1  0:10.0        3  senior            3    0:10.0  0:10.0  1 move
-       2  0:20.0        5  senior            5    0:20.0  0:20.0
-       3  0:30.0        1  junior            1    0:30.0  0:30.0
-       4  0:40.0        6  sophomore         6    0:40.0  0:40.0  2 moves
-       5  0:50.0        2  first-year        2    0:50.0  0:50.0  2 moves
-       6  1:00.0        4  first-year        4    1:00.0  1:00.0  3 moves
-
-    Waits
-    group       admitted  median estimate  median wait  longest wait  moved  passed
-    senior             2           0:20.0       0:20.0        0:20.0      1       0
-    junior             1           0:30.0       0:30.0        0:30.0      0       0
-    sophomore          1           0:40.0       0:40.0        0:40.0      1       0
-    first-year         2           1:00.0       1:00.0        1:00.0      2       0
-    """)
-}
-
-test "it stops waiting when no other server is in service" with scenarios {
-  arguments = "{six_on_two} {two_losses} crash:1@25s"
-  expect_report(arguments, exit_code: 0, """
-    At 1:00.0, everyone who stayed knows that they're in.
-    6 students in 6 tabs: 6 admitted, 0 still in line, 0 without a place.
-    569 messages: 0 lost, 0 repeated.
-
-    Timeline
-      0:05.0  server 2 is cut off for 0:05.0
-      0:08.0  inherit: server 2 is silent, and leaves 2 students to 1 server
-      0:10.0  split: server 2 takes 2 students from server 1
-      0:15.0  server 2 is cut off for 0:05.0
-      0:18.0  inherit: server 2 is silent, and leaves 2 students to 1 server
-      0:20.0  server 2 is back, but must stay up for 2:00.0 first
-      0:25.0  server 1 crashes
-      0:28.0  server 1 is silent, and leaves 4 students with no server
-      0:28.0  inherit: server 2, the only one, takes 4 students
-
-    Admission order
-    turn      at  student  group       arrival  estimate  waited  notes
-       1  0:10.0        3  senior            3    0:10.0  0:10.0  1 move
-       2  0:20.0        5  senior            5    0:20.0  0:20.0  2 moves
-       3  0:30.0        1  junior            1    0:30.0  0:30.0  2 moves
-       4  0:40.0        6  sophomore         6    0:40.0  0:40.0  2 moves
-       5  0:50.0        2  first-year        2    0:50.0  0:50.0  4 moves
-       6  1:00.0        4  first-year        4    1:00.0  1:00.0  3 moves
-
-    Waits
-    group       admitted  median estimate  median wait  longest wait  moved  passed
-    senior             2           0:20.0       0:20.0        0:20.0      2       0
-    junior             1           0:30.0       0:30.0        0:30.0      1       0
-    sophomore          1           0:40.0       0:40.0        0:40.0      1       0
-    first-year         2           1:00.0       1:00.0        1:00.0      2       0
-    """)
-}
-
-test "it can retire while it waits" with scenarios {
-  arguments = "{six_on_two} {two_losses} retire:2@25s"
-  expect_report(arguments, exit_code: 0, """
-    At 1:00.0, everyone who stayed knows that they're in.
-    6 students in 6 tabs: 6 admitted, 0 still in line, 0 without a place.
-    558 messages: 0 lost, 0 repeated.
-
-    Timeline
-      0:05.0  server 2 is cut off for 0:05.0
-      0:08.0  inherit: server 2 is silent, and leaves 2 students to 1 server
-      0:10.0  split: server 2 takes 2 students from server 1
-      0:15.0  server 2 is cut off for 0:05.0
-      0:18.0  inherit: server 2 is silent, and leaves 2 students to 1 server
-      0:20.0  server 2 is back, but must stay up for 2:00.0 first
-      0:25.0  server 2 is asked to retire
-      0:25.0  merge: server 2 hands 0 students to server 1
-
-    Admission order
-    turn      at  student  group       arrival  estimate  waited  notes
-       1  0:10.0        3  senior            3    0:10.0  0:10.0  1 move
-       2  0:20.0        5  senior            5    0:20.0  0:20.0  2 moves
-       3  0:30.0        1  junior            1    0:30.0  0:30.0
-       4  0:40.0        6  sophomore         6    0:40.0  0:40.0
-       5  0:50.0        2  first-year        2    0:50.0  0:50.0  2 moves
-       6  1:00.0        4  first-year        4    1:00.0  1:00.0  1 move
-
-    Waits
-    group       admitted  median estimate  median wait  longest wait  moved  passed
-    senior             2           0:20.0       0:20.0        0:20.0      2       0
-    junior             1           0:30.0       0:30.0        0:30.0      0       0
-    sophomore          1           0:40.0       0:40.0        0:40.0      0       0
-    first-year         2           1:00.0       1:00.0        1:00.0      2       0
-    """)
-}
-
-test "with no grace, it doesn't wait" with scenarios {
-  arguments = "{six_on_two} --grace 0s {two_losses}"
-  expect_report(arguments, exit_code: 0, """
-    At 1:00.0, everyone who stayed knows that they're in.
-    6 students in 6 tabs: 6 admitted, 0 still in line, 0 without a place.
-    735 messages: 0 lost, 0 repeated.
-
-    Timeline
-      0:05.0  server 2 is cut off for 0:05.0
-      0:08.0  inherit: server 2 is silent, and leaves 2 students to 1 server
-      0:10.0  split: server 2 takes 2 students from server 1
-      0:15.0  server 2 is cut off for 0:05.0
-      0:18.0  inherit: server 2 is silent, and leaves 2 students to 1 server
-      0:20.0  split: server 2 takes 2 students from server 1
-
-    Admission order
-    turn      at  student  group       arrival  estimate  waited  notes
-       1  0:10.0        3  senior            3    0:10.0  0:10.0  1 move
-       2  0:20.0        5  senior            5    0:20.0  0:20.0  2 moves
-       3  0:30.0        1  junior            1    0:30.0  0:30.0
-       4  0:40.0        6  sophomore         6    0:40.0  0:40.0  1 move
-       5  0:50.0        2  first-year        2    0:50.0  0:50.0  3 moves
-       6  1:00.0        4  first-year        4    1:00.0  1:00.0  1 move
-
-    Waits
-    group       admitted  median estimate  median wait  longest wait  moved  passed
-    senior             2           0:20.0       0:20.0        0:20.0      2       0
-    junior             1           0:30.0       0:30.0        0:30.0      0       0
-    sophomore          1           0:40.0       0:40.0        0:40.0      1       0
-    first-year         2           1:00.0       1:00.0        1:00.0      2       0
-    """)
 }
 
 test "the line isn't stuck when everyone is in, though a late tab finds no server" with scenarios {
@@ -957,39 +746,55 @@ test "a group has a row in Waits only once one of its students has a place" with
     """)
 }
 
-test "the line keeps moving when the interval is under three grace periods" with scenarios {
+// Unsteady servers
+
+const two_losses = "cut:2@5s+5s cut:2@15s+5s"
+
+test "a server that keeps dropping out doesn't stop admission" with scenarios {
+  cuts = List.filled_by(9, round => "cut:2@{5 + 20 * round}s+5s").join(" ")
+  output = output_of("{eight_on_two} --quit 30 {cuts}")
+  expect output.starts_with("At 1:20.0, everyone who stayed knows that they're in.")
+  expect output == golden("keeps_dropping_out")
+}
+
+test "a server that was lost twice rejoins after four grace periods" with scenarios {
+  output = output_of("{six_on_two} --grace 5s {two_losses}")
+  expect output.contains("0:20.0  server 2 is back, but must stay up for 0:20.0 first")
+  expect output.contains("0:40.0  split: server 2 takes")
+  expect output == golden("rejoins_after_four_graces")
+}
+
+test "a long silence starts a kept-out server's count afresh, and a short one doesn't"
+    with scenarios {
+  output = output_of("{six_on_two} --grace 5s cut:2@2s+5s cut:2@12s+5s cut:2@22s+1s cut:2@26s+4s")
+  expect not output.contains("0:23.0  server 2 is back")
+  expect output.contains("0:30.0  server 2 is back, but must stay up for 0:20.0 first")
+  expect output.contains("0:50.0  split: server 2 takes")
+  expect output == golden("count_starts_afresh")
+}
+
+test "a server that's kept out stops waiting when no other is in service" with scenarios {
+  output = output_of("{six_on_two} {two_losses} crash:1@25s")
+  expect output.contains("0:28.0  inherit: server 2, the only one, takes 4 students")
+  expect output == golden("kept_out_but_needed")
+}
+
+test "a server can retire while it's kept out" with scenarios {
+  output = output_of("{six_on_two} {two_losses} retire:2@25s")
+  expect output.contains("0:25.0  merge: server 2 hands 0 students to server 1")
+  expect output == golden("kept_out_retires")
+}
+
+test "with no grace, a server that was lost twice isn't kept out" with scenarios {
+  output = output_of("{six_on_two} --grace 0s {two_losses}")
+  expect output.contains("0:20.0  split: server 2 takes") and not output.contains("must stay up")
+  expect output == golden("not_kept_out_without_grace")
+}
+
+test "an unsteady server doesn't stop a line whose interval is under three grace periods"
+    with scenarios {
   cuts = List.filled_by(5, round => "cut:2@{140 + 160 * round}s+5s").join(" ")
-  arguments = "{calm} --quit 50 --students 6 --servers 2 --interval 80s {cuts}"
-  expect_report(arguments, exit_code: 0, """
-    At 6:40.0, everyone who stayed knows that they're in.
-    6 students in 6 tabs: 4 admitted, 2 still in line, 0 without a place.
-    4,467 messages: 0 lost, 0 repeated.
-
-    Timeline
-      2:20.0  server 2 is cut off for 0:05.0
-      2:23.0  inherit: server 2 is silent, and leaves 1 student to 1 server
-      2:25.0  split: server 2 takes 2 students from server 1
-      4:00.0  admission resumes after 2:40.0
-      5:00.0  server 2 is cut off for 0:05.0
-      5:03.0  inherit: server 2 is silent, and leaves 2 students to 1 server
-      5:05.0  server 2 is back, but must stay up for 2:00.0 first
-
-    Admission order
-    turn      at  student  group       arrival  estimate  waited  notes
-       1  1:20.0        4  senior            4    2:40.0  1:20.0
-       2  4:00.0        1  junior            1    5:20.0  4:00.0
-       3  5:20.0        5  junior            5    6:40.0  5:20.0  2 moves
-       4  6:40.0        2  first-year        2    8:00.0  6:40.0  2 moves
-
-    Still in line
-    student  group   arrival  last told  ahead  to wait  notes
-          3  senior        3     0:31.0      0   0:49.0  1 move, passed, gave up
-          6  senior        6     0:06.0      2   3:54.0  passed, gave up
-
-    Waits
-    group       admitted  median estimate  median wait  longest wait  moved  passed
-    senior             1           2:40.0       1:20.0        1:20.0      1       2
-    junior             2           6:40.0       5:20.0        5:20.0      1       0
-    first-year         1           8:00.0       6:40.0        6:40.0      1       0
-    """)
+  output = output_of("{calm} --students 6 --quit 50 --servers 2 --interval 80s {cuts}")
+  expect output.starts_with("At 6:40.0, everyone who stayed knows that they're in.")
+  expect output == golden("interval_under_three_graces")
 }
