@@ -4,7 +4,7 @@
 import system { FakeStdout }
 import server/scenarios { run_command, start_command }
 import ./mornings/helpers { three_seniors }
-import ./mornings/tables { rows_under }
+import ./mornings/tables { column, rows_under }
 import ./registrar { Registrar }
 
 const small = "--students 6 --servers 2 --rush 2s --interval 10s"
@@ -235,206 +235,6 @@ test "it is stuck when someone who stayed isn't in" with scenarios {
     junior             0                -            -             -      1       0
     sophomore          0                -            -             -      1       0
     first-year         0                -            -             -      2       0
-    """)
-}
-
-test "pauses may overlap, and an earlier estimate doesn't foresee them" with scenarios {
-  arguments = "{six_on_one} pause@20s+15s pause@30s+20s"
-  expect_report(arguments, exit_code: 0, """
-    At 1:30.0, everyone who stayed knows that they're in.
-    6 students in 6 tabs: 6 admitted, 0 still in line, 0 without a place.
-    663 messages: 0 lost, 0 repeated.
-
-    Timeline
-      0:20.0  admission is paused for 0:15.0
-      0:30.0  admission is paused for 0:20.0
-      0:50.0  admission resumes after 0:40.0
-
-    Admission order
-    turn      at  student  group       arrival  estimate  waited  notes
-       1  0:10.0        3  senior            3    0:10.0  0:10.0
-       2  0:50.0        5  senior            5    0:20.0  0:50.0
-       3  1:00.0        1  junior            1    0:30.0  1:00.0
-       4  1:10.0        6  sophomore         6    0:40.0  1:10.0
-       5  1:20.0        2  first-year        2    0:50.0  1:20.0
-       6  1:30.0        4  first-year        4    1:00.0  1:30.0
-
-    Waits
-    group       admitted  median estimate  median wait  longest wait  moved  passed
-    senior             2           0:20.0       0:50.0        0:50.0      0       0
-    junior             1           0:30.0       1:00.0        1:00.0      0       0
-    sophomore          1           0:40.0       1:10.0        1:10.0      0       0
-    first-year         2           1:00.0       1:30.0        1:30.0      0       0
-    """)
-}
-
-test "servers change and grace periods run during a pause" with scenarios {
-  arguments = "{eight_on_two} --quit 30 pause@65s+20s retire:1@72s"
-  expect_report(arguments, exit_code: 0, """
-    At 1:50.0, everyone who stayed knows that they're in.
-    8 students in 8 tabs: 7 admitted, 1 still in line, 0 without a place.
-    1,144 messages: 0 lost, 0 repeated.
-
-    Timeline
-      1:05.0  admission is paused for 0:20.0
-      1:12.0  server 1 is asked to retire
-      1:12.0  merge: server 1 hands 2 students to server 2
-      1:50.0  admission resumes after 0:50.0
-
-    Admission order
-    turn      at  student  group       arrival  estimate  waited  notes
-       1  0:10.0        3  senior            3    0:10.0  0:10.0
-       2  0:20.0        6  senior            6    0:20.0  0:20.0
-       3  0:30.0        8  senior            8    0:30.0  0:30.0
-       4  0:40.0        1  junior            1    0:40.0  0:40.0
-       5  0:50.0        4  junior            4    0:50.0  0:50.0
-       6  1:00.0        7  junior            7    1:00.0  1:00.0
-       7  1:50.0        2  first-year        2    1:20.0  1:50.0  1 move
-
-    Still in line
-    student  group      arrival  last told  ahead  to wait  notes
-          5  sophomore        5     0:16.0      5   0:54.0  1 move, passed, gave up
-
-    Waits
-    group       admitted  median estimate  median wait  longest wait  moved  passed
-    senior             3           0:20.0       0:20.0        0:30.0      0       0
-    junior             3           0:50.0       0:50.0        1:00.0      0       0
-    sophomore          0                -            -             -      1       1
-    first-year         1           1:20.0       1:50.0        1:50.0      1       0
-    """)
-}
-
-test "the interval can be changed, and is told of as it was written" with scenarios {
-  arguments = "{six_on_one} interval:30s@20s interval:4s@47s"
-  expect_report(arguments, exit_code: 0, """
-    At 0:59.0, everyone who stayed knows that they're in.
-    6 students in 6 tabs: 6 admitted, 0 still in line, 0 without a place.
-    470 messages: 0 lost, 0 repeated.
-
-    Timeline
-      0:20.0  the interval is now 30s
-      0:47.0  the interval is now 4s
-
-    Admission order
-    turn      at  student  group       arrival  estimate  waited  notes
-       1  0:10.0        3  senior            3    0:10.0  0:10.0
-       2  0:40.0        5  senior            5    0:20.0  0:40.0
-       3  0:47.0        1  junior            1    0:30.0  0:47.0
-       4  0:51.0        6  sophomore         6    0:40.0  0:51.0
-       5  0:55.0        2  first-year        2    0:50.0  0:55.0
-       6  0:59.0        4  first-year        4    1:00.0  0:59.0
-
-    Waits
-    group       admitted  median estimate  median wait  longest wait  moved  passed
-    senior             2           0:20.0       0:40.0        0:40.0      0       0
-    junior             1           0:30.0       0:47.0        0:47.0      0       0
-    sophomore          1           0:40.0       0:51.0        0:51.0      0       0
-    first-year         2           1:00.0       0:59.0        0:59.0      0       0
-    """)
-}
-
-test "groups go in as they open, and Waits says when" with scenarios {
-  arguments = "{six_on_one} open:junior@45s open:first-year@20m"
-  expect_report(arguments, exit_code: 0, """
-    At 20:10.0, everyone who stayed knows that they're in.
-    6 students in 6 tabs: 6 admitted, 0 still in line, 0 without a place.
-    7,139 messages: 0 lost, 0 repeated.
-
-    Timeline
-      0:45.0  admission opens to junior students
-      0:50.0  admission resumes after 0:30.0
-     20:00.0  admission opens to first-year students
-     20:00.0  admission resumes after 19:00.0
-
-    Admission order
-    turn       at  student  group       arrival  estimate   waited  notes
-       1   0:10.0        3  senior            3    0:10.0   0:10.0
-       2   0:20.0        5  senior            5    0:20.0   0:20.0
-       3   0:50.0        1  junior            1    0:50.0   0:50.0
-       4   1:00.0        6  sophomore         6    1:00.0   1:00.0
-       5  20:00.0        2  first-year        2   20:00.0  20:00.0
-       6  20:10.0        4  first-year        4   20:10.0  20:10.0
-
-    Waits
-    group       admitted  median estimate  median wait  longest wait  moved  passed    opens  last in
-    senior             2           0:20.0       0:20.0        0:20.0      0       0   0:00.0   0:20.0
-    junior             1           0:50.0       0:50.0        0:50.0      0       0   0:45.0   0:50.0
-    sophomore          1           1:00.0       1:00.0        1:00.0      0       0   0:45.0   1:00.0
-    first-year         2          20:10.0      20:10.0       20:10.0      0       0  20:00.0  20:10.0
-    """)
-}
-
-test "an estimate allows for every opening, and for the pause and interval in force"
-    with scenarios {
-  steps = "open:sophomore@2m pause@15s+40s interval:7s@22s interval:1s@50s"
-  arguments = "{six_on_one} --until 30s {steps}"
-  expect_report(arguments, exit_code: 0, """
-    At 0:30.0, time is up.
-    6 students in 6 tabs: 1 admitted, 5 still in line, 0 without a place.
-    272 messages: 0 lost, 0 repeated.
-
-    Timeline
-      0:15.0  admission is paused for 0:40.0
-      0:22.0  the interval is now 7s
-
-    Admission order
-    turn      at  student  group   arrival  estimate  waited  notes
-       1  0:10.0        3  senior        3    0:10.0  0:10.0
-
-    Still in line
-    student  group       arrival  last told  ahead  to wait  notes
-          5  senior            5     0:26.0      0   0:29.0
-          1  junior            1     0:26.0      1   0:36.0
-          6  sophomore         6     0:26.0      2   1:39.0
-          2  first-year        2     0:26.0      3   1:46.0
-          4  first-year        4     0:26.0      4   1:53.0
-
-    Waits
-    group       admitted  median estimate  median wait  longest wait  moved  passed   opens  last in
-    senior             1           0:10.0       0:10.0        0:10.0      0       0  0:00.0   0:10.0
-    junior             0                -            -             -      0       0  0:00.0        -
-    sophomore          0                -            -             -      0       0  2:00.0        -
-    first-year         0                -            -             -      0       0  2:00.0        -
-    """)
-}
-
-test "the random server changes still happen under a timetable" with scenarios {
-  arguments = "{six_on_two} open:junior@35s"
-  expect_report(arguments, exit_code: 0, """
-    At 1:10.0, everyone who stayed knows that they're in.
-    6 students in 6 tabs: 6 admitted, 0 still in line, 0 without a place.
-    858 messages: 0 lost, 0 repeated.
-
-    Timeline
-      0:12.1  server 3 starts
-      0:12.1  split: server 3 takes 2 students from server 1
-      0:15.3  server 1 crashes
-      0:18.5  inherit: server 1 is silent, and leaves 2 students to 2 servers
-      0:20.3  server 2 is cut off for 0:31.9
-      0:23.5  inherit: server 2 is silent, and leaves 2 students to 1 server
-      0:35.0  admission opens to junior students
-      0:40.0  admission resumes after 0:20.0
-      0:42.4  server 4 starts
-      0:42.5  split: server 4 takes 1 student from server 3
-      0:52.5  split: server 2 takes 0 students from server 3
-      0:57.3  server 3 is asked to retire
-      0:57.3  merge: server 3 hands 1 student to server 2
-
-    Admission order
-    turn      at  student  group       arrival  estimate  waited  notes
-       1  0:10.0        3  senior            3    0:10.0  0:10.0
-       2  0:20.0        5  senior            5    0:20.0  0:20.0  1 move
-       3  0:40.0        1  junior            1    0:40.0  0:40.0  2 moves
-       4  0:50.0        6  sophomore         6    0:50.0  0:50.0  1 move
-       5  1:00.0        2  first-year        2    1:00.0  1:00.0  2 moves
-       6  1:10.0        4  first-year        4    1:10.0  1:10.0  2 moves
-
-    Waits
-    group       admitted  median estimate  median wait  longest wait  moved  passed   opens  last in
-    senior             2           0:20.0       0:20.0        0:20.0      1       0  0:00.0   0:20.0
-    junior             1           0:40.0       0:40.0        0:40.0      1       0  0:35.0   0:40.0
-    sophomore          1           0:50.0       0:50.0        0:50.0      1       0  0:35.0   0:50.0
-    first-year         2           1:10.0       1:10.0        1:10.0      2       0  0:35.0   1:10.0
     """)
 }
 
@@ -797,4 +597,51 @@ test "an unsteady server doesn't stop a line whose interval is under three grace
   output = output_of("{calm} --students 6 --quit 50 --servers 2 --interval 80s {cuts}")
   expect output.starts_with("At 6:40.0, everyone who stayed knows that they're in.")
   expect output == golden("interval_under_three_graces")
+}
+
+// The timetable
+
+test "groups go in as they open, and Waits says when" with scenarios {
+  output = output_of("{six_on_one} open:junior@45s open:first-year@20m")
+  expect column("Admission order", "at", output) == "0:10.0 0:20.0 0:50.0 1:00.0 20:00.0 20:10.0"
+  expect column("Waits", "opens", output) == "0:00.0 0:45.0 0:45.0 20:00.0"
+  expect output == golden("openings")
+}
+
+test "pauses may overlap, and an earlier estimate doesn't foresee them" with scenarios {
+  output = output_of("{six_on_one} pause@20s+15s pause@30s+20s")
+  expect output.contains("0:50.0  admission resumes after 0:40.0")
+  expect column("Admission order", "estimate", output)
+    == "0:10.0 0:20.0 0:30.0 0:40.0 0:50.0 1:00.0"
+  expect output == golden("overlapping_pauses")
+}
+
+// The pause ends at 1:25, and the grace of a student who has left ends at 1:42.
+test "servers change and grace periods run during a pause" with scenarios {
+  output = output_of("{eight_on_two} --quit 30 pause@65s+20s retire:1@72s")
+  expect output.contains("1:12.0  merge: server 1 hands 2 students to server 2")
+  expect output.contains("1:50.0  admission resumes")
+  expect output == golden("grace_during_pause")
+}
+
+test "the interval can be changed, and is told of as it was written" with scenarios {
+  output = output_of("{six_on_one} interval:30s@20s interval:4s@47s")
+  expect column("Admission order", "at", output) == "0:10.0 0:40.0 0:47.0 0:51.0 0:55.0 0:59.0"
+  expect output.contains("0:20.0  the interval is now 30s")
+  expect output == golden("interval_changes")
+}
+
+// They're told at 0:26, of slots 7 seconds apart from 0:55, and from 2:05 for the last three.
+test "an estimate allows for every opening, and for the pause and interval in force"
+    with scenarios {
+  steps = "open:sophomore@2m pause@15s+40s interval:7s@22s interval:1s@50s"
+  output = output_of("{six_on_one} --until 30s {steps}")
+  expect column("Still in line", "to wait", output) == "0:29.0 0:36.0 1:39.0 1:46.0 1:53.0"
+  expect output == golden("estimates_under_timetable")
+}
+
+test "the random server changes still happen under a timetable" with scenarios {
+  output = output_of("{six_on_two} open:junior@35s")
+  expect output.contains("0:15.3  server 1 crashes")
+  expect output == golden("churn_under_timetable")
 }

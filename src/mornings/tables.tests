@@ -11,3 +11,11 @@ pub fn rows_under(title: Str, output: Str) -> List<List<Text>> {
   if lines.is_empty() { return [] }
   lines[2..].map(row => row.words().map(word => "{word}"))
 }
+
+// One column of that table, from top to bottom, with spaces between the cells. It can't be `notes`,
+// whose cells have spaces of their own.
+pub fn column(title: Str, heading: Str, output: Str) -> Text {
+  headings = lines_under(title, output)[1].split_text("  ").filter(text => not text.is_blank())
+  at = headings.find_where(text => text.trim() == heading) else panic("there's no such column")
+  rows_under(title, output).map(row => row[at]).join(" ")
+}

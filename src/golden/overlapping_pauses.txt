@@ -1,0 +1,28 @@
+At 1:30.0, everyone who stayed knows that they're in.
+6 students in 6 tabs: 6 admitted, 0 still in line, 0 without a place.
+663 messages: 0 lost, 0 repeated.
+
+Timeline
+  0:20.0  admission is paused for 0:15.0
+  0:30.0  admission is paused for 0:20.0
+  0:50.0  admission resumes after 0:40.0
+
+Admission order
+turn      at  student  group       arrival  estimate  waited  notes
+   1  0:10.0        3  senior            3    0:10.0  0:10.0
+   2  0:50.0        5  senior            5    0:20.0  0:50.0
+   3  1:00.0        1  junior            1    0:30.0  1:00.0
+   4  1:10.0        6  sophomore         6    0:40.0  1:10.0
+   5  1:20.0        2  first-year        2    0:50.0  1:20.0
+   6  1:30.0        4  first-year        4    1:00.0  1:30.0
+
+Waits
+group       admitted  median estimate  median wait  longest wait  moved  passed
+senior             2           0:20.0       0:50.0        0:50.0      0       0
+junior             1           0:30.0       1:00.0        1:00.0      0       0
+sophomore          1           0:40.0       1:10.0        1:10.0      0       0
+first-year         2           1:00.0       1:30.0        1:30.0      0       0
+
+Audit: no receipt changed, nobody held two places or went in twice, nobody was left on a
+server that had gone, nobody was passed during a grace period or unless their server had found
+them absent, and admission kept to its rate.
