@@ -247,169 +247,6 @@ test "the help explains the timetable's words" with scenarios {
   })
 }
 
-test "an estimate counts from the first tab to the end of the first rounded wait" with scenarios {
-  arguments = "{six_on_one} --round 15s"
-  expect_report(arguments, exit_code: 0, """
-    At 1:00.0, everyone who stayed knows that they're in.
-    6 students in 6 tabs: 6 admitted, 0 still in line, 0 without a place.
-    453 messages: 0 lost, 0 repeated.
-
-    Admission order
-    turn      at  student  group       arrival  estimate  waited  notes
-       1  0:10.0        3  senior            3    0:16.0  0:10.0
-       2  0:20.0        5  senior            5    0:16.0  0:20.0
-       3  0:30.0        1  junior            1    0:31.0  0:30.0
-       4  0:40.0        6  sophomore         6    0:46.0  0:40.0
-       5  0:50.0        2  first-year        2    0:46.0  0:50.0
-       6  1:00.0        4  first-year        4    1:01.0  1:00.0
-
-    Waits
-    group       admitted  median estimate  median wait  longest wait  moved  passed
-    senior             2           0:16.0       0:20.0        0:20.0      0       0
-    junior             1           0:31.0       0:30.0        0:30.0      0       0
-    sophomore          1           0:46.0       0:40.0        0:40.0      0       0
-    first-year         2           1:01.0       1:00.0        1:00.0      0       0
-    """)
-}
-
-test "a short wait may round to nothing, and the count of those ahead stays exact" with scenarios {
-  arguments = "{six_on_one} --until 15s --round 1m"
-  expect_report(arguments, exit_code: 0, """
-    At 0:15.0, time is up.
-    6 students in 6 tabs: 1 admitted, 5 still in line, 0 without a place.
-    167 messages: 0 lost, 0 repeated.
-
-    Admission order
-    turn      at  student  group   arrival  estimate  waited  notes
-       1  0:10.0        3  senior        3    0:01.0  0:10.0
-
-    Still in line
-    student  group       arrival  last told  ahead  to wait  notes
-          5  senior            5     0:11.0      0   0:00.0
-          1  junior            1     0:11.0      1   0:00.0
-          6  sophomore         6     0:11.0      2   0:00.0
-          2  first-year        2     0:11.0      3   1:00.0
-          4  first-year        4     0:11.0      4   1:00.0
-
-    Waits
-    group       admitted  median estimate  median wait  longest wait  moved  passed
-    senior             1           0:01.0       0:10.0        0:10.0      0       0
-    junior             0                -            -             -      0       0
-    sophomore          0                -            -             -      0       0
-    first-year         0                -            -             -      0       0
-    """)
-}
-
-test "a wait that's exactly halfway rounds up" with scenarios {
-  arguments = "{six_on_one} --until 5s --round 2s"
-  expect_report(arguments, exit_code: 0, """
-    At 0:05.0, time is up.
-    6 students in 6 tabs: 0 admitted, 6 still in line, 0 without a place.
-    93 messages: 0 lost, 0 repeated.
-
-    Still in line
-    student  group       arrival  last told  ahead  to wait  notes
-          3  senior            3     0:01.0      0   0:10.0
-          5  senior            5     0:01.0      1   0:20.0
-          1  junior            1     0:01.0      2   0:30.0
-          6  sophomore         6     0:01.0      3   0:40.0
-          2  first-year        2     0:01.0      4   0:50.0
-          4  first-year        4     0:01.0      5   1:00.0
-
-    Waits
-    group       admitted  median estimate  median wait  longest wait  moved  passed
-    senior             0                -            -             -      0       0
-    junior             0                -            -             -      0       0
-    sophomore          0                -            -             -      0       0
-    first-year         0                -            -             -      0       0
-    """)
-}
-
-test "each new estimate is worked out afresh, and then rounded" with scenarios {
-  arguments = "{six_on_one} --until 40s --round 30s interval:45s@22s"
-  expect_report(arguments, exit_code: 0, """
-    At 0:40.0, time is up.
-    6 students in 6 tabs: 2 admitted, 4 still in line, 0 without a place.
-    336 messages: 0 lost, 0 repeated.
-
-    Timeline
-      0:22.0  the interval is now 45s
-
-    Admission order
-    turn      at  student  group   arrival  estimate  waited  notes
-       1  0:10.0        3  senior        3    0:01.0  0:10.0
-       2  0:20.0        5  senior        5    0:31.0  0:20.0
-
-    Still in line
-    student  group       arrival  last told  ahead  to wait  notes
-          1  junior            1     0:36.0      0   0:30.0
-          6  sophomore         6     0:36.0      1   1:00.0
-          2  first-year        2     0:36.0      2   2:00.0
-          4  first-year        4     0:36.0      3   2:30.0
-
-    Waits
-    group       admitted  median estimate  median wait  longest wait  moved  passed
-    senior             2           0:31.0       0:20.0        0:20.0      0       0
-    junior             0                -            -             -      0       0
-    sophomore          0                -            -             -      0       0
-    first-year         0                -            -             -      0       0
-    """)
-}
-
-test "waits are rounded through a server change, and for a student who gives up" with scenarios {
-  arguments = "{eight_on_two} --quit 30 --round 20s retire:1@32s"
-  expect_report(arguments, exit_code: 0, """
-    At 1:10.0, everyone who stayed knows that they're in.
-    8 students in 8 tabs: 7 admitted, 1 still in line, 0 without a place.
-    731 messages: 0 lost, 0 repeated.
-
-    Timeline
-      0:32.0  server 1 is asked to retire
-      0:32.0  merge: server 1 hands 3 students to server 2
-
-    Admission order
-    turn      at  student  group       arrival  estimate  waited  notes
-       1  0:10.0        3  senior            3    0:01.0  0:10.0
-       2  0:20.0        6  senior            6    0:21.0  0:20.0
-       3  0:30.0        8  senior            8    0:21.0  0:30.0
-       4  0:40.0        1  junior            1    0:41.0  0:40.0  1 move
-       5  0:50.0        4  junior            4    0:41.0  0:50.0
-       6  1:00.0        7  junior            7    1:01.0  1:00.0
-       7  1:10.0        2  first-year        2    1:21.0  1:10.0  1 move
-
-    Still in line
-    student  group      arrival  last told  ahead  to wait  notes
-          5  sophomore        5     0:16.0      5   1:00.0  1 move, passed, gave up
-
-    Waits
-    group       admitted  median estimate  median wait  longest wait  moved  passed
-    senior             3           0:21.0       0:20.0        0:30.0      0       0
-    junior             3           0:41.0       0:50.0        1:00.0      1       0
-    sophomore          0                -            -             -      1       1
-    first-year         1           1:21.0       1:10.0        1:10.0      1       0
-    """)
-}
-
-// At 0:01.0 the last four have 69, 79, 89 and 99 seconds to wait, and open in 64.
-test "a wait isn't rounded down to before the student's group opens" with scenarios {
-  with_tool(() => {
-    run = run_command("{six_on_one} --until 5s --round 1m open:junior@65s")
-    expect rows_under("Still in line", run.stdout).map(row => "{row[1]} {row[5]}") == [
-      "senior 0:00.0", "senior 0:00.0", "junior 2:00.0", "sophomore 2:00.0", "first-year 2:00.0",
-      "first-year 2:00.0",
-    ]
-  })
-}
-
-// At 0:01.0 they have 69 to 119 seconds to wait, and the pause has 64 to go.
-test "it may be rounded down into a pause" with scenarios {
-  with_tool(() => {
-    run = run_command("{six_on_one} --until 5s --round 1m pause@0s+65s")
-    expect rows_under("Still in line", run.stdout).map(row => row[5])
-      == ["1:00.0", "1:00.0", "1:00.0", "2:00.0", "2:00.0", "2:00.0"]
-  })
-}
-
 test "the help explains --round" with scenarios {
   with_tool(() => {
     help = run_command("--help").stdout
@@ -644,4 +481,55 @@ test "the random server changes still happen under a timetable" with scenarios {
   output = output_of("{six_on_two} open:junior@35s")
   expect output.contains("0:15.3  server 1 crashes")
   expect output == golden("churn_under_timetable")
+}
+
+// Rounding
+
+// Each is first shown a wait at 0:01.0.
+test "an estimate counts from the first tab to the end of the first rounded wait" with scenarios {
+  output = output_of("{six_on_one} --round 15s")
+  expect column("Admission order", "estimate", output)
+    == "0:16.0 0:16.0 0:31.0 0:46.0 0:46.0 1:01.0"
+  expect output == golden("rounded_estimates")
+}
+
+test "a short wait may round to nothing, and the count of those ahead stays exact" with scenarios {
+  output = output_of("{six_on_one} --until 15s --round 1m")
+  expect column("Still in line", "to wait", output) == "0:00.0 0:00.0 0:00.0 1:00.0 1:00.0"
+  expect column("Still in line", "ahead", output) == "0 1 2 3 4"
+  expect output == golden("rounded_to_nothing")
+}
+
+// At 0:01.0 they have 9, 19, 29, 39, 49 and 59 seconds to wait.
+test "a wait that's exactly halfway rounds up" with scenarios {
+  output = output_of("{six_on_one} --until 5s --round 2s")
+  expect column("Still in line", "to wait", output) == "0:10.0 0:20.0 0:30.0 0:40.0 0:50.0 1:00.0"
+  expect output == golden("rounded_halfway")
+}
+
+// At 0:36.0, under the new interval, they have 29, 74, 119 and 164 seconds to wait.
+test "each new estimate is worked out afresh, and then rounded" with scenarios {
+  output = output_of("{six_on_one} --until 40s --round 30s interval:45s@22s")
+  expect column("Still in line", "to wait", output) == "0:30.0 1:00.0 2:00.0 2:30.0"
+  expect output == golden("rounded_afresh")
+}
+
+test "waits are rounded through a server change, and for a student who gives up" with scenarios {
+  output = output_of("{eight_on_two} --quit 30 --round 20s retire:1@32s")
+  expect output.contains("1:00.0  1 move, passed, gave up")
+  expect output == golden("rounded_through_a_merge")
+}
+
+// At 0:01.0 the last four have 69, 79, 89 and 99 seconds to wait, and open in 64.
+test "a wait isn't rounded down to before the student's group opens" with scenarios {
+  output = output_of("{six_on_one} --until 5s --round 1m open:junior@65s")
+  expect column("Still in line", "group", output)
+    == "senior senior junior sophomore first-year first-year"
+  expect column("Still in line", "to wait", output) == "0:00.0 0:00.0 2:00.0 2:00.0 2:00.0 2:00.0"
+}
+
+// At 0:01.0 they have 69 to 119 seconds to wait, and the pause has 64 to go.
+test "a wait may be rounded down into a pause" with scenarios {
+  output = output_of("{six_on_one} --until 5s --round 1m pause@0s+65s")
+  expect column("Still in line", "to wait", output) == "1:00.0 1:00.0 1:00.0 2:00.0 2:00.0 2:00.0"
 }
