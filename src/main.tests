@@ -254,135 +254,6 @@ test "the help explains --round" with scenarios {
   })
 }
 
-test "Waits counts a student who was moved and then gave up" with scenarios {
-  arguments = "{eight_on_two} --quit 50 --seed 2 retire:2@22s"
-  expect_report(arguments, exit_code: 0, """
-    At 1:00.0, everyone who stayed knows that they're in.
-    8 students in 8 tabs: 6 admitted, 2 still in line, 0 without a place.
-    611 messages: 0 lost, 0 repeated.
-
-    Timeline
-      0:22.0  server 2 is asked to retire
-      0:22.0  merge: server 2 hands 1 student to server 1
-
-    Admission order
-    turn      at  student  group      arrival  estimate  waited  notes
-       1  0:10.0        6  senior           6    0:10.0  0:10.0
-       2  0:20.0        8  senior           8    0:20.0  0:20.0
-       3  0:30.0        3  junior           3    0:30.0  0:30.0
-       4  0:40.0        7  junior           7    0:40.0  0:40.0
-       5  0:50.0        1  sophomore        1    0:50.0  0:50.0
-       6  1:00.0        2  sophomore        2    1:00.0  1:00.0
-
-    Still in line
-    student  group       arrival  last told  ahead  to wait  notes
-          4  sophomore         4     0:16.0      5   0:54.0  gave up
-          5  first-year        5     0:23.0      5   0:57.0  1 move, gave up
-
-    Waits
-    group       admitted  median estimate  median wait  longest wait  moved  passed
-    senior             2           0:20.0       0:20.0        0:20.0      0       0
-    junior             2           0:40.0       0:40.0        0:40.0      0       0
-    sophomore          2           1:00.0       1:00.0        1:00.0      0       0
-    first-year         0                -            -             -      1       0
-    """)
-}
-
-test "Waits counts a student once, however often they were moved" with scenarios {
-  arguments = "{eight_on_two} --quit 0 --until 28s retire:1@12s add@22s"
-  expect_report(arguments, exit_code: 0, """
-    At 0:28.0, time is up.
-    8 students in 8 tabs: 2 admitted, 6 still in line, 0 without a place.
-    424 messages: 0 lost, 0 repeated.
-
-    Timeline
-      0:12.0  server 1 is asked to retire
-      0:12.0  merge: server 1 hands 5 students to server 2
-      0:22.0  server 3 starts
-      0:22.0  split: server 3 takes 3 students from server 2
-
-    Admission order
-    turn      at  student  group   arrival  estimate  waited  notes
-       1  0:10.0        3  senior        3    0:10.0  0:10.0
-       2  0:20.0        5  senior        5    0:20.0  0:20.0  1 move
-
-    Still in line
-    student  group       arrival  last told  ahead  to wait  notes
-          1  junior            1     0:27.0      0   0:03.0  1 move
-          6  sophomore         6     0:27.2      1   0:13.0  2 moves
-          7  sophomore         7     0:26.0      2   0:24.0
-          2  first-year        2     0:27.2      3   0:33.0  2 moves
-          4  first-year        4     0:26.0      4   0:44.0
-          8  first-year        8     0:27.2      5   0:53.0  2 moves
-
-    Waits
-    group       admitted  median estimate  median wait  longest wait  moved  passed
-    senior             2           0:20.0       0:20.0        0:20.0      1       0
-    junior             0                -            -             -      1       0
-    sophomore          0                -            -             -      1       0
-    first-year         0                -            -             -      2       0
-    """)
-}
-
-test "a group with nobody in yet has an opening, but no last in" with scenarios {
-  arguments = "{eight_on_two} --quit 0 --until 45s open:junior@2m retire:2@32s"
-  expect_report(arguments, exit_code: 0, """
-    At 0:45.0, time is up.
-    8 students in 8 tabs: 2 admitted, 6 still in line, 0 without a place.
-    602 messages: 0 lost, 0 repeated.
-
-    Timeline
-      0:32.0  server 2 is asked to retire
-      0:32.0  merge: server 2 hands 2 students to server 1
-
-    Admission order
-    turn      at  student  group   arrival  estimate  waited  notes
-       1  0:10.0        3  senior        3    0:10.0  0:10.0
-       2  0:20.0        5  senior        5    0:20.0  0:20.0
-
-    Still in line
-    student  group       arrival  last told  ahead  to wait  notes
-          1  junior            1     0:41.0      0   1:19.0
-          6  sophomore         6     0:41.0      1   1:29.0
-          7  sophomore         7     0:43.0      2   1:37.0  1 move
-          2  first-year        2     0:41.0      3   1:49.0
-          4  first-year        4     0:43.0      4   1:57.0  1 move
-          8  first-year        8     0:41.0      5   2:09.0
-
-    Waits
-    group       admitted  median estimate  median wait  longest wait  moved  passed   opens  last in
-    senior             2           0:20.0       0:20.0        0:20.0      0       0  0:00.0   0:20.0
-    junior             0                -            -             -      0       0  2:00.0        -
-    sophomore          0                -            -             -      1       0  2:00.0        -
-    first-year         0                -            -             -      1       0  2:00.0        -
-    """)
-}
-
-test "a group has a row in Waits only once one of its students has a place" with scenarios {
-  crowd = "--students 8 --rush 2m --extra-tabs 0 --away 0 --quit 0"
-  arguments = "{perfect_network} {crowd} --servers 1 --interval 10s --churn 0 --until 25s"
-  expect_report(arguments, exit_code: 0, """
-    At 0:25.0, time is up.
-    8 students in 8 tabs: 2 admitted, 1 still in line, 5 without a place.
-    167 messages: 0 lost, 0 repeated.
-
-    Admission order
-    turn      at  student  group      arrival  estimate  waited  notes
-       1  0:10.0        3  senior           2         -  0:00.3
-       2  0:20.0        6  sophomore        1    0:08.0  0:17.7
-
-    Still in line
-    student  group       arrival  last told  ahead  to wait  notes
-          8  first-year        3          -      -        -
-
-    Waits
-    group       admitted  median estimate  median wait  longest wait  moved  passed
-    senior             1                -       0:00.3        0:00.3      0       0
-    sophomore          1           0:08.0       0:17.7        0:17.7      0       0
-    first-year         0                -            -             -      0       0
-    """)
-}
-
 // Unsteady servers
 
 const two_losses = "cut:2@5s+5s cut:2@15s+5s"
@@ -532,4 +403,33 @@ test "a wait isn't rounded down to before the student's group opens" with scenar
 test "a wait may be rounded down into a pause" with scenarios {
   output = output_of("{six_on_one} --until 5s --round 1m pause@0s+65s")
   expect column("Still in line", "to wait", output) == "1:00.0 1:00.0 1:00.0 2:00.0 2:00.0 2:00.0"
+}
+
+// The table of waits
+
+test "Waits counts a student who was moved and then gave up" with scenarios {
+  output = output_of("{eight_on_two} --quit 50 --seed 2 retire:2@22s")
+  expect output.contains("1 move, gave up") and column("Waits", "moved", output) == "0 0 0 1"
+  expect output == golden("waits_moved_then_gave_up")
+}
+
+test "Waits counts a student once, however often they were moved" with scenarios {
+  output = output_of("{eight_on_two} --quit 0 --until 28s retire:1@12s add@22s")
+  expect output.count("1 move\n") == 2 and output.count("2 moves\n") == 3
+  expect column("Waits", "moved", output) == "1 1 1 2"
+  expect output == golden("waits_moved_twice")
+}
+
+test "in Waits, a group with nobody in yet has an opening, but no last in" with scenarios {
+  output = output_of("{eight_on_two} --quit 0 --until 45s open:junior@2m retire:2@32s")
+  expect column("Waits", "opens", output) == "0:00.0 2:00.0 2:00.0 2:00.0"
+  expect column("Waits", "last in", output) == "0:20.0 - - -"
+  expect output == golden("waits_nobody_in")
+}
+
+test "a group has a row in Waits only once one of its students has a place" with scenarios {
+  crowd = "--students 8 --rush 2m --extra-tabs 0 --away 0 --quit 0"
+  output = output_of("{perfect_network} {crowd} --servers 1 --interval 10s --churn 0 --until 25s")
+  expect column("Waits", "group", output) == "senior sophomore first-year"
+  expect output == golden("waits_nobody_placed")
 }
