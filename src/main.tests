@@ -40,6 +40,8 @@ fn golden(name: Str) -> Text {
   report.utf8_lossy()
 }
 
+// Everyday runs
+
 test "a run tells what happened to the servers, and who went in when" with scenarios {
   with_tool(() => {
     run = run_command("{small} crash:1@15s add@25s retire:2@31s cut:3@33s+1s crash:1@34s")
@@ -86,171 +88,6 @@ test "the seed decides the run" with scenarios {
   with_tool(() => {
     expect run_command("{small} --seed 5") == run_command("{small} --seed 5")
     expect run_command("{small} --seed 5") != run_command("{small} --seed 6")
-  })
-}
-
-test "an empty room is done at once, and a stuck line exits with 3" with scenarios {
-  with_tool(() => {
-    expect run_command("--students 0").exit_code == 0
-    stuck = run_command("{small} crash:1@5s crash:2@5s")
-    expect stuck.exit_code == 3 and stuck.stdout.contains("the line is stuck")
-    expect stuck.stdout.contains("students with no server")
-  })
-}
-
-test "a broken rule is reported and exits with 1, even if the line then sticks"
-    with Stdout = FakeStdout.new() {
-  is_stuck = each(false, true)
-  var plan: List<Text> = ["add@15s", "crash:1@20s"]
-  if is_stuck { plan.push("crash:2@90s") }
-
-  var morning = three_seniors(back: none, changes.parse_all(plan, first_servers: 1))
-  graceless = Registrar(morning.registrar.roster, [1], interval: 1m, grace: 0s)
-  simulation.replace_registrar(edit morning, graceless)
-  ending = morning.run()
-  expect ending == if is_stuck { :stalled } else { :everyone_done }
-  expect conclude(morning, ending) == 1
-
-  var verdict = "Audit: RULES WERE BROKEN\n1:00.0  student 1 was passed during a grace period\n"
-  if not is_stuck {
-    verdict.add("2:00.0  student 1 was passed during a grace period\n")
-  }
-
-  printed = Stdout.out.utf8_lossy()
-  expect printed.ends_with(verdict) and printed.count("Audit:") == 1
-}
-
-test "a report that can't be written exits with 4, however the run ended" with scenarios {
-  with_tool(() => {
-    for arguments in ["{small}", "{small} crash:1@5s crash:2@5s"] {
-      run = start_command(arguments)
-      run.close_output()
-      expect run.wait_for_exit(1m) == 4
-      expect run.stderr().contains("waiting-room: the report was lost")
-    }
-  })
-}
-
-test "a bad command line is refused" with scenarios {
-  with_tool(() => {
-    for (arguments, message) in [
-      ("--students -1", "can't be negative"),
-      ("--grace=-1s", "--grace has to be a length of time"),
-      ("--interval 0s", "must be at least 1ms"),
-      ("--round 0s", "--round: must be at least 1ms"),
-      ("--round 999us", "--round: must be at least 1ms"),
-      ("--round=-1m", "--round has to be a length of time"),
-      ("--round soon", "--round has to be a length of time"),
-      ("--loss 101", "--loss"),
-      ("explode@1m", "isn't a change"),
-      ("crash:5@1s", "there is no server 5 at 1s"),
-      ("--churn 2 add@1m", "--churn can't be used with a server change"),
-      ("add@1s --churn 2", "--churn can't be used with a server change"),
-      ("open:junior@1s add@1s --churn 2", "--churn can't be used with a server change"),
-      ("open:junior@-1s", "open:junior@-1s"),
-      ("pause@1m+-1s", "pause@1m+-1s"),
-      ("interval:0s@1m", "interval:0s@1m"),
-      ("open:staff@1m", "open:staff@1m"),
-      ("open:junior@1m open:junior@2m", "open:junior@2m"),
-      ("open:senior@10m open:junior@5m", "open:junior@5m"),
-    ] {
-      run = run_command(arguments)
-      expect run.exit_code == 2 and run.stdout == "" and run.stderr.contains(message)
-    }
-  })
-}
-
-const clean_audit = """
-  Audit: no receipt changed, nobody held two places or went in twice, nobody was left on a
-  server that had gone, nobody was passed during a grace period or unless their server had found
-  them absent, and admission kept to its rate.
-  """
-
-// The whole output has to be this report, followed by a clean audit.
-fn expect_report(arguments: Str, exit_code: u8, report: Str) {
-  expect output_of(arguments, exit_code) == "{report}\n\n{clean_audit}\n"
-}
-
-test "the line isn't stuck when everyone is in, though a late tab finds no server" with scenarios {
-  arguments = "{perfect_network} --students 3 --rush 0s --extra-tabs 100 --away 0 --quit 0 --servers 1 crash:1@5s"
-  expect_report(arguments, exit_code: 0, """
-    At 12:22.0, everyone who stayed is in, but not every tab was told.
-    3 students in 10 tabs: 3 admitted, 0 still in line, 0 without a place.
-    102 messages: 0 lost, 0 repeated.
-
-    Timeline
-      0:05.0  server 1 crashes
-      0:08.0  server 1 is silent, and leaves 0 students with no server
-
-    Admission order
-    turn      at  student  group       arrival  estimate  waited  notes
-       1  0:00.1        2  senior            2         -  0:00.1  3 tabs
-       2  0:00.2        1  junior            1         -  0:00.2  4 tabs
-       3  0:00.3        3  first-year        3         -  0:00.3  3 tabs
-
-    Waits
-    group       admitted  median estimate  median wait  longest wait  moved  passed
-    senior             1                -       0:00.1        0:00.1      0       0
-    junior             1                -       0:00.2        0:00.2      0       0
-    first-year         1                -       0:00.3        0:00.3      0       0
-    """)
-}
-
-test "nor is it when the network is too slow to tell them" with scenarios {
-  with_tool(() => {
-    run = run_command("--students 10 --delay 1h")
-    expect run.exit_code == 0
-    expect run.stdout.lines()[0].ends_with("everyone who stayed is in, but not every tab was told.")
-  })
-}
-
-test "it is stuck when someone who stayed isn't in" with scenarios {
-  arguments = "{six_on_two} crash:1@15s crash:2@15s"
-  expect_report(arguments, exit_code: 3, """
-    At 10:55.0, the line is stuck.
-    6 students in 6 tabs: 1 admitted, 5 still in line, 0 without a place.
-    3,437 messages: 0 lost, 0 repeated.
-
-    Timeline
-      0:15.0  server 1 crashes
-      0:15.0  server 2 crashes
-      0:18.0  server 1 is silent, and leaves 4 students with no server
-      0:18.0  server 2 is silent, and leaves 1 student with no server
-
-    Admission order
-    turn      at  student  group   arrival  estimate  waited  notes
-       1  0:10.0        3  senior        3    0:10.0  0:10.0
-
-    Still in line
-    student  group       arrival  last told  ahead  to wait  notes
-          5  senior            5     0:11.0      0   0:09.0  1 move
-          1  junior            1     0:11.0      1   0:19.0  1 move
-          6  sophomore         6     0:11.0      2   0:29.0  1 move
-          2  first-year        2     0:11.0      3   0:39.0  1 move
-          4  first-year        4     0:11.0      4   0:49.0  1 move
-
-    Waits
-    group       admitted  median estimate  median wait  longest wait  moved  passed
-    senior             1           0:10.0       0:10.0        0:10.0      1       0
-    junior             0                -            -             -      1       0
-    sophomore          0                -            -             -      1       0
-    first-year         0                -            -             -      2       0
-    """)
-}
-
-test "the help explains the timetable's words" with scenarios {
-  with_tool(() => {
-    help = run_command("--help").stdout
-    for word in ["open:GROUP@TIME", "pause@TIME+LENGTH", "interval:LENGTH@TIME"] {
-      expect help.contains(word)
-    }
-  })
-}
-
-test "the help explains --round" with scenarios {
-  with_tool(() => {
-    help = run_command("--help").stdout
-    expect help.contains("--round TIME") and help.contains("the nearest multiple of TIME")
   })
 }
 
@@ -432,4 +269,110 @@ test "a group has a row in Waits only once one of its students has a place" with
   output = output_of("{perfect_network} {crowd} --servers 1 --interval 10s --churn 0 --until 25s")
   expect column("Waits", "group", output) == "senior sophomore first-year"
   expect output == golden("waits_nobody_placed")
+}
+
+// Endings and exit codes
+
+test "the line is stuck when someone who stayed isn't in" with scenarios {
+  output = output_of("{six_on_two} crash:1@15s crash:2@15s", exit_code: 3)
+  expect output.starts_with("At 10:55.0, the line is stuck.")
+  expect output == golden("stuck")
+}
+
+test "the line isn't stuck when everyone is in, though a late tab finds no server" with scenarios {
+  crowd = "--students 3 --rush 0s --extra-tabs 100 --away 0 --quit 0"
+  output = output_of("{perfect_network} {crowd} --servers 1 crash:1@5s")
+  expect output.starts_with("At 12:22.0, everyone who stayed is in, but not every tab was told.")
+  expect output == golden("late_tab_untold")
+}
+
+test "the line isn't stuck when everyone is in, though the network is too slow to tell them"
+    with scenarios {
+  output = output_of("--students 10 --delay 1h")
+  expect output.lines()[0].ends_with("everyone who stayed is in, but not every tab was told.")
+}
+
+test "an empty room is done at once, and a stuck line exits with 3" with scenarios {
+  with_tool(() => {
+    expect run_command("--students 0").exit_code == 0
+    stuck = run_command("{small} crash:1@5s crash:2@5s")
+    expect stuck.exit_code == 3 and stuck.stdout.contains("the line is stuck")
+    expect stuck.stdout.contains("students with no server")
+  })
+}
+
+test "a broken rule is reported and exits with 1, even if the line then sticks"
+    with Stdout = FakeStdout.new() {
+  is_stuck = each(false, true)
+  var plan: List<Text> = ["add@15s", "crash:1@20s"]
+  if is_stuck { plan.push("crash:2@90s") }
+
+  var morning = three_seniors(back: none, changes.parse_all(plan, first_servers: 1))
+  graceless = Registrar(morning.registrar.roster, [1], interval: 1m, grace: 0s)
+  simulation.replace_registrar(edit morning, graceless)
+  ending = morning.run()
+  expect ending == if is_stuck { :stalled } else { :everyone_done }
+  expect conclude(morning, ending) == 1
+
+  var verdict = "Audit: RULES WERE BROKEN\n1:00.0  student 1 was passed during a grace period\n"
+  if not is_stuck {
+    verdict.add("2:00.0  student 1 was passed during a grace period\n")
+  }
+
+  printed = Stdout.out.utf8_lossy()
+  expect printed.ends_with(verdict) and printed.count("Audit:") == 1
+}
+
+test "a report that can't be written exits with 4, however the run ended" with scenarios {
+  with_tool(() => {
+    for arguments in ["{small}", "{small} crash:1@5s crash:2@5s"] {
+      run = start_command(arguments)
+      run.close_output()
+      expect run.wait_for_exit(1m) == 4
+      expect run.stderr().contains("waiting-room: the report was lost")
+    }
+  })
+}
+
+// The command line
+
+test "a bad command line is refused" with scenarios {
+  with_tool(() => {
+    for (arguments, message) in [
+      ("--students -1", "can't be negative"),
+      ("--grace=-1s", "--grace has to be a length of time"),
+      ("--interval 0s", "must be at least 1ms"),
+      ("--round 0s", "--round: must be at least 1ms"),
+      ("--round 999us", "--round: must be at least 1ms"),
+      ("--round=-1m", "--round has to be a length of time"),
+      ("--round soon", "--round has to be a length of time"),
+      ("--loss 101", "--loss"),
+      ("explode@1m", "isn't a change"),
+      ("crash:5@1s", "there is no server 5 at 1s"),
+      ("--churn 2 add@1m", "--churn can't be used with a server change"),
+      ("add@1s --churn 2", "--churn can't be used with a server change"),
+      ("open:junior@1s add@1s --churn 2", "--churn can't be used with a server change"),
+      ("open:junior@-1s", "open:junior@-1s"),
+      ("pause@1m+-1s", "pause@1m+-1s"),
+      ("interval:0s@1m", "interval:0s@1m"),
+      ("open:staff@1m", "open:staff@1m"),
+      ("open:junior@1m open:junior@2m", "open:junior@2m"),
+      ("open:senior@10m open:junior@5m", "open:junior@5m"),
+    ] {
+      run = run_command(arguments)
+      expect run.exit_code == 2 and run.stdout == "" and run.stderr.contains(message)
+    }
+  })
+}
+
+test "the help explains the timetable's words" with scenarios {
+  help = output_of("--help")
+  for word in ["open:GROUP@TIME", "pause@TIME+LENGTH", "interval:LENGTH@TIME"] {
+    expect help.contains(word)
+  }
+}
+
+test "the help explains --round" with scenarios {
+  help = output_of("--help")
+  expect help.contains("--round TIME") and help.contains("the nearest multiple of TIME")
 }
