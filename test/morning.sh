@@ -2,22 +2,29 @@
 # Runs full-size mornings through the built program, and checks the printed order without its help.
 set -eu
 
-admissions() { sed -n '/^Admission order$/,/^$/p' report | sed '1,2d;$d'; }
+# The rows of the report's table with this title, without its headings.
+rows_under() { sed -n "/^$1\$/,/^\$/p" report | sed '1,2d;$d'; }
+admissions() { rows_under 'Admission order'; }
+
+# An awk function that reads a printed time as tenths of a second.
+tenths='
+  function tenths(time, parts) {
+    split(time, parts, /[:.]/)
+    return parts[1] * 600 + parts[2] * 10 + parts[3]
+  }'
 
 # The columns are turn, time, student, group and arrival. Turns count up at least 0.1s apart, no
 # student or arrival number comes twice, and within a group only those marked as passed go in late.
 check_order() {
-  admissions | awk -v least="$1" '
+  admissions | awk -v least="$1" "$tenths"'
     function refuse(why) { print why ": " $0; bad = 1 }
     {
-      split($2, clock, /[:.]/)
-      tenths = clock[1] * 600 + clock[2] * 10 + clock[3]
       if ($1 != NR) refuse("a turn is out of sequence")
-      if (NR > 1 && tenths <= last) refuse("too soon")
+      if (NR > 1 && tenths($2) <= last) refuse("too soon")
       if (students[$3]++ || arrivals[$5]++) refuse("admitted twice")
       if ($5 < latest[$4] && !/passed/) refuse("out of order")
       if ($5 > latest[$4]) latest[$4] = $5
-      last = tenths
+      last = tenths($2)
     }
     END { if (NR < least) refuse("only " NR " went in"); exit bad }'
 }
@@ -55,9 +62,8 @@ grep -q 'the report was lost' complaint
 check_order 5000
 test "$(admissions | awk '!seen[$4]++ && $4 !~ /priority|senior/ { printf "%s %s ", $4, $2 }')" \
   = 'junior 5:00.0 sophomore 10:00.0 first-year 15:00.0 '
-sed -n '/^Waits$/,/^$/p' report | awk '
-  function seconds(time) { split(time, clock, ":"); return clock[1] * 60 + clock[2] }
-  /^(junior|sophomore|first-year) / && (seconds($3) - seconds($4)) ^ 2 <= 100 { near++ }
+rows_under Waits | awk "$tenths"'
+  /^(junior|sophomore|first-year) / && (tenths($3) - tenths($4)) ^ 2 <= 100 ^ 2 { near++ }
   END { exit near != 3 }'
 
 # After a change from 10s to 100ms, the line has its new pace within five seconds.
@@ -74,10 +80,9 @@ check_order 1500
 
 # Everyone who's still in line was shown whole minutes, and none that end before their group opens.
 # The columns are student, group, arrival, last told, ahead and to wait.
-sed -n '/^Still in line$/,/^$/p' report | sed '1,2d;$d' | awk '
-  function seconds(time) { split(time, clock, ":"); return clock[1] * 60 + clock[2] }
+rows_under 'Still in line' | awk "$tenths"'
   $6 == "-" { next }
-  $6 !~ /:00\.0$/ || ($2 == "first-year" && seconds($4) + seconds($6) < 600) { print; bad = 1 }
+  $6 !~ /:00\.0$/ || ($2 == "first-year" && tenths($4) + tenths($6) < 6000) { print; bad = 1 }
   { shown++ }
   END { exit bad || shown < 2000 }'
 
