@@ -74,6 +74,15 @@ test "a run that's stopped early shows what those in line were last told" with s
   })
 }
 
+test "the notes tell who had more tabs, was moved or passed, and is away or gave up"
+    with scenarios {
+  crowd = "--students 24 --rush 10s --extra-tabs 50 --away 70 --quit 20"
+  network = "--loss 30 --repeats 50 --delay 2s"
+  output = output_of("{crowd} {network} --interval 4s --until 75s --seed 5 --all")
+  expect output.contains("2 tabs, passed, away") and output.contains("1 move, gave up")
+  expect output == golden("rough_morning")
+}
+
 test "a long list is sampled unless --all is given" with scenarios {
   with_tool(() => {
     crowd = "--students 40 --rush 1s --quit 0"
@@ -124,6 +133,15 @@ test "a server that's kept out stops waiting when no other is in service" with s
   expect output == golden("kept_out_but_needed")
 }
 
+test "a server that rejoins as the only one can be given students after others join"
+    with scenarios {
+  words = "cut:1@2s+5s cut:1@12s+5s add@22s add@24s retire:3@26s"
+  output = output_of("{calm} --students 6 --quit 0 --servers 1 --interval 10s {words}")
+  expect output.contains("0:17.0  inherit: server 1, the only one, takes 5 students")
+  expect output.contains("0:26.0  merge: server 3 hands 1 student to server 1")
+  expect output == golden("only_server_stays")
+}
+
 test "a server can retire while it's kept out" with scenarios {
   output = output_of("{six_on_two} {two_losses} retire:2@25s")
   expect output.contains("0:25.0  merge: server 2 hands 0 students to server 1")
@@ -142,6 +160,14 @@ test "an unsteady server doesn't stop a line whose interval is under three grace
   output = output_of("{calm} --students 6 --quit 50 --servers 2 --interval 80s {cuts}")
   expect output.starts_with("At 6:40.0, everyone who stayed knows that they're in.")
   expect output == golden("interval_under_three_graces")
+}
+
+test "cuts that are too brief to be losses move nobody, and keep nobody out" with scenarios {
+  cuts = List.filled_by(30, round => "cut:1@{5 + 2 * round}s+1500ms").join(" ")
+  output = output_of("{six_on_two} {cuts}")
+  expect output.starts_with("At 1:00.0, everyone who stayed knows that they're in.")
+  expect column("Waits", "moved", output) == "0 0 0 0"
+  expect output == golden("brief_cuts")
 }
 
 // The timetable
@@ -231,9 +257,8 @@ test "waits are rounded through a server change, and for a student who gives up"
 // At 0:01.0 the last four have 69, 79, 89 and 99 seconds to wait, and open in 64.
 test "a wait isn't rounded down to before the student's group opens" with scenarios {
   output = output_of("{six_on_one} --until 5s --round 1m open:junior@65s")
-  expect column("Still in line", "group", output)
-    == "senior senior junior sophomore first-year first-year"
   expect column("Still in line", "to wait", output) == "0:00.0 0:00.0 2:00.0 2:00.0 2:00.0 2:00.0"
+  expect output == golden("rounded_up_to_opening")
 }
 
 // At 0:01.0 they have 69 to 119 seconds to wait, and the pause has 64 to go.
@@ -290,6 +315,27 @@ test "the line isn't stuck when everyone is in, though the network is too slow t
     with scenarios {
   output = output_of("--students 10 --delay 1h")
   expect output.lines()[0].ends_with("everyone who stayed is in, but not every tab was told.")
+}
+
+// So many messages are lost that servers are given up by mistake, and students keep being moved.
+const lossy = "--servers 2 --rush 0s --extra-tabs 0 --away 0 --quit 50 --loss 60"
+
+// The only admission is at 1:00, and each wait is 16 minutes.
+test "students who keep being moved earn a run one more wait, and no more" with scenarios {
+  set_time_limit(120s)
+  arguments = "{lossy} --students 4 --interval 1m --grace 5m --churn 0 --seed 119"
+  output = output_of(arguments, exit_code: 3)
+  expect output.starts_with("At 33:00.0, the line is stuck.")
+  expect output == golden("one_extension")
+}
+
+// If server 2's return didn't count, the run would end at 56:00.0.
+test "an unsteady server's return puts off giving up, and a recent move does again" with scenarios {
+  set_time_limit(120s)
+  arguments = "{lossy} --students 8 --interval 5m --grace 8m --seed 249 {two_losses}"
+  output = output_of(arguments, exit_code: 3)
+  expect output.starts_with("At 57:58.7, the line is stuck.")
+  expect output == golden("late_return")
 }
 
 test "an empty room is done at once, and a stuck line exits with 3" with scenarios {

@@ -29,6 +29,9 @@ check_order() {
     END { if (NR < least) refuse("only " NR " went in"); exit bad }'
 }
 
+# The default morning is just as it has been, down to the count of messages.
+"$PROGRAM" | diff "$(dirname "$0")/../src/golden/default_morning.txt" -
+
 # Ten thousand students all get in, and in order, through twenty server changes.
 "$PROGRAM" --students 10000 --churn 20 --away 0 --quit 0 --all > report
 check_order 10000
