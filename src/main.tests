@@ -411,6 +411,42 @@ test "a bad command line is refused" with scenarios {
   })
 }
 
+// Each command line has another fault in an earlier word.
+test "of several faults in the changes, the same one is always told of, in the same words"
+    with scenarios {
+  with_tool(() => {
+    for (arguments, message) in [
+      ("open:staff@1m puase@1m+1s --churn 0", "--churn can't be used with a server change"),
+      (
+        "open:junior@1m open:junior@2m pause@1m",
+        `"pause@1m" isn't a change like open:junior@5m, pause@2m+30s or interval:1s@3m`,
+      ),
+      (
+        "crash:9@1m open:staff@1m",
+        `"open:staff@1m" doesn't name priority, senior, junior, sophomore or first-year`,
+      ),
+      ("boom interval:0s@1m", `"interval:0s@1m" has an interval under 1ms`),
+      (
+        "boom open:junior@1m open:junior@2m",
+        `"open:junior@2m" opens the same group as "open:junior@1m"`,
+      ),
+      (
+        "boom open:senior@10m open:junior@5m",
+        `"open:junior@5m" is earlier than the opening for senior students`,
+      ),
+      (
+        "crash:9@1m boom",
+        `"boom" isn't a change like add@1m, retire:2@90s, crash:1@2m or cut:3@4m+20s`,
+      ),
+      ("crash:9@1m crash:5@1s", "there is no server 5 at 1s"),
+    ] {
+      run = run_command(arguments)
+      expect run.exit_code == 2 and run.stdout == ""
+      expect run.stderr == "waiting-room: {message} (see --help)\n"
+    }
+  })
+}
+
 test "the help explains the timetable's words" with scenarios {
   help = output_of("--help")
   for word in ["open:GROUP@TIME", "pause@TIME+LENGTH", "interval:LENGTH@TIME"] {
