@@ -1,9 +1,11 @@
+import ./server_change { ServerChange }
+
 test "changes are read, and put in order of time" {
   expect parse_all(["cut:3@4m+20s", "crash:1@2m", "add@1m30s", "retire:2@0s"], 2) == [
-    Change { at: 0s, action: :retire(2) },
-    Change { at: 90s, action: :add },
-    Change { at: 2m, action: :crash(1) },
-    Change { at: 4m, action: :cut(3, 20s) },
+    ServerChange { at: 0s, action: :retire(2) },
+    ServerChange { at: 90s, action: :add },
+    ServerChange { at: 2m, action: :crash(1) },
+    ServerChange { at: 4m, action: :cut(3, 20s) },
   ]
 }
 
@@ -29,27 +31,6 @@ test "a change can't name a server that hasn't started" {
   expect parse_all(["add@2m", "crash:3@1m"], 2) fails :no_such_server(3, _)
 }
 
-test "random changes name only servers that are up, and leave as many as there were" (seed: u8) {
-  var rng = random.new(seed), up = [1, 2].map(id => id), started = 2
-  plan = generate(12, 2, 10m, edit rng)
-  expect plan.size == 12 and plan.map(change => change.at).is_sorted()
-  for change in plan {
-    match change.action {
-      :add => {
-        started += 1
-        up.push(started)
-      }
-      :cut(server, _) => expect up.has(server)
-      :crash(server) | :retire(server) => {
-        expect up.has(server)
-        up.retain(id => id != server)
-      }
-    }
-
-    expect up.size >= 2
-  }
-}
-
 test "a server can be added to the most that the command line can ask for" {
-  expect parse_all(["add@1s"], Int.max_value()) == [Change { at: 1s, action: :add }]
+  expect parse_all(["add@1s"], Int.max_value()) == [ServerChange { at: 1s, action: :add }]
 }

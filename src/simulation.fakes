@@ -1,10 +1,12 @@
 // The ways in which a test can set up a morning that no command line could.
 
+import ./server_change { Action, ServerChange }
+
 // A morning with just these people and changes, and none that are left to chance.
 pub fn staged(
   options: Options,
   people: [Person],
-  plan: [Change] = [],
+  plan: [ServerChange] = [],
   schedule: Timetable = Timetable {},
 ) -> Simulation {
   Simulation.of(options, people, plan, schedule)
@@ -18,5 +20,5 @@ pub fn replace_registrar(edit morning: Simulation, take stand_in: Registrar) {
 // Lost messages can make the registrar give up on a server at any time. This has the same effect,
 // since the run doesn't know to wait for it as it would for a planned change.
 pub fn surprise(edit morning: Simulation, at: Duration, action: Action) {
-  morning.agenda.add(at, :change(action))
+  morning.agenda.add(at, :server_change(action))
 }

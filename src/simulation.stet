@@ -3,7 +3,7 @@
 import random
 import ./agenda { Agenda }
 import ./audit { Audit, Estimate }
-import ./changes { Action, Change }
+import ./changes
 import ./crowd { Absence, Person }
 import ./forecast { Outlook }
 import ./network { Faults, Network }
@@ -14,6 +14,7 @@ import ./protocol { Envelope, Notice, TabId }
 import ./receipt { Group, Student }
 import ./registrar { Registrar }
 import ./server { Server }
+import ./server_change { Action, ServerChange }
 import ./tab { Tab }
 import ./timetable { Measure, Step, Timetable, is_step }
 
@@ -26,7 +27,7 @@ type Event =
   | publish
   | report(ServerId)
   | wake(TabId)
-  | change(Action)
+  | server_change(Action)
   | step(Measure)
 
 pub type Ending =
@@ -35,7 +36,7 @@ pub type Ending =
   | tabs_untold  // it was given up, but everyone who stayed is in
   | stalled      // it was given up, and someone who stayed isn't in
 
-pub data ChangeMade { at: Duration, action: Action, server: ServerId }
+pub data ServerChangeMade { at: Duration, action: Action, server: ServerId }
 
 pub type Simulation {
   pub readonly options: Options,
@@ -46,7 +47,7 @@ pub type Simulation {
   pub readonly tabs: List<Tab> = [],
   pub readonly network: Network,
   pub readonly agenda: Agenda<Event> = Agenda.new(),
-  pub readonly changes_made: List<ChangeMade> = [],
+  pub readonly server_changes_made: List<ServerChangeMade> = [],
   pub readonly steps_taken: List<Step> = [],
   pub readonly audit: Audit,
   audited_places: Size = 0,
@@ -65,7 +66,7 @@ pub fn Simulation.new(options: Options) -> Simulation {
   server_changes = options.changes.filter(word => not is_step(word))
   plan = if server_changes.is_empty() {
     count = options.churn else default_churn
-    changes.generate(count, options.servers, options.expected_length(), edit churn_rng)
+    server_change.generate(count, options.servers, options.expected_length(), edit churn_rng)
   } else {
     changes.parse_all(server_changes, options.servers)
   }
@@ -76,7 +77,7 @@ pub fn Simulation.new(options: Options) -> Simulation {
 fn Simulation.of(
   options: Options,
   people: [Person],
-  plan: [Change],
+  plan: [ServerChange],
   schedule: Timetable = Timetable {},
 ) -> Simulation {
   var roster = Map<Student, Group>()
@@ -105,7 +106,7 @@ fn Simulation.of(
   for step in schedule.steps { simulation.plan(step.at, :step(step.measure)) }
   for timer in [Event.admit, Event.watch, Event.publish] { simulation.agenda.add(0s, timer) }
   for _ in first_servers { _ = simulation.start_server() }
-  for change in plan { simulation.plan(change.at, :change(change.action)) }
+  for change in plan { simulation.plan(change.at, :server_change(change.action)) }
   for at, person in people {
     for opens in [person.arrives] + person.extra_tabs { simulation.plan_tab(at + 1, opens) }
   }
@@ -187,8 +188,8 @@ fn Simulation.handle(edit self, take event: Event, now: Duration) {
   match event {
     :deliver(envelope) => @deliver(envelope, now)
     :wake(id) => @wake(id, now)
-    :change(action) => if @change(action, now) is some(id) {
-      @changes_made.push(ChangeMade { at: now, action, server: id })
+    :server_change(action) => if @change_server(action, now) is some(id) {
+      @server_changes_made.push(ServerChangeMade { at: now, action, server: id })
     }
     :step(measure) => @take_step(measure, now)
     // A slot's timer isn't canceled when the interval changes, so it may be out of date.
@@ -231,7 +232,7 @@ fn Simulation.take_step(edit self, measure: Measure, now: Duration) {
 }
 
 // Returns the server that was changed, or none if it's already down. Nobody tells the registrar.
-fn Simulation.change(edit self, action: Action, now: Duration) -> ServerId? {
+fn Simulation.change_server(edit self, action: Action, now: Duration) -> ServerId? {
   match action {
     :add => @start_server()
     :crash(id) => @servers.swap_remove(id)?.id

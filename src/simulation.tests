@@ -6,6 +6,7 @@ import ./mornings/helpers {
   admission_times, admitted, everyone_stays, finished, three_seniors, unseen_estimates,
   with_random_crowd,
 }
+import ./server_change { Action, ServerChange }
 
 // The order of admission
 
@@ -89,7 +90,7 @@ test "the line outlives the loss of every server" {
 
 // Who may be passed
 
-fn admissions_if_first_is(back: Duration?, plan: [Change]) -> List<(Int, Duration)> {
+fn admissions_if_first_is(back: Duration?, plan: [ServerChange]) -> List<(Int, Duration)> {
   morning = finished(three_seniors(back, plan))
   morning.registrar.line.admissions.map(admission => (Int(admission.receipt.student), admission.at))
 }
@@ -101,7 +102,7 @@ test "a student who steps away is passed, and is next when they're back" {
 
 test "after a server change, the line waits for them until their grace period ends" {
   action = each(Action.crash(1), Action.retire(1), Action.cut(1, 10s))
-  plan = [Change { at: 15s, action: :add }, Change { at: 20s, action }]
+  plan = [ServerChange { at: 15s, action: :add }, ServerChange { at: 20s, action }]
   expect admissions_if_first_is(back: 270s, plan) == [(1, 5m), (2, 6m), (3, 7m)]
   expect admissions_if_first_is(back: 390s, plan) == [(2, 6m), (1, 7m), (3, 8m)]
   expect admissions_if_first_is(back: none, plan) == [(2, 6m), (3, 7m)]

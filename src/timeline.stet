@@ -2,7 +2,7 @@
 // did about it.
 
 import ./registrar { Handover }
-import ./simulation { ChangeMade, Simulation }
+import ./simulation { ServerChangeMade, Simulation }
 import ./timetable { Measure }
 
 // A gap between admissions is worth a line if it's this much longer than every interval in force
@@ -12,7 +12,7 @@ const notable_pause = 2s
 pub fn lines(morning: Simulation) -> List<Text> {
   var events: List<(Duration, Text)> =
     morning.steps_taken.map(step => (step.at, describe_measure(step.measure)))
-  for made in morning.changes_made { events.push((made.at, describe_change(made))) }
+  for made in morning.server_changes_made { events.push((made.at, describe_server_change(made))) }
   for handover in morning.registrar.handovers {
     events.push((handover.at, describe_handover(handover)))
   }
@@ -49,7 +49,7 @@ fn describe_measure(measure: Measure) -> Text {
   }
 }
 
-fn describe_change(made: ChangeMade) -> Text {
+fn describe_server_change(made: ServerChangeMade) -> Text {
   match made.action {
     :add => "server {made.server} starts"
     :retire(_) => "server {made.server} is asked to retire"

@@ -1,10 +1,10 @@
 // The inputs that Stet generates for the tests of several subjects, and the mornings that they
 // make.
 
-import ../changes { Action, Change }
 import ../network { Percent }
 import ../options { Options }
 import ../receipt { Group }
+import ../server_change { Action, ServerChange }
 
 // Times are short and crowds are small, so that events overlap and each run is quick.
 pub type Seconds = Int where 0 <= it <= 40
@@ -45,7 +45,7 @@ pub type ServerNumber = Int where 1 <= it <= 4
 pub type Mishap = add | retire(ServerNumber) | crash(ServerNumber) | cut(ServerNumber, Seconds)
 
 // A server is added last, so that the line always has somewhere to go.
-pub fn plan_of(mishaps: [(Seconds, Mishap)]) -> List<Change> {
+pub fn plan_of(mishaps: [(Seconds, Mishap)]) -> List<ServerChange> {
   plan = mishaps.map(((at, mishap)) => {
     action: Action = match mishap {
       :add => :add
@@ -54,10 +54,10 @@ pub fn plan_of(mishaps: [(Seconds, Mishap)]) -> List<Change> {
       :cut(id, lasts) => :cut(id, lasts * 1s)
     }
 
-    Change { at: at * 1s, action }
+    ServerChange { at: at * 1s, action }
   })
 
-  plan + [Change { at: 41s, action: :add }]
+  plan + [ServerChange { at: 41s, action: :add }]
 }
 
 pub type Tenths = Int where 1 <= it <= 50

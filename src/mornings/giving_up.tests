@@ -1,11 +1,11 @@
 // When a run gives up (src/patience.stet), and whether it then calls the line stuck.
 
-import ../changes { Action, Change }
 import ../crowd { Absence, Person }
 import ../network { Percent }
 import ../offer { ServerId }
 import ../options { Options }
 import ../registrar { Registrar }
+import ../server_change { Action, ServerChange }
 import ../simulation { Ending, Simulation, replace_registrar, staged, surprise }
 import ./generated { Millis, Seconds, ServerCount }
 import ./helpers { admission_times, admitted, finished, gone_senior, timetabled }
@@ -69,7 +69,7 @@ test "a student who's shut out makes the line stuck, unless they've left for goo
     Person { group: :senior, arrives: 20s, absence: Absence { from, back: none } },
   ]
 
-  plan = [Change { at: 10s, action: :crash(1) }]
+  plan = [ServerChange { at: 10s, action: :crash(1) }]
   var morning = staged(Options { servers: 1, loss: 0 }, people, plan)
   expect morning.run() == if from == 1m { :tabs_untold } else { :stalled }
   expect admitted(morning) == [1] and morning.agenda.now == 650.1s
@@ -109,7 +109,7 @@ test "when the last server goes, the line is stuck just if someone who stayed is
 // The junior isn't on the roster, so they never get in, and there's nobody whose move could earn
 // more time. Without the return at 12:20, the run would be given up at 14:20.
 test "a twice-lost server's return puts off giving up by a grace period and an interval" {
-  plan = [5s, 15s].map(at => Change { at, action: :cut(2, 5s) })
+  plan = [5s, 15s].map(at => ServerChange { at, action: :cut(2, 5s) })
   chosen = Options { servers: 2, interval: 1m, grace: 3m, loss: 0, delay: 1ms }
   var morning = staged(chosen, [Person { group: :junior, arrives: 0s }], plan)
   replace_registrar(edit morning, Registrar(Map(), [1, 2], interval: 1m, grace: 3m))
@@ -128,7 +128,7 @@ test "a run isn't given up during the grace that a server's late return starts" 
     Person { group: :junior, arrives: 2s },
   ]
 
-  plan = [5s, 15s].map(at => Change { at, action: :cut(2, 5s) })
+  plan = [5s, 15s].map(at => ServerChange { at, action: :cut(2, 5s) })
   chosen = Options { servers: 2, interval: 15m, grace: 18m, loss: 0 }
   morning = finished(staged(chosen, people, plan))
   expect admission_times(morning) == [30m, 45m, 60m, 105m]
@@ -146,7 +146,7 @@ test "on a working network, long waits for two unsteady servers never end a run"
   set_time_limit(120s)
   people = List.filled(6, gone_senior) + List.filled(4, Person { group: :junior, arrives: 2s })
   cuts: List<(ServerId, Duration)> = [(2, 5s), (3, 5s), (2, 15s), (3, second_loss * 1m)]
-  plan = cuts.map(((id, at)) => Change { at, action: :cut(id, 5s) })
+  plan = cuts.map(((id, at)) => ServerChange { at, action: :cut(id, 5s) })
   chosen = Options { servers: 3, interval: interval * 1m, grace: grace * 1m, loss: 0 }
   morning = finished(staged(chosen, people, plan))
   expect morning.audit.admitted == 4
@@ -239,6 +239,7 @@ test "whenever students are moved, a run gets more time just once for each admis
   var morning = staged(chosen, [gone_senior, junior, junior])
   var by_minute = Map<Int, Bool>(), minute = 0, server = 2
   for action in [Action.crash(1), Action.add] { surprise(edit morning, 30s, action) }
+
   for upset in upsets {
     minute += upset.after
     by_minute[minute] = upset.is_replaced

@@ -1,10 +1,10 @@
 // What the tests of whole mornings share: ways to set one up, to run it and to see who went in.
 
 import random
-import ../changes { Change }
 import ../crowd { Absence, Person }
 import ../options { Options }
 import ../receipt { Group, Student }
+import ../server_change { ServerChange }
 import ../simulation { Simulation, staged }
 import ../timetable { Timetable }
 
@@ -49,7 +49,7 @@ pub fn everyone_stays(chosen: Options) -> Simulation {
 // The options and their seed make the crowd, but only these changes happen.
 pub fn with_random_crowd(
   chosen: Options,
-  plan: [Change],
+  plan: [ServerChange],
   schedule: Timetable = Timetable {},
 ) -> Simulation {
   var rng = random.new(chosen.seed)
@@ -64,7 +64,7 @@ pub const gone_senior = Person {
 }
 
 // Three seniors wait on server 1, and one may go in each minute. The first leaves at 10s.
-pub fn three_seniors(back: Duration?, plan: [Change]) -> Simulation {
+pub fn three_seniors(back: Duration?, plan: [ServerChange]) -> Simulation {
   people = [
     Person { group: :senior, arrives: 1s, absence: Absence { from: 10s, back } },
     Person { group: :senior, arrives: 2s },

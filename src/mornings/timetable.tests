@@ -50,7 +50,8 @@ test "a timetable changes neither the crowd nor the random server changes" {
   _ = plain.run()
   _ = timed.run()
   expect timed.crowd == plain.crowd
-  expect timed.changes_made == plain.changes_made and plain.changes_made.size >= 3
+  expect timed.server_changes_made == plain.server_changes_made
+    and plain.server_changes_made.size >= 3
 }
 
 test "a registrar that doesn't know of an opening is found out" {

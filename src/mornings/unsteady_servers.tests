@@ -1,9 +1,9 @@
 // Mornings on which a server drops out again and again. Long cuts get it kept out, and short ones
 // leave it in service.
 
-import ../changes { Change }
 import ../crowd { Person }
 import ../options { Options }
+import ../server_change { ServerChange }
 import ../simulation { staged }
 import ./generated { Millis, ServerCount, ToleratedDelayMillis }
 import ./helpers { admission_times, finished, gone_senior, with_random_crowd }
@@ -12,9 +12,9 @@ import ./helpers { admission_times, finished, gone_senior, with_random_crowd }
 data Rhythm { up: Duration, down: Duration }
 
 // Server 1 keeps up this rhythm for ten minutes, starting with a cut.
-fn Rhythm.cuts(self, from: Duration) -> List<Change> {
+fn Rhythm.cuts(self, from: Duration) -> List<ServerChange> {
   period = @up + @down
-  List.filled_by(10m / period, round => Change {
+  List.filled_by(10m / period, round => ServerChange {
     at: from + period * round,
     action: :cut(1, @down),
   })
@@ -75,7 +75,7 @@ test "with an interval just under three grace periods, the line moves whenever t
   interval = grace * 3s - shortfall * 1ms
   plan = List.filled_by(40 / ambush.stride, round => {
     slot = interval * ambush.stride * (round + 1)
-    Change { at: slot - (ambush.lead * 1s) % interval, action: :cut(1, ambush.down * 1s) }
+    ServerChange { at: slot - (ambush.lead * 1s) % interval, action: :cut(1, ambush.down * 1s) }
   })
 
   // Every queue has seniors who have left, so each move holds up the line for a grace period.
@@ -90,7 +90,7 @@ test "with an interval just under three grace periods, the line moves whenever t
 // Letting in the unsteady server's own students
 
 // Forty students stay at the keyboard, and the last of them could go in at 1:20.
-fn time_for_forty(plan: [Change], options: Options) -> Duration {
+fn time_for_forty(plan: [ServerChange], options: Options) -> Duration {
   chosen = Options {
     ..options,
     students: 40,
