@@ -1,4 +1,5 @@
 // The real nodes never break a rule, so these tests hand the audit histories that do.
+import ./mornings/helpers { timetable_of }
 import ./offer { Offer }
 import ./protocol { CheckIn, Order }
 import ./receipt { Place }
@@ -229,7 +230,7 @@ test "a notice to a student who has no place is found" {
 }
 
 fn three_waiting_under(words: [Text]) -> Audit {
-  Audit { ..three_waiting(), schedule: timetable.parse_all(words) }
+  Audit { ..three_waiting(), schedule: timetable_of(words) }
 }
 
 test "the pace is judged by the interval in force at the later admission" {

@@ -3,6 +3,7 @@
 
 import system { FakeStdout }
 import server/scenarios { run_command, start_command }
+import ./changes
 import ./mornings/helpers { three_seniors }
 import ./mornings/tables { column, rows_under }
 import ./registrar { Registrar }
@@ -353,7 +354,7 @@ test "a broken rule is reported and exits with 1, even if the line then sticks"
   var plan: List<Text> = ["add@15s", "crash:1@20s"]
   if is_stuck { plan.push("crash:2@90s") }
 
-  var morning = three_seniors(back: none, changes.parse_all(plan, first_servers: 1))
+  var morning = three_seniors(back: none, changes.parse_all(plan, first_servers: 1).to_servers)
   graceless = Registrar(morning.registrar.roster, [1], interval: 1m, grace: 0s)
   simulation.replace_registrar(edit morning, graceless)
   ending = morning.run()

@@ -1,6 +1,5 @@
 import cli
 import ./network { Percent, Period }
-import ./timetable
 
 pub type Count = Int where it >= 0, "can't be negative"
 pub type Span = Duration where it >= 0s, "can't be negative"
@@ -33,8 +32,6 @@ pub data Options {
   seed: Int = 1,        // the same seed gives the same morning
   all: Bool = false,    // list every student, and not a sample
 }
-  where churn is none or changes.all(word => timetable.is_step(word)),
-    "--churn can't be used with a server change"
 
 pub Options is cli.Cli {
   changes as "CHANGE",

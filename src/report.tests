@@ -5,7 +5,7 @@ import ./options { Options }
 
 // The report on three seniors, of whom the first leaves at 10s.
 fn report_if_first_is(back: Duration?, plan: List<Text> = []) -> Text {
-  var morning = three_seniors(back, changes.parse_all(plan, first_servers: 1))
+  var morning = three_seniors(back, changes.parse_all(plan, first_servers: 1).to_servers)
   ending = morning.run()
   write(morning, ending)
 }

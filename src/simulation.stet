@@ -16,7 +16,7 @@ import ./registrar { Registrar }
 import ./server { Server }
 import ./server_change { Action, ServerChange }
 import ./tab { Tab }
-import ./timetable { Measure, Step, Timetable, is_step }
+import ./timetable { Measure, Step, Timetable }
 
 const default_churn = 5
 
@@ -62,16 +62,15 @@ pub type Simulation {
 // Each use of chance has its own stream, so that other faults don't make a different crowd.
 pub fn Simulation.new(options: Options) -> Simulation {
   var crowd_rng = random.stream(options.seed, 0), churn_rng = random.stream(options.seed, 3)
-  schedule = timetable.parse_all(options.changes.filter(word => is_step(word)))
-  server_changes = options.changes.filter(word => not is_step(word))
-  plan = if server_changes.is_empty() {
+  given = changes.parse_all(options.changes, options.servers, has_churn: options.churn is not none)
+  plan = if given.to_servers.is_empty() {
     count = options.churn else default_churn
     server_change.generate(count, options.servers, options.expected_length(), edit churn_rng)
   } else {
-    changes.parse_all(server_changes, options.servers)
+    given.to_servers
   }
 
-  Simulation.of(options, crowd.generate(options, edit crowd_rng), plan, schedule)
+  Simulation.of(options, crowd.generate(options, edit crowd_rng), plan, given.timetable)
 }
 
 fn Simulation.of(

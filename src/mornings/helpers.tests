@@ -1,6 +1,7 @@
 // What the tests of whole mornings share: ways to set one up, to run it and to see who went in.
 
 import random
+import ../changes
 import ../crowd { Absence, Person }
 import ../options { Options }
 import ../receipt { Group, Student }
@@ -74,9 +75,13 @@ pub fn three_seniors(back: Duration?, plan: [ServerChange]) -> Simulation {
   staged(Options { servers: 1, interval: 1m, grace: 5m, loss: 0 }, people, plan)
 }
 
+pub fn timetable_of(words: [Text]) -> Timetable {
+  changes.parse_all(words, first_servers: 0).timetable
+}
+
 // A senior and two juniors wait from the start, and one may go in every 10 seconds.
 pub fn timetabled(words: [Text]) -> Simulation {
   people = [Group.senior, Group.junior, Group.junior].map(group => Person { group, arrives: 0s })
   chosen = Options { servers: 1, interval: 10s, loss: 0 }
-  staged(chosen, people, schedule: timetable.parse_all(words))
+  staged(chosen, people, schedule: timetable_of(words))
 }

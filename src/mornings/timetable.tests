@@ -5,11 +5,10 @@ import ../options { Options }
 import ../receipt { Group }
 import ../registrar { Registrar }
 import ../simulation { Simulation, replace_registrar, staged }
-import ../timetable
 import ./generated {
   Bunch, Mishap, Ruling, Seconds, Weather, opening_of, plan_of, rough_morning, words_of,
 }
-import ./helpers { admission_times, finished, timetabled, with_random_crowd }
+import ./helpers { admission_times, finished, timetable_of, timetabled, with_random_crowd }
 
 fn times_under(words: [Text]) -> List<Duration> { admission_times(finished(timetabled(words))) }
 
@@ -73,7 +72,7 @@ test "under any timetable, no rule is broken and no estimate ends before its gro
 ) {
   set_time_limit(120s)
   chosen = rough_morning(weather, seed)
-  schedule = timetable.parse_all(words_of(delays, rulings))
+  schedule = timetable_of(words_of(delays, rulings))
   morning = finished(with_random_crowd(chosen, plan_of(mishaps), schedule))
   for _, history in morning.audit.histories {
     opens = opening_of(history.receipt.place.group.rank, delays)
@@ -127,7 +126,7 @@ test "on a calm morning, students go in just when the timetable says" (
   set_time_limit(120s)
   people = groups.map(group => Person { group, arrives: 0s })
   chosen = Options { servers: 1, interval: 2s, loss: 0, delay: 1ms }
-  schedule = timetable.parse_all(words_of(delays, rulings))
+  schedule = timetable_of(words_of(delays, rulings))
   morning = finished(staged(chosen, people, schedule: schedule))
   times = admission_times(morning)
   expect times == plain_times(groups, delays, rulings, used: times)
