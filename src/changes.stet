@@ -3,11 +3,11 @@
 // `add@1m`, `retire:2@90s`, `crash:1@2m` or `cut:3@4m+20s`.
 
 import time
-import ./network { Period }
 import ./offer { ServerId }
 import ./receipt { Group }
 import ./server_change { Action, ServerChange }
 import ./timetable { Measure, Step, Timetable }
+import ./units { Period }
 
 // Each kind is in order of time, and then in the order given.
 pub data Changes { timetable: Timetable, to_servers: List<ServerChange> }

@@ -1,7 +1,7 @@
 // Who comes on registration morning, and what they do.
 
 import random
-import ./network { between, happens }
+import ./chance { between, happens }
 import ./options { Options }
 import ./receipt { Group }
 

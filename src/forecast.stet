@@ -1,7 +1,7 @@
 // Positions and estimated waits. They're only advice, and no admission depends on them.
 
-import ./network { Period }
 import ./receipt { Group, Openings, Place }
+import ./units { Period }
 
 pub data Outlook { ahead: Size, wait: Duration }
 

@@ -2,9 +2,8 @@
 // other.
 
 import random
-
-pub type Percent = Int where 0 <= it <= 100
-pub type Period = Duration where it >= 1ms, "must be at least 1ms"
+import ./chance { between, happens }
+import ./units { Percent, Period }
 
 pub data Faults { loss: Percent, repeats: Percent, max_delay: Period }
 pub data Traffic { sent: Size = 0, lost: Size = 0, repeated: Size = 0 }
@@ -26,15 +25,6 @@ pub fn Network.carry(edit self, arrive: fn(Duration)) {
     @traffic.repeated += 1
     arrive(between(edit @rng, 1ms, @faults.max_delay))
   }
-}
-
-pub fn happens(edit rng: random.Rng, chance: Percent) -> Bool { rng.below(100) < chance }
-
-// A random whole number of milliseconds.
-pub fn between(edit rng: random.Rng, low: Duration, high: Duration) -> Duration {
-  require 0s <= low <= high
-
-  rng.between(low.ms(), high.ms()) * 1ms
 }
 
 test "the network delivers what it says that it did, in time" (faults: Faults, seed: u8) {

@@ -1,5 +1,5 @@
 import cli
-import ./network { Percent, Period }
+import ./units { Percent, Period }
 
 pub type Count = Int where it >= 0, "can't be negative"
 pub type Span = Duration where it >= 0s, "can't be negative"

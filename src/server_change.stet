@@ -1,7 +1,7 @@
 // What happens to the servers during a run, as the user wrote it or as chance has it.
 
 import random
-import ./network { between }
+import ./chance { between }
 import ./offer { ServerId }
 
 pub data ServerChange { at: Duration, action: Action }

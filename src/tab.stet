@@ -2,8 +2,8 @@
 // when that one stops answering. A student's tabs know nothing of each other.
 
 import random
+import ./chance { between }
 import ./line { Turn }
-import ./network { between }
 import ./offer { ServerId }
 import ./protocol { CheckIn, Envelope, Notice, TabId }
 import ./receipt { Receipt, Student }

@@ -1,7 +1,7 @@
 // The registrar's timetable for the morning, as the user wrote it.
 
-import ./network { Period }
 import ./receipt { Group, Openings }
+import ./units { Period }
 
 pub data Step { at: Duration, measure: Measure }
 

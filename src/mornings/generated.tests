@@ -1,10 +1,10 @@
 // The inputs that Stet generates for the tests of several subjects, and the mornings that they
 // make.
 
-import ../network { Percent }
 import ../options { Options }
 import ../receipt { Group }
 import ../server_change { Action, ServerChange }
+import ../units { Percent }
 
 // Times are short and crowds are small, so that events overlap and each run is quick.
 pub type Seconds = Int where 0 <= it <= 40

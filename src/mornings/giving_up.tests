@@ -1,12 +1,12 @@
 // When a run gives up (src/patience.stet), and whether it then calls the line stuck.
 
 import ../crowd { Absence, Person }
-import ../network { Percent }
 import ../offer { ServerId }
 import ../options { Options }
 import ../registrar { Registrar }
 import ../server_change { Action, ServerChange }
 import ../simulation { Ending, Simulation, replace_registrar, staged, surprise }
+import ../units { Percent }
 import ./generated { Millis, Seconds, ServerCount }
 import ./helpers { admission_times, admitted, finished, gone_senior, timetabled }
 
