@@ -5,7 +5,8 @@ import ./audit { History }
 import ./line { Admission }
 import ./receipt { Group, Receipt, Student }
 import ./simulation { Ending, Simulation }
-import ./timeline { clock, counted }
+import ./timeline
+import ./wording { clock, counted }
 
 const sample_size = 15
 

@@ -4,6 +4,7 @@
 import ./registrar { Handover }
 import ./simulation { ServerChangeMade, Simulation }
 import ./timetable { Measure }
+import ./wording { clock, counted }
 
 // A gap between admissions is worth a line if it's this much longer than every interval in force
 // during it.
@@ -71,17 +72,3 @@ fn describe_handover(handover: Handover) -> Text {
     :kept_out(wait) => "{server} is back, but must stay up for {clock(wait)} first"
   }
 }
-
-pub fn counted(count: Int, noun: Str) -> Text {
-  "{count.with_commas()} {noun}{if count == 1 { "" } else { "s" }}"
-}
-
-// Minutes, seconds and tenths.
-pub fn clock(time: Duration) -> Text {
-  require time >= 0s
-
-  "{time / 1m}:{(time % 1m / 1s).zero_pad(2)}.{time % 1s / 100ms}"
-}
-
-expect clock(0s) == "0:00.0" and clock(59.99s) == "0:59.9" and clock(2h + 5.2s) == "120:05.2"
-expect counted(1, "tab") == "1 tab" and counted(1200, "tab") == "1,200 tabs"
