@@ -7,9 +7,10 @@ import ./fleet { Fleet }
 import ./forecast { Outlook }
 import ./offer { ServerId }
 import ./protocol { Notice, Report, ToServer }
-import ./receipt { Group, Receipt, Student }
-import ./stay { Stay }
+import ./receipt { Group, Place, Receipt, Student }
 import ./timetable { Timetable }
+
+part stay
 
 pub table Rule | broken: Str {
   same_receipt | "was shown a group or an arrival number that isn't theirs"
@@ -39,10 +40,14 @@ pub data History {
 
 pub data Estimate { shown: Duration, outlook: Outlook }
 
-// A group's position in its table, an arrival number, and whose they are.
-type Position = (Int, Int, Student)
+// The audit's own order of places: by the group's position in its table, and then by arrival. It
+// repeats `Place.key` on purpose, so that a slip there is found.
+fn place_order(place: Place) -> (Int, Int) { (Int(place.group), place.arrival) }
 
-fn position(held: Receipt) -> Position { (Int(held.place.group), held.place.arrival, held.student) }
+// A place's order, and whose it is.
+type Position = ((Int, Int), Student)
+
+fn position(held: Receipt) -> Position { (place_order(held.place), held.student) }
 
 pub type Audit {
   first_interval: Duration,
@@ -193,11 +198,11 @@ fn Audit.note_passing(
   _ = @passed.remove(front)
   while @never_passed.first() is some(first) and first < front {
     behind = @never_passed.pop_first() else panic("the set has a first member")
-    @histories[behind.2].was_passed = true
+    @histories[behind.1].was_passed = true
     _ = @passed.add(behind)
   }
 
-  for (_, _, student) in @passed.iter().less_than(front) {
+  for (_, student) in @passed.iter().less_than(front) {
     stay = @stays[student] else panic("a student who was passed isn't waiting")
     if @rule_against_passing(stay, server_of(stay.receipt), now) is some(rule) {
       @breaches.push(Breach { at: now, student, rule })

@@ -2,7 +2,6 @@
 import ./mornings/helpers { timetable_of }
 import ./offer { Offer }
 import ./protocol { CheckIn, Order }
-import ./receipt { Place }
 
 const ann = Receipt { student: 7, place: Place { group: :senior, arrival: 1 } }
 const ben = Receipt { student: 8, place: Place { group: :senior, arrival: 2 } }

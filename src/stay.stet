@@ -1,11 +1,9 @@
 // The audit's own record of a student's wait on one server. It's worked out from the orders and
 // check-ins that reach that server, and not from its queue or the registrar's order numbers.
 
-import ./offer { ServerId }
-import ./protocol { Report }
-import ./receipt { Place, Receipt }
+part of audit
 
-pub data Stay {
+data Stay {
   receipt: Receipt,
   server: ServerId?,
   moved: Duration? = none,  // none on the student's first server
@@ -17,12 +15,12 @@ pub data Stay {
   connected_after: Size = 0,
 }
 
-pub fn Stay.seat(edit self, reports_made: Size) {
+fn Stay.seat(edit self, reports_made: Size) {
   @seated_after = reports_made
   @heard = none
 }
 
-pub fn Stay.hear(edit self, reports_made: Size, now: Duration) {
+fn Stay.hear(edit self, reports_made: Size, now: Duration) {
   if not @is_connected(now) { @connected_after = reports_made }
   @heard = now
 }
@@ -32,15 +30,14 @@ fn Stay.is_connected(self, now: Duration) -> Bool {
 }
 
 // Whether this report from the student's server says that they aren't connected.
-pub fn Stay.is_absent_in(self, report: Report) -> Bool {
+fn Stay.is_absent_in(self, report: Report) -> Bool {
   knows_of_them = @seated_after is some(made) and report.round > made
-  reaches_them = report.offer.cutoff is not some(cutoff) or order(@receipt.place) < order(cutoff)
+  reaches_them =
+    report.offer.cutoff is not some(cutoff) or place_order(@receipt.place) < place_order(cutoff)
   knows_of_them and reaches_them and not report.offer.ready.has(@receipt.place)
 }
 
 // Whether the student has been connected ever since before this report was made.
-pub fn Stay.is_connected_since(self, report: Report, now: Duration) -> Bool {
+fn Stay.is_connected_since(self, report: Report, now: Duration) -> Bool {
   @is_connected(now) and report.round > @connected_after
 }
-
-fn order(place: Place) -> (Int, Int) { (Int(place.group), place.arrival) }
