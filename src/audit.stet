@@ -4,7 +4,6 @@
 
 import sorted { SortedSet }
 import ./fleet { Fleet }
-import ./forecast { Outlook }
 import ./offer { ServerId }
 import ./protocol { Notice, Report, ToServer }
 import ./receipt { Group, Place, Receipt, Student }
@@ -29,16 +28,7 @@ pub table Rule | broken: Str {
 pub data Breach { at: Duration, student: Student, rule: Rule }
 
 // What became of a student who got a place.
-pub data History {
-  receipt: Receipt,
-  first_estimate: Estimate? = none,
-  last_estimate: Estimate? = none,
-  moves: Size = 0,
-  was_passed: Bool = false,
-  turn: Int? = none,
-}
-
-pub data Estimate { shown: Duration, outlook: Outlook }
+pub data History { receipt: Receipt, moves: Size = 0, was_passed: Bool = false, turn: Int? = none }
 
 // The audit's own order of places: by the group's position in its table, and then by arrival. It
 // repeats `Place.key` on purpose, so that a slip there is found.
@@ -225,14 +215,6 @@ pub fn Audit.told(edit self, student: Student, notice: Notice, now: Duration) {
   history = @histories.get(student) else return @breach(:same_receipt, student, now)
   if notice.receipt != history.receipt { @breach(:same_receipt, student, now) }
   if notice.status is :admitted(turn) and history.turn != turn { @breach(:one_turn, student, now) }
-}
-
-// A tab showed this estimate. One that was overtaken by the student's turn is about no wait.
-pub fn Audit.showed(edit self, student: Student, estimate: Estimate) {
-  if edit @histories.get(student) is some(history) and history.turn is none {
-    history.first_estimate = history.first_estimate else estimate
-    history.last_estimate = estimate
-  }
 }
 
 fn Audit.breach(edit self, rule: Rule, student: Student, now: Duration) {

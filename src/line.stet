@@ -176,6 +176,10 @@ pub fn Line.server_of(self, issued: Receipt) -> ServerId? {
   @entries[issued.place.arrival - 1].home?.server
 }
 
+pub fn Line.is_in(self, issued: Receipt) -> Bool {
+  @entries[issued.place.arrival - 1].turn is not none
+}
+
 // Gives a student who has no place yet the next arrival number.
 pub fn Line.join(edit self, student: Student, group: Group, home: Home) -> Receipt {
   proved require not @arrivals.has(student)

@@ -1,12 +1,12 @@
 import cli
 import io
-import ./audit
+import ./estimates
 import ./options { Options }
 import ./report
 import ./simulation { Ending, Simulation }
 
 // Every estimate in the report came by way of the one function that's proved to round it.
-claim never uses audit.Audit.showed except [Simulation.notify]
+claim never uses estimates.Estimates.record except [Simulation.notify]
 
 fn main() -> u8 {
   chosen = cli.read<Options>("waiting-room") catch e { return cli.report(e) }

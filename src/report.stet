@@ -106,7 +106,7 @@ fn still_waiting(morning: Simulation) -> Text {
 
   headings = ["student", "group", "arrival", "last told", "ahead", "to wait", "notes"]
   listing("Still in line", headings, waiting, morning.options.all, history => {
-    told: List<Text> = match history.last_estimate {
+    told: List<Text> = match morning.estimates.last(history.receipt.student) {
       some(last) => [clock(last.shown), "{last.outlook.ahead}", clock(last.outlook.wait)]
       none => ["-", "-", "-"]
     }
@@ -138,7 +138,7 @@ fn waited(morning: Simulation, admission: Admission) -> Duration {
 }
 
 fn first_estimate(morning: Simulation, student: Student) -> Duration? {
-  first = try morning.audit.histories[student].first_estimate
+  first = try morning.estimates.first(student)
   first.shown + first.outlook.wait - morning.crowd[student - 1].arrives
 }
 

@@ -2,9 +2,10 @@
 
 import random
 import ./agenda { Agenda }
-import ./audit { Audit, Estimate }
+import ./audit { Audit }
 import ./changes
 import ./crowd { Absence, Person }
+import ./estimates { Estimate, Estimates }
 import ./forecast { Outlook }
 import ./network { Faults, Network }
 import ./offer { ServerId }
@@ -49,6 +50,7 @@ pub type Simulation {
   pub readonly agenda: Agenda<Event> = Agenda.new(),
   pub readonly server_changes_made: List<ServerChangeMade> = [],
   pub readonly steps_taken: List<Step> = [],
+  pub readonly estimates: Estimates,
   pub readonly audit: Audit,
   audited_places: Size = 0,
   servers_started: Size = 0,
@@ -96,6 +98,7 @@ fn Simulation.of(
       schedule.openings(),
     ),
     network: Network(faults, random.stream(options.seed, 1)),
+    estimates: Estimates(people.size),
     audit: Audit(first_servers, options.interval, options.grace, schedule),
     balancer: random.stream(options.seed, 2),
     retries: random.stream(options.seed, 4),
@@ -282,7 +285,7 @@ fn Simulation.notify(edit self, id: TabId, notice: Notice, now: Duration) {
   require now >= 0s
 
   // With --round, a student is only shown whole multiples, and none ends before their group opens.
-  claim before Audit.showed(_, _, estimate) {
+  claim before Estimates.record(_, _, estimate) {
     if (old @options).round is some(step) {
       estimate.outlook.wait.micros() % step.micros() == 0
         and estimate.shown + estimate.outlook.wait
@@ -293,9 +296,11 @@ fn Simulation.notify(edit self, id: TabId, notice: Notice, now: Duration) {
   @audit.told(@tabs[id].student, notice, now)
   if @tabs[id].turn is not none or @absence_of(id, now) is not none { return }
 
+  // An estimate that was overtaken by the student's turn is about no wait.
   if notice.status is :waiting(_, some(exact))
+      and not @registrar.line.is_in(notice.receipt)
       and @as_shown(exact, notice.receipt.place.group, now) is some(outlook) {
-    @audit.showed(@tabs[id].student, Estimate { shown: now, outlook })
+    @estimates.record(@tabs[id].student, Estimate { shown: now, outlook })
   }
 
   edit node = @tabs[id]

@@ -1,8 +1,8 @@
 // The estimates that students are shown over a whole morning: how near they come, and how they're
 // rounded.
 
-import ../audit { Estimate }
 import ../crowd { Person }
+import ../estimates { Estimate }
 import ../forecast { Outlook }
 import ../options { Options }
 import ../simulation { Simulation, staged }
@@ -12,7 +12,7 @@ import ./helpers { everyone_stays, finished, unseen_estimates }
 // How far out each student's first estimate was, if they were shown one.
 fn estimate_errors(morning: Simulation) -> List<Duration> {
   morning.registrar.line.admissions.filter_map(admission => {
-    first = try morning.audit.histories[admission.receipt.student].first_estimate
+    first = try morning.estimates.first(admission.receipt.student)
     (first.shown + first.outlook.wait - admission.at).abs()
   })
 }
@@ -20,7 +20,7 @@ fn estimate_errors(morning: Simulation) -> List<Duration> {
 test "an estimate allows for the time until the next slot" {
   people = [Person { group: :senior, arrives: 20s }]
   morning = finished(staged(Options { interval: 1m, loss: 0 }, people))
-  first = morning.audit.histories[1].first_estimate else panic("no estimate was shown")
+  first = morning.estimates.first(1) else panic("no estimate was shown")
   expect 1m <= first.shown + first.outlook.wait < 1m + 2s
 }
 
@@ -96,10 +96,10 @@ test "rounding changes the waits that are shown, and nothing else about a mornin
   expect rounded.tabs == exact.tabs
   for student, history in exact.audit.histories {
     opens = opening_of(history.receipt.place.group.rank, delays)
-    expect rounded.audit.histories[student] == audit.History {
-      ..history,
-      first_estimate: history.first_estimate.map(first => plainly_rounded(first, step, opens)),
-      last_estimate: history.last_estimate.map(last => plainly_rounded(last, step, opens)),
-    }
+    expect rounded.audit.histories[student] == history
+    expect rounded.estimates.first(student)
+      == exact.estimates.first(student).map(first => plainly_rounded(first, step, opens))
+    expect rounded.estimates.last(student)
+      == exact.estimates.last(student).map(last => plainly_rounded(last, step, opens))
   }
 }

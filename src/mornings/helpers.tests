@@ -30,7 +30,7 @@ pub fn unseen_estimates(morning: Simulation) -> List<(Student, Duration)> {
   var unseen = List<(Student, Duration)>()
   for student, history in morning.audit.histories {
     went_in = history.turn.map(turn => morning.registrar.line.admissions[turn - 1].at)
-    for recorded in [history.first_estimate, history.last_estimate] {
+    for recorded in [morning.estimates.first(student), morning.estimates.last(student)] {
       shown = recorded?.shown else continue
       if (went_in is some(at) and at < shown)
           or morning.crowd[student - 1].absence_at(shown) is not none {

@@ -74,9 +74,9 @@ test "under any timetable, no rule is broken and no estimate ends before its gro
   chosen = rough_morning(weather, seed)
   schedule = timetable_of(words_of(delays, rulings))
   morning = finished(with_random_crowd(chosen, plan_of(mishaps), schedule))
-  for _, history in morning.audit.histories {
+  for student, history in morning.audit.histories {
     opens = opening_of(history.receipt.place.group.rank, delays)
-    for recorded in [history.first_estimate, history.last_estimate] {
+    for recorded in [morning.estimates.first(student), morning.estimates.last(student)] {
       if recorded is some(estimate) { expect estimate.shown + estimate.outlook.wait >= opens }
     }
   }
