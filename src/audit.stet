@@ -98,7 +98,7 @@ pub fn Audit.delivered(edit self, server: ServerId, message: ToServer, now: Dura
         if order is :welcome(held, _) { @hear(held, server, now) }
       }
     }
-    :board(_) | :relay(_, _) => {}
+    :snapshot(_) | :relay(_, _) => {}
   }
 }
 

@@ -33,17 +33,17 @@ pub fn Outlook.rounded(self, step: Period, opens_in: Duration) -> Outlook? {
 }
 
 // A snapshot of the whole line, which lets a server place its own students among everyone else's.
-pub data Board {
+pub data Snapshot {
   at: Duration,
-  issued: Size,         // how many places had been given out
-  line: List<Place>,    // in order, without the students who may be passed
-  interval: Duration,   // between admissions
-  next_slot: Duration,  // how long it was until the next one
+  issued: Size,               // how many places had been given out
+  line: List<Place>,          // in order, without the students who may be passed
+  interval: Duration,         // between admissions
+  until_next_slot: Duration,  // how long it was until the next one
   opens: Openings,
   paused_until: Duration,  // by the pauses that had begun
   inflows: List<Inflow>,   // one for each group
   window: Duration,        // how far back `Inflow.recent` goes
-} where at >= 0s and interval > 0s and next_slot >= 0s
+} where at >= 0s and interval > 0s and until_next_slot >= 0s
 
 pub data Inflow {
   group: Group,
@@ -52,7 +52,7 @@ pub data Inflow {
 }
 
 // Returns none if the student arrived after the snapshot.
-pub fn Board.outlook(self, place: Place) -> Outlook? {
+pub fn Snapshot.outlook(self, place: Place) -> Outlook? {
   // No estimate ends before the student's group opens, or before the pause does.
   claim if result is some(outlook) {
     @at + outlook.wait >= @opens[place.group.rank] and @at + outlook.wait >= @paused_until
@@ -78,24 +78,24 @@ pub fn Board.outlook(self, place: Place) -> Outlook? {
   }
 
   proof @stays_open(place.group, slot)
-  Outlook { ahead, wait: @next_slot + @interval * slot }
+  Outlook { ahead, wait: @until_next_slot + @interval * slot }
 }
 
 // The first slot that a group could use. Slots are counted from the next one, which is 0.
-fn Board.first_slot(self, group: Group) -> Int {
-  closed_for = max(@opens[group.rank], @paused_until) - (@at + @next_slot)
+fn Snapshot.first_slot(self, group: Group) -> Int {
+  closed_for = max(@opens[group.rank], @paused_until) - (@at + @until_next_slot)
   if closed_for <= 0s { 0 } else { closed_for.micros().ceil_div(@interval.micros()) }
 }
 
-proof fn Board.stays_open(self, group: Group, slot: Int) {
+proof fn Snapshot.stays_open(self, group: Group, slot: Int) {
   require slot >= @first_slot(group)
-  claim @at + (@next_slot + @interval * slot) >= max(@opens[group.rank], @paused_until)
+  claim @at + (@until_next_slot + @interval * slot) >= max(@opens[group.rank], @paused_until)
 }
 
 // How many go in before a student from the slot `start` on, if the groups above `front` have used
 // earlier slots, and aren't counted in `ahead`. Arrivals in the other higher groups have had to
 // wait.
-fn Board.turns_before(self, group: Group, ahead: Size, front: Group, start: Int) -> Size {
+fn Snapshot.turns_before(self, group: Group, ahead: Size, front: Group, start: Int) -> Size {
   come_and_gone = @arrivals(0, front.rank, start)
   come_to_wait = @arrivals(front.rank, group.rank, start)
   waiting = ahead + come_to_wait
@@ -103,7 +103,7 @@ fn Board.turns_before(self, group: Group, ahead: Size, front: Group, start: Int)
 }
 
 // How many students whose rank is in `from..to` are likely to arrive in the time for these slots.
-fn Board.arrivals(self, from: Int, to: Int, slots: Int) -> Int {
+fn Snapshot.arrivals(self, from: Int, to: Int, slots: Int) -> Int {
   if slots == 0 { return 0 }
 
   among = @inflows.filter(inflow => from <= inflow.group.rank < to)
@@ -117,7 +117,7 @@ fn Board.arrivals(self, from: Int, to: Int, slots: Int) -> Int {
 // How many students of higher priority are likely to arrive during the wait, and go first. If they
 // take a share s of the turns, the n who are ahead now take n / (1 - s) turns to go in. Some of
 // those who are expected may have been `counted` already.
-fn Board.overtakers(self, group: Group, ahead: Size, counted: Size) -> Int {
+fn Snapshot.overtakers(self, group: Group, ahead: Size, counted: Size) -> Int {
   higher = @inflows.filter(inflow => inflow.group.rank < group.rank)
   expected = higher.sum(inflow => inflow.expected) - counted
   taken = @interval * higher.sum(inflow => inflow.recent)

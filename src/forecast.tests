@@ -6,12 +6,12 @@ fn outlook_of(
   opens: Openings = receipt.all_open,
   paused_until: Duration = 0s,
 ) -> Outlook? {
-  board = Board {
+  snapshot = Snapshot {
     at: 10s,
     issued: 10,
     line: List.filled_by(10, at => Place { group: :junior, arrival: at + 1 }),
     interval: 1s,
-    next_slot: 500ms,
+    until_next_slot: 500ms,
     opens,
     paused_until,
     inflows: [
@@ -21,7 +21,7 @@ fn outlook_of(
     window: 10s,
   }
 
-  board.outlook(Place { group: :junior, arrival })
+  snapshot.outlook(Place { group: :junior, arrival })
 }
 
 test "the wait is the time to the next slot, and one interval for each student ahead" {
@@ -66,23 +66,26 @@ test "with nobody else to come, an estimate is for the slot that going in by tur
   line.sort_by(place => place.key())
   var opens = receipt.all_open
   for rank, seconds in openings.sorted() { opens[rank] = seconds * 1s }
-  board = Board {
+  snapshot = Snapshot {
     at: 10s,
     issued: line.size,
     line,
     interval: interval * 100ms,
-    next_slot: (next_slot - 1) * 100ms,
+    until_next_slot: (next_slot - 1) * 100ms,
     opens,
     paused_until: pause * 1s,
     inflows: Group.all.map(group => Inflow { group, recent: 3, expected: 0 }),
     window: 9s,
   }
 
-  var slot = board.at + board.next_slot
+  var slot = snapshot.at + snapshot.until_next_slot
   for ahead, place in line {
-    while slot < opens[place.group.rank] or slot < board.paused_until { slot += board.interval }
-    expect board.outlook(place) == Outlook { ahead, wait: slot - board.at }
-    slot += board.interval
+    while slot < opens[place.group.rank] or slot < snapshot.paused_until {
+      slot += snapshot.interval
+    }
+
+    expect snapshot.outlook(place) == Outlook { ahead, wait: slot - snapshot.at }
+    slot += snapshot.interval
   }
 }
 

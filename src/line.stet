@@ -152,7 +152,7 @@ pub fn Entry.may_be_passed(self, offers: Offers, now: Duration) -> Bool {
   if offer.applied <= home.order { return false }
   if @grace_ends is some(ends) and now < ends { return false }
 
-  // Each board asks this of the whole line, and the cutoff spares most of it the search.
+  // Each snapshot asks this of the whole line, and the cutoff spares most of it the search.
   if offer.cutoff is some(cutoff) and not @receipt.place.is_before(cutoff) { return false }
   not offer.ready.has(@receipt.place)
 }

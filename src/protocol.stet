@@ -1,13 +1,13 @@
 // What the nodes say to each other, and how long they wait. A tab talks only to servers, and a
 // server to tabs and the registrar. Any message may be lost, repeated, delayed or overtaken.
 
-import ./forecast { Board, Outlook }
+import ./forecast { Snapshot, Outlook }
 import ./line { Turn }
 import ./offer { Offer, ServerId }
 import ./receipt { Place, Receipt, Student }
 
 pub const report_period = 250ms  // between a server's reports
-pub const board_period = 1s      // between snapshots of the line
+pub const snapshot_period = 1s   // between snapshots of the line
 pub const server_timeout = 3s    // a server that's silent for this long is lost
 pub const student_timeout = 20s  // a student who's silent for this long isn't connected
 pub const poll_period = 5s       // between a tab's check-ins, while they're answered
@@ -34,7 +34,7 @@ pub type ToRegistrar =
 pub type ToServer =
   | check_in(CheckIn)
   | orders(first: Size, List<Order>)  // all that it hasn't acknowledged, numbered from `first`
-  | board(Frozen<Board>)
+  | snapshot(Frozen<Snapshot>)
   | relay(TabId, Notice)  // the answer to a lookup
 
 pub data CheckIn { tab: TabId, student: Student, receipt: Receipt? }

@@ -1,13 +1,13 @@
 // The registrar. It numbers the students, tells each server whom to hold, and admits from what the
 // servers offer. It only ever replies to a server, so it sends nothing to one that has crashed.
 
-import ./forecast { Board, Inflow }
+import ./forecast { Snapshot, Inflow }
 import ./line { Entry, Home, Line }
 import ./offer { Offers, ServerId }
 import ./protocol { CheckIn, Envelope, Notice, Order, Report, ToRegistrar }
 import ./receipt { Arrival, Group, Openings, Place, Receipt, Student, is_earlier }
 
-part boards, handovers
+part snapshots, handovers
 
 // An idle server is new, or was given up as lost. Its next new report puts it to use, unless it's
 // kept out.
@@ -19,7 +19,7 @@ type Member {
   heard: Duration = 0s,
   up_since: Duration = 0s,  // when it was first heard from after its latest silence
   losses: Size = 0,
-  has_board: Bool = false,
+  has_snapshot: Bool = false,
   round: Size = 0,            // of its latest report
   acknowledged: Size = 0,     // how many orders it has carried out
   pending: List<Order> = [],  // the orders after those
@@ -44,7 +44,7 @@ pub type Registrar {
   members: Map<ServerId, Member>,
   offers: Offers = Map(),
   last_slot: Duration = 0s,
-  board: Frozen<Board>? = none,
+  snapshot: Frozen<Snapshot>? = none,
   marks: Deque<Mark> = Deque(),
 }
   // A student's priority comes from the roster, and never from a message.
@@ -271,7 +271,7 @@ fn Registrar.hear(edit self, report: Report, now: Duration, edit out: List<Envel
   @review_duty(server, report.is_leaving, now)
   if @is_serving(server) { @offers[server] = report.offer }
 
-  @share_board(server, edit out)
+  @share_snapshot(server, edit out)
   pending = @members[server].pending
   if not pending.is_empty() {
     out.push(:to_server(server, :orders(report.offer.applied, pending)))

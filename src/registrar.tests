@@ -157,11 +157,11 @@ fn Registrar.kept_out_at(self) -> List<Duration> {
   @handovers.filter(handover => handover.kind == :kept_out(2m)).map(handover => handover.at)
 }
 
-test "a server that's kept out gets its orders, the board and answers, but no newcomer" {
+test "a server that's kept out gets its orders, the snapshot and answers, but no newcomer" {
   var registrar = twice_lost(), out = List<Envelope>()
   registrar.publish(8s)
   registrar.receive(:report(report_of(2, round: 6, applied: 3)), 8s, edit out)
-  expect out is [:to_server(2, :board(_)), :to_server(2, :orders(3, [:release(_, some(1))]))]
+  expect out is [:to_server(2, :snapshot(_)), :to_server(2, :orders(3, [:release(_, some(1))]))]
   expect registrar.knock(2, server: 2) == Notice { receipt: receipt_of(2), status: :assigned(1) }
   expect registrar.knock(3, server: 2) is none
   expect registrar.homes() == [1, 1]
@@ -201,15 +201,15 @@ test "a count that starts with no server in service isn't told of, but still hol
   expect registrar.homes() == [1, 1] and registrar.kept_out_at() == []
 }
 
-test "a board merges every server's students, and leaves out those who are in or absent" {
+test "a snapshot merges every server's students, and leaves out those who are in or absent" {
   var registrar = registrar_holding([1, 2], homes: [1, 2, 1, 2])
   _ = registrar.orders_after(report_of(1, round: 1, applied: 2, ready: [1, 3]))
   _ = registrar.orders_after(report_of(2, round: 1, applied: 2, ready: [4]))
   registrar.admit(0s)
   registrar.publish(0s)
-  board = registrar.board else panic("no board was published")
-  expect board.line == [receipt_of(3).place, receipt_of(4).place]
-  expect board.inflows.has(Inflow { group: :senior, recent: 0, expected: 5 })
+  snapshot = registrar.snapshot else panic("no snapshot was published")
+  expect snapshot.line == [receipt_of(3).place, receipt_of(4).place]
+  expect snapshot.inflows.has(Inflow { group: :senior, recent: 0, expected: 5 })
 }
 
 test "an arrival counts toward the pace for as long as 300 admissions take" {
@@ -218,8 +218,8 @@ test "an arrival counts toward the pace for as long as 300 admissions take" {
   _ = registrar.knock(1, server: 1)
   for second in 1..=301 {
     registrar.publish(second * 1s)
-    board = registrar.board else panic("no board was published")
-    expect board.window == min(second, 300) * 1s
-    expect board.inflows.sum(inflow => inflow.recent) == if second <= 300 { 1 } else { 0 }
+    snapshot = registrar.snapshot else panic("no snapshot was published")
+    expect snapshot.window == min(second, 300) * 1s
+    expect snapshot.inflows.sum(inflow => inflow.recent) == if second <= 300 { 1 } else { 0 }
   }
 }

@@ -2,7 +2,7 @@
 // and offers the first of them to the registrar. It saves nothing, so a crash loses it all.
 
 import sorted { SortedMap }
-import ./forecast { Board }
+import ./forecast { Snapshot }
 import ./offer { Offer, ServerId }
 import ./protocol { CheckIn, Envelope, Notice, Order, Report, Status, TabId, ToServer }
 import ./receipt { Place, Receipt }
@@ -26,7 +26,7 @@ pub type Server {
   pub readonly phase: Phase = :running,
   offer_size: Size,
   queue: SortedMap<(Int, Int), Seat> = SortedMap.new(),
-  board: Frozen<Board>? = none,
+  snapshot: Frozen<Snapshot>? = none,
   applied: Size = 0,
   round: Size = 0,
 }
@@ -70,7 +70,7 @@ spec fn Server.are_connected(self, places: [Place], now: Duration) -> Bool {
   }
 }
 
-// The server goes by this interval until a board tells it of another.
+// The server goes by this interval until a snapshot tells it of another.
 pub fn Server.new(id: ServerId, admission_interval: Duration) -> Server {
   Server { id, offer_size: offer_size_for(admission_interval) }
 }
@@ -99,7 +99,7 @@ spec fn Server.is_news_of(self, message: ToServer, place: Place) -> Bool {
       and shown.student == check_in.student
       and @holds(shown)
     :orders(first, orders) => mentions(orders, @applied - first, orders.size, place)
-    :board(_) | :relay(_, _) => false
+    :snapshot(_) | :relay(_, _) => false
   }
 }
 
@@ -137,9 +137,9 @@ pub fn Server.receive(edit self, message: ToServer, now: Duration, edit out: Lis
 
   match message {
     :check_in(check_in) => out.push(@check_in(check_in, now))
-    :board(board) => if @board is not some(held) or held.at < board.at {
-      @board = board
-      @offer_size = offer_size_for(board.interval)
+    :snapshot(snapshot) => if @snapshot is not some(held) or held.at < snapshot.at {
+      @snapshot = snapshot
+      @offer_size = offer_size_for(snapshot.interval)
       @remind_newcomers(now, edit out)
     }
     :relay(tab, notice) => out.push(:to_tab(tab, notice))
@@ -175,7 +175,7 @@ fn Server.check_in(edit self, check_in: CheckIn, now: Duration) -> Envelope {
     seat.heard = now
     seat.has_shown_receipt = true
     seat.tabs.push_unique(check_in.tab)
-    outlook = if @board is some(board) { board.outlook(receipt.place) } else { none }
+    outlook = if @snapshot is some(snapshot) { snapshot.outlook(receipt.place) } else { none }
     return :to_tab(check_in.tab, Notice { receipt, status: :waiting(@id, outlook) })
   }
 
@@ -183,7 +183,7 @@ fn Server.check_in(edit self, check_in: CheckIn, now: Duration) -> Envelope {
 }
 
 // A newcomer whose receipt was lost can't check in, and would soon be passed. Their lookups need
-// four messages in a row to get through, so the server also sends it with each new board.
+// four messages in a row to get through, so the server also sends it with each new snapshot.
 fn Server.remind_newcomers(self, now: Duration, edit out: List<Envelope>) {
   for (_, seat) in @queue.pairs() {
     if not seat.has_shown_receipt and seat.is_connected(now) { seat.tell(:assigned(@id), edit out) }

@@ -63,31 +63,31 @@ test "a missing, borrowed, altered or unknown receipt is looked up, and connects
   expect server.offer(0s).ready.is_empty()
 }
 
-fn board_of(at: Duration, interval: Duration = 6s) -> ToServer {
-  board = Board {
+fn snapshot_of(at: Duration, interval: Duration = 6s) -> ToServer {
+  snapshot = Snapshot {
     at,
     issued: 0,
     line: [],
     interval,
-    next_slot: 0s,
+    until_next_slot: 0s,
     opens: receipt.all_open,
     paused_until: 0s,
     inflows: [],
     window: 0s,
   }
 
-  :board(Frozen.of(board))
+  :snapshot(Frozen.of(snapshot))
 }
 
-test "a newcomer is sent their receipt with each board, until they show it or fall silent" {
+test "a newcomer is sent their receipt with each snapshot, until they show it or fall silent" {
   var server = server_after([:welcome(ann, 1), :welcome(ben, 2), :adopt(cho)])
   _ = server.replies(check_in(2, ben))
   for now in [1s, 19s] {
-    expect server.replies(board_of(now), now)
+    expect server.replies(snapshot_of(now), now)
       == [:to_tab(1, Notice { receipt: ann, status: :assigned(1) })]
   }
 
-  expect server.replies(board_of(20s), 20s).is_empty()
+  expect server.replies(snapshot_of(20s), 20s).is_empty()
 }
 
 test "a retiring server asks to leave, and runs until it's told to stop" {
@@ -99,11 +99,11 @@ test "a retiring server asks to leave, and runs until it's told to stop" {
   expect server.phase == :stopped
 }
 
-test "the size of an offer follows the interval on the newest board" {
+test "the size of an offer follows the interval on the newest snapshot" {
   var server = server_after([:welcome(ann, 1), :welcome(ben, 2), :welcome(cho, 3)])
-  _ = server.replies(board_of(2s, interval: 3s))
-  _ = server.replies(board_of(1s, interval: 10s))
+  _ = server.replies(snapshot_of(2s, interval: 3s))
+  _ = server.replies(snapshot_of(1s, interval: 10s))
   expect server.offer(2s).ready.size == 3
-  _ = server.replies(board_of(3s, interval: 10s))
+  _ = server.replies(snapshot_of(3s, interval: 10s))
   expect server.offer(3s).ready.size == 1
 }

@@ -206,7 +206,7 @@ fn Simulation.handle(edit self, take event: Event, now: Duration) {
     }
     :publish => {
       @registrar.publish(now)
-      @agenda.add(now + protocol.board_period, :publish)
+      @agenda.add(now + protocol.snapshot_period, :publish)
     }
     :report(id) => if edit @servers.get(id) is some(node) {
       report = node.report(now)

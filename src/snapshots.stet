@@ -10,13 +10,14 @@ const least_window = 9s
 // How many places had been given out at some time.
 type Mark { at: Duration, issued: Size }
 
-// Call this once in each `board_period`. Each server gets the board in reply to its next report.
+// Call this once in each `snapshot_period`. Each server gets the snapshot in reply to its next
+// report.
 pub fn Registrar.publish(edit self, now: Duration) {
-  claim @board is some(board)
-    and board.at == now
-    and board.opens == @line.opens
-    and board.paused_until == @line.paused_until
-    and board.interval == @line.interval
+  claim @snapshot is some(snapshot)
+    and snapshot.at == now
+    and snapshot.opens == @line.opens
+    and snapshot.paused_until == @line.paused_until
+    and snapshot.interval == @line.interval
 
   entries = @line.entries
   @marks.push_back(Mark { at: now, issued: entries.size })
@@ -35,27 +36,27 @@ pub fn Registrar.publish(edit self, now: Duration) {
     }
   }
 
-  @board = Frozen.of(Board {
+  @snapshot = Frozen.of(Snapshot {
     at: now,
     issued: entries.size,
     line: queues.flat_map(queue => queue),
     interval: @line.interval,
-    next_slot: max(@next_slot - now, 0s),
+    until_next_slot: max(@next_slot - now, 0s),
     opens: @line.opens,
     paused_until: @line.paused_until,
     inflows,
     window: now - @marks[0].at,
   })
 
-  for _, edit member in @members { member.has_board = false }
+  for _, edit member in @members { member.has_snapshot = false }
 }
 
-// A board isn't repeated if it's lost, since another follows soon.
-fn Registrar.share_board(edit self, server: ServerId, edit out: List<Envelope>) {
+// A snapshot isn't repeated if it's lost, since another follows soon.
+fn Registrar.share_snapshot(edit self, server: ServerId, edit out: List<Envelope>) {
   claim if (old self).strands_nobody() { @strands_nobody() }
 
-  board = @board else return
-  if not replace(edit @members[server].has_board, true) {
-    out.push(:to_server(server, :board(board)))
+  snapshot = @snapshot else return
+  if not replace(edit @members[server].has_snapshot, true) {
+    out.push(:to_server(server, :snapshot(snapshot)))
   }
 }
