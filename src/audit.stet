@@ -42,7 +42,7 @@ fn position(held: Receipt) -> Position { (place_order(held.place), held.student)
 pub type Audit {
   first_interval: Duration,
   grace: Duration,
-  schedule: Timetable,
+  timetable: Timetable,
   pub readonly histories: Map<Student, History> = Map(),
   pub readonly breaches: List<Breach> = [],
   pub readonly admitted: Size = 0,
@@ -57,9 +57,9 @@ pub fn Audit.new(
   servers: [ServerId],
   interval: Duration,
   grace: Duration,
-  schedule: Timetable = Timetable {},
+  timetable: Timetable = Timetable {},
 ) -> Audit {
-  Audit { first_interval: interval, grace, schedule, fleet: Fleet(servers, grace) }
+  Audit { first_interval: interval, grace, timetable, fleet: Fleet(servers, grace) }
 }
 
 pub fn Audit.joined(
@@ -156,7 +156,7 @@ pub fn Audit.went_in(
   student = shown.student
   if @histories[student].receipt != shown { @breach(:same_receipt, student, now) }
   if @histories[student].turn is not none { @breach(:one_turn, student, now) }
-  interval = @schedule.interval_at(now) else @first_interval
+  interval = @timetable.interval_at(now) else @first_interval
   if @last_admission is some(last) and now - last < interval { @breach(:rate, student, now) }
   if @is_unopened(@histories[student].receipt.place.group, now) { @breach(:unopened, student, now) }
   if @is_paused(now) { @breach(:paused, student, now) }
@@ -169,13 +169,13 @@ pub fn Audit.went_in(
 }
 
 fn Audit.is_unopened(self, group: Group, now: Duration) -> Bool {
-  @schedule.steps.any(
+  @timetable.steps.any(
     step => step.measure is :open(named) and Int(named) <= Int(group) and now < step.at
   )
 }
 
 fn Audit.is_paused(self, now: Duration) -> Bool {
-  @schedule.steps.any(step => step.measure is :pause(lasts) and step.at <= now < step.at + lasts)
+  @timetable.steps.any(step => step.measure is :pause(lasts) and step.at <= now < step.at + lasts)
 }
 
 fn Audit.note_passing(

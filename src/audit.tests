@@ -229,7 +229,7 @@ test "a notice to a student who has no place is found" {
 }
 
 fn three_waiting_under(words: [Text]) -> Audit {
-  Audit { ..three_waiting(), schedule: timetable_of(words) }
+  Audit { ..three_waiting(), timetable: timetable_of(words) }
 }
 
 test "the pace is judged by the interval in force at the later admission" {

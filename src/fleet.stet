@@ -25,7 +25,7 @@ pub fn Fleet.hear(edit self, report: Report, now: Duration) -> Bool {
   is_needed = @can_hold(none)
   edit record = @records.get_or_insert(report.server, Record {})
   if record.heard + protocol.server_timeout <= now {
-    record.steady_from = now + @grace * protocol.probation_graces
+    record.steady_from = now + @grace * protocol.keep_out_graces
   }
 
   record.heard = now

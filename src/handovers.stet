@@ -171,11 +171,11 @@ fn Registrar.is_kept_out(self, server: ServerId, now: Duration) -> Bool {
   member = @members[server]
   member.duty == :idle
     and @is_unsteady(server)
-    and now - member.up_since < @probation()
+    and now - member.up_since < @keep_out_time()
     and @members.any((_, other) => other.duty == :serving)
 }
 
-fn Registrar.probation(self) -> Duration { @line.grace * protocol.probation_graces }
+fn Registrar.keep_out_time(self) -> Duration { @line.grace * protocol.keep_out_graces }
 
 fn Registrar.enlist(edit self, server: ServerId, now: Duration) {
   claim if (old self).strands_nobody() { @strands_nobody() }

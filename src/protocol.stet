@@ -18,7 +18,7 @@ pub const tolerated_delay = 2s   // the line keeps its pace if no message takes 
 // A server that has been lost this often has to stay up for so many grace periods before it
 // rejoins.
 pub const unsteady_losses = 2
-pub const probation_graces = 4
+pub const keep_out_graces = 4
 
 pub type TabId = Size
 

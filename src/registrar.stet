@@ -296,7 +296,7 @@ fn Registrar.note_life(edit self, report: Report, now: Duration) {
 
   member.up_since = now
   if @is_kept_out(server, now) and not report.is_leaving {
-    @handovers.push(Handover { at: now, server, kind: :kept_out(@probation()), moved: 0 })
+    @handovers.push(Handover { at: now, server, kind: :kept_out(@keep_out_time()), moved: 0 })
   }
 }
 

@@ -149,7 +149,7 @@ fn waits_by_group(morning: Simulation) -> Text {
   var headings: List<Str> = [
     "group", "admitted", "median estimate", "median wait", "longest wait", "moved", "passed",
   ]
-  has_openings = morning.schedule.steps.any(step => step.measure is :open(_))
+  has_openings = morning.timetable.steps.any(step => step.measure is :open(_))
   if has_openings { headings.extend(["opens", "last in"]) }
 
   listing("Waits", headings, groups, true, group => {

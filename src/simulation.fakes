@@ -7,9 +7,9 @@ pub fn staged(
   options: Options,
   people: [Person],
   plan: [ServerChange] = [],
-  schedule: Timetable = Timetable {},
+  timetable: Timetable = Timetable {},
 ) -> Simulation {
-  Simulation.of(options, people, plan, schedule)
+  Simulation.of(options, people, plan, timetable)
 }
 
 // The real nodes never break a rule, so a test that needs one broken sets up its own registrar.

@@ -42,7 +42,7 @@ pub data ServerChangeMade { at: Duration, action: Action, server: ServerId }
 pub type Simulation {
   pub readonly options: Options,
   pub readonly crowd: List<Person>,
-  pub readonly schedule: Timetable,
+  pub readonly timetable: Timetable,
   pub readonly registrar: Registrar,
   pub readonly servers: Map<ServerId, Server> = Map(),  // those that are up
   pub readonly tabs: List<Tab> = [],
@@ -79,7 +79,7 @@ fn Simulation.of(
   options: Options,
   people: [Person],
   plan: [ServerChange],
-  schedule: Timetable = Timetable {},
+  timetable: Timetable = Timetable {},
 ) -> Simulation {
   var roster = Map<Student, Group>()
   for at, person in people { roster[at + 1] = person.group }
@@ -89,23 +89,23 @@ fn Simulation.of(
   var simulation = Simulation {
     options,
     crowd: people,
-    schedule,
+    timetable,
     registrar: Registrar(
       roster,
       first_servers,
       options.interval,
       options.grace,
-      schedule.openings(),
+      timetable.openings(),
     ),
     network: Network(faults, random.stream(options.seed, 1)),
     estimates: Estimates(people.size),
-    audit: Audit(first_servers, options.interval, options.grace, schedule),
+    audit: Audit(first_servers, options.interval, options.grace, timetable),
     balancer: random.stream(options.seed, 2),
     retries: random.stream(options.seed, 4),
   }
 
   // The steps are added first, so that each comes before anything else at its time.
-  for step in schedule.steps { simulation.plan(step.at, :step(step.measure)) }
+  for step in timetable.steps { simulation.plan(step.at, :step(step.measure)) }
   for timer in [Event.admit, Event.watch, Event.publish] { simulation.agenda.add(0s, timer) }
   for _ in first_servers { _ = simulation.start_server() }
   for change in plan { simulation.plan(change.at, :server_change(change.action)) }

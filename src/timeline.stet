@@ -8,7 +8,7 @@ import ./wording { clock, counted }
 
 // A gap between admissions is worth a line if it's this much longer than every interval in force
 // during it.
-const notable_pause = 2s
+const notable_gap = 2s
 
 pub fn lines(morning: Simulation) -> List<Text> {
   var events: List<(Duration, Text)> =
@@ -22,7 +22,7 @@ pub fn lines(morning: Simulation) -> List<Text> {
   for turn in 1..admissions.size {
     gap = admissions[turn].at - admissions[turn - 1].at
     longest = longest_interval(morning, admissions[turn - 1].at, admissions[turn].at)
-    if gap >= longest + notable_pause {
+    if gap >= longest + notable_gap {
       events.push((admissions[turn].at, "admission resumes after {clock(gap)}"))
     }
   }
@@ -32,9 +32,9 @@ pub fn lines(morning: Simulation) -> List<Text> {
 }
 
 fn longest_interval(morning: Simulation, from: Duration, to: Duration) -> Duration {
-  var longest = morning.schedule.interval_at(from) else morning.options.interval
-  for step in morning.schedule.steps {
-    if from < step.at <= to and morning.schedule.interval_at(step.at) is some(interval) {
+  var longest = morning.timetable.interval_at(from) else morning.options.interval
+  for step in morning.timetable.steps {
+    if from < step.at <= to and morning.timetable.interval_at(step.at) is some(interval) {
       longest = max(longest, interval)
     }
   }

@@ -51,10 +51,10 @@ pub fn everyone_stays(chosen: Options) -> Simulation {
 pub fn with_random_crowd(
   chosen: Options,
   plan: [ServerChange],
-  schedule: Timetable = Timetable {},
+  timetable: Timetable = Timetable {},
 ) -> Simulation {
   var rng = random.new(chosen.seed)
-  staged(chosen, crowd.generate(chosen, edit rng), plan, schedule)
+  staged(chosen, crowd.generate(chosen, edit rng), plan, timetable)
 }
 
 // Each time that this student is moved, they hold up the line for a whole grace period.
@@ -83,5 +83,5 @@ pub fn timetable_of(words: [Text]) -> Timetable {
 pub fn timetabled(words: [Text]) -> Simulation {
   people = [Group.senior, Group.junior, Group.junior].map(group => Person { group, arrives: 0s })
   chosen = Options { servers: 1, interval: 10s, loss: 0 }
-  staged(chosen, people, schedule: timetable_of(words))
+  staged(chosen, people, timetable: timetable_of(words))
 }

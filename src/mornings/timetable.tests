@@ -72,8 +72,8 @@ test "under any timetable, no rule is broken and no estimate ends before its gro
 ) {
   set_time_limit(120s)
   chosen = rough_morning(weather, seed)
-  schedule = timetable_of(words_of(delays, rulings))
-  morning = finished(with_random_crowd(chosen, plan_of(mishaps), schedule))
+  timetable = timetable_of(words_of(delays, rulings))
+  morning = finished(with_random_crowd(chosen, plan_of(mishaps), timetable))
   for student, history in morning.audit.histories {
     opens = opening_of(history.receipt.place.group.rank, delays)
     for recorded in [morning.estimates.first(student), morning.estimates.last(student)] {
@@ -126,8 +126,8 @@ test "on a calm morning, students go in just when the timetable says" (
   set_time_limit(120s)
   people = groups.map(group => Person { group, arrives: 0s })
   chosen = Options { servers: 1, interval: 2s, loss: 0, delay: 1ms }
-  schedule = timetable_of(words_of(delays, rulings))
-  morning = finished(staged(chosen, people, schedule: schedule))
+  timetable = timetable_of(words_of(delays, rulings))
+  morning = finished(staged(chosen, people, timetable: timetable))
   times = admission_times(morning)
   expect times == plain_times(groups, delays, rulings, used: times)
 }
