@@ -1,5 +1,5 @@
 // Checks a run against the rules, from what happened and what the tabs were told. It keeps its own
-// books, and uses none of the registrar's deadlines, its list of handovers or its way of comparing
+// books, and uses none of the registrar's deadlines, its list of decisions or its way of comparing
 // places. It only asks the ledger which server a student was given.
 
 import sorted { SortedSet }

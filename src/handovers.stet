@@ -2,9 +2,10 @@
 
 part of registrar
 
-pub data Handover { at: Duration, server: ServerId, kind: HandoverKind, moved: Size }
+// What the registrar did about a server, and how many students that moved.
+pub data Decision { at: Duration, server: ServerId, kind: DecisionKind, moved: Size }
 
-pub type HandoverKind =
+pub type DecisionKind =
   | split(from: ServerId)   // the server joined, and took half of the longest queue
   | restart                 // it joined when there was no other, and took the whole line
   | merge(into: ServerId?)  // it retired
@@ -153,7 +154,7 @@ fn Registrar.share_out(edit self, lost: ServerId, now: Duration) {
     }
   }
 
-  @handovers.push(Handover {
+  @decisions.push(Decision {
     at: now,
     server: lost,
     kind: :loss(queues.size),
@@ -187,14 +188,14 @@ fn Registrar.enlist(edit self, server: ServerId, now: Duration) {
   longest = @queues().max_by(queue => queue.size)?.server
   @members[server].duty = :serving
 
-  var students = @waiting_on(longest), kind = HandoverKind.restart
+  var students = @waiting_on(longest), kind = DecisionKind.restart
   if longest is some(donor) {
     students = every_second(students)
     kind = :split(donor)
   }
 
   @move_all(students, server, now)
-  @handovers.push(Handover { at: now, server, kind, moved: students.size })
+  @decisions.push(Decision { at: now, server, kind, moved: students.size })
 }
 
 // Splitting a queue this way, and not in the middle, leaves both servers a like mix of places.
@@ -214,7 +215,7 @@ fn Registrar.retire(edit self, server: ServerId, now: Duration) {
   students = @waiting_on(server)
   @move_all(students, heir, now)
   @members[server].send(:stop)
-  @handovers.push(Handover { at: now, server, kind: :merge(heir), moved: students.size })
+  @decisions.push(Decision { at: now, server, kind: :merge(heir), moved: students.size })
 }
 
 fn Registrar.dismiss(edit self, server: ServerId, duty: Duty) {

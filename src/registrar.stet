@@ -39,7 +39,7 @@ spec fn Member.is_told_to_hold(self, receipt: Receipt, number: Int) -> Bool {
 pub type Registrar {
   pub readonly line: Line,
   pub readonly roster: Map<Student, Group>,
-  pub readonly handovers: List<Handover> = [],
+  pub readonly decisions: List<Decision> = [],
   pub readonly next_slot: Duration = 0s,
   members: Map<ServerId, Member>,
   offers: Offers = Map(),
@@ -296,7 +296,7 @@ fn Registrar.note_life(edit self, report: Report, now: Duration) {
 
   member.up_since = now
   if @is_kept_out(server, now) and not report.is_leaving {
-    @handovers.push(Handover { at: now, server, kind: :kept_out(@keep_out_time()), moved: 0 })
+    @decisions.push(Decision { at: now, server, kind: :kept_out(@keep_out_time()), moved: 0 })
   }
 }
 

@@ -98,7 +98,7 @@ test "a new server takes every second student of the longest queue" {
   expect orders == [:adopt(receipt_of(3)), :adopt(receipt_of(5))]
   expect registrar.homes() == [1, 2, 3, 2, 3]
   expect registrar.line.entries.map(entry => entry.grace_ends) == [none, none, 31s, none, 31s]
-  expect registrar.handovers == [Handover { at: 1s, server: 3, kind: :split(2), moved: 2 }]
+  expect registrar.decisions == [Decision { at: 1s, server: 3, kind: :split(2), moved: 2 }]
 }
 
 test "a retiring server's queue merges into the shortest one, just once" {
@@ -154,7 +154,7 @@ fn twice_lost() -> Registrar {
 }
 
 fn Registrar.kept_out_at(self) -> List<Duration> {
-  @handovers.filter(handover => handover.kind == :kept_out(2m)).map(handover => handover.at)
+  @decisions.filter(decision => decision.kind == :kept_out(2m)).map(decision => decision.at)
 }
 
 test "a server that's kept out gets its orders, the snapshot and answers, but no newcomer" {

@@ -142,7 +142,7 @@ test "a slow network isn't mistaken for one lost server after another" {
     interval: 1s,
   }))
 
-  expect morning.registrar.handovers.all(handover => handover.at < 20s)
+  expect morning.registrar.decisions.all(decision => decision.at < 20s)
 }
 
 test "whatever goes wrong, no rule is broken and everyone who stays gets in" (

@@ -1,7 +1,7 @@
 // The story of a run: the timetable's steps, what was done to the servers, and what the registrar
 // did about it.
 
-import ./registrar { Handover }
+import ./registrar { Decision }
 import ./simulation { ServerChangeMade, Simulation }
 import ./timetable { Measure }
 import ./wording { clock, counted }
@@ -14,8 +14,8 @@ pub fn lines(morning: Simulation) -> List<Text> {
   var events: List<(Duration, Text)> =
     morning.steps_taken.map(step => (step.at, describe_measure(step.measure)))
   for made in morning.server_changes_made { events.push((made.at, describe_server_change(made))) }
-  for handover in morning.registrar.handovers {
-    events.push((handover.at, describe_handover(handover)))
+  for decision in morning.registrar.decisions {
+    events.push((decision.at, describe_decision(decision)))
   }
 
   admissions = morning.registrar.line.admissions
@@ -59,10 +59,10 @@ fn describe_server_change(made: ServerChangeMade) -> Text {
   }
 }
 
-fn describe_handover(handover: Handover) -> Text {
-  server = "server {handover.server}"
-  moved = counted(handover.moved, "student")
-  match handover.kind {
+fn describe_decision(decision: Decision) -> Text {
+  server = "server {decision.server}"
+  moved = counted(decision.moved, "student")
+  match decision.kind {
     :split(donor) => "split: {server} takes {moved} from server {donor}"
     :restart => "inherit: {server}, the only one, takes {moved}"
     :merge(some(heir)) => "merge: {server} hands {moved} to server {heir}"
