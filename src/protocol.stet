@@ -12,8 +12,13 @@ pub const server_timeout = 3s    // a server that's silent for this long is lost
 pub const student_timeout = 20s  // a student who's silent for this long isn't connected
 pub const poll_period = 5s       // between a tab's check-ins, while they're answered
 pub const retry_period = 1s      // and while they aren't
-pub const max_tries = 3          // unanswered check-ins, before a tab tries other servers too
 pub const tolerated_delay = 2s   // the line keeps its pace if no message takes longer than this
+
+// A tab tries other servers too after this many check-ins that no server answered.
+pub const tries_before_fallback = 3
+
+// It retries at random moments after this many that its own server didn't answer.
+pub const tries_before_scatter = 3
 
 // A server that has been lost this often has to stay up for so many grace periods before it
 // rejoins.

@@ -3,6 +3,7 @@
 import random
 import ./agenda { Agenda }
 import ./audit { Audit }
+import ./chance
 import ./changes
 import ./crowd { Absence, Person }
 import ./estimates { Estimate, Estimates }
@@ -61,9 +62,9 @@ pub type Simulation {
   patience: Patience = Patience.new(),
 }
 
-// Each use of chance has its own stream, so that other faults don't make a different crowd.
 pub fn Simulation.new(options: Options) -> Simulation {
-  var crowd_rng = random.stream(options.seed, 0), churn_rng = random.stream(options.seed, 3)
+  var crowd_rng = chance.stream(options.seed, :crowd)
+  var churn_rng = chance.stream(options.seed, :churn)
   given = changes.parse_all(options.changes, options.servers, has_churn: options.churn is not none)
   plan = if given.to_servers.is_empty() {
     count = options.churn else default_churn
@@ -97,11 +98,11 @@ fn Simulation.of(
       options.grace,
       timetable.openings(),
     ),
-    network: Network(faults, random.stream(options.seed, 1)),
+    network: Network(faults, chance.stream(options.seed, :network)),
     estimates: Estimates(people.size),
     audit: Audit(first_servers, options.interval, options.grace, timetable),
-    balancer: random.stream(options.seed, 2),
-    retries: random.stream(options.seed, 4),
+    balancer: chance.stream(options.seed, :balancer),
+    retries: chance.stream(options.seed, :retries),
   }
 
   // The steps are added first, so that each comes before anything else at its time.

@@ -17,7 +17,7 @@ pub type Tab {
   server: ServerId? = none,  // the one that holds the student, as far as the tab has heard
   checked_in: Duration = 0s,
   unanswered: Size = 0,  // check-ins since any server answered
-  unreached: Size = 0,   // check-ins since its own did
+  unreached: Size = 0,   // check-ins since its own did, or since it was sent to a new one
 }
 
 pub fn Tab.new(id: TabId, student: Student, opens: Duration) -> Tab {
@@ -35,14 +35,15 @@ pub fn Tab.check_in(
 ) -> List<Envelope> {
   var servers = List<ServerId>()
   if @server is some(own) { servers.push(own) }
-  if (@server is none or @unanswered >= protocol.max_tries) and fallback is some(other) {
+  if (@server is none or @unanswered >= protocol.tries_before_fallback)
+      and fallback is some(other) {
     servers.push_unique(other)
   }
 
   @unanswered += 1
   @unreached += 1
   @checked_in = now
-  @due = if @unreached <= protocol.max_tries {
+  @due = if @unreached <= protocol.tries_before_scatter {
     now + protocol.retry_period
   } else {
     scattered_retry(now, edit rng)
