@@ -10,6 +10,7 @@ import ./registrar { Registrar }
 
 const small = "--students 6 --servers 2 --rush 2s --interval 10s"
 
+const readme: Str = embed "../README.md"
 const golden_files = embed "golden/"
 
 const perfect_network = "--loss 0 --repeats 0 --delay 1ms"
@@ -42,6 +43,12 @@ fn golden(name: Str) -> Text {
 }
 
 // Everyday runs
+
+test "README.md's first run prints what it shows" with scenarios {
+  blocks = readme.split_text("```\n").list()
+  arguments = blocks[1].trim().strip_prefix("tmp/main ") else panic("that isn't the command")
+  expect output_of(arguments) == blocks[3]
+}
 
 test "a run tells what happened to the servers, and who went in when" with scenarios {
   with_tool(() => {
