@@ -8,10 +8,11 @@ import ./mornings/helpers { three_seniors }
 import ./mornings/tables { column, rows_under }
 import ./registrar { Registrar }
 
-const small = "--students 6 --servers 2 --rush 2s --interval 10s"
-
 const readme: Str = embed "../README.md"
 const golden_files = embed "golden/"
+
+// A few students, on the usual network.
+const small = "--students 6 --servers 2 --rush 2s --interval 10s"
 
 const perfect_network = "--loss 0 --repeats 0 --delay 1ms"
 

@@ -1,7 +1,7 @@
 // What the nodes say to each other, and how long they wait. A tab talks only to servers, and a
 // server to tabs and the registrar. Any message may be lost, repeated, delayed or overtaken.
 
-import ./forecast { Snapshot, Outlook }
+import ./forecast { Outlook, Snapshot }
 import ./line { Turn }
 import ./offer { Offer, ServerId }
 import ./receipt { Place, Receipt, Student }

@@ -1,7 +1,7 @@
 // The registrar. It numbers the students, tells each server whom to hold, and admits from what the
 // servers offer. It only ever replies to a server, so it sends nothing to one that has crashed.
 
-import ./forecast { Snapshot, Inflow }
+import ./forecast { Inflow, Snapshot }
 import ./line { Entry, Home, Line }
 import ./offer { Offers, ServerId }
 import ./protocol { CheckIn, Envelope, Notice, Order, Report, ToRegistrar }

@@ -28,7 +28,6 @@ test "giving up allows for the interval then in force" {
 }
 
 type StudentCount = Int where 1 <= it <= 6
-
 type HeavyLoss = Int where 70 <= it <= 100
 
 test "every run ends, however bad the network" (
